@@ -1,0 +1,18 @@
+// The tables. They hold only what people record, and nothing that's derived from it.
+import server/db
+import server/idempotency_sql
+
+pub type Migrations {}
+
+// At startup the server runs any of these that it hasn't run before. To change a table, add a step
+// at the end, and never edit one that has run.
+pub Migrations is db.Schema {
+  steps = [
+    db.app_id("84a54a5011cbd921"),
+    idempotency_sql.create_table,
+    db.step(
+      "create_site",
+      "create table site (id bigserial primary key, name text not null unique)",
+    ),
+  ]
+}
