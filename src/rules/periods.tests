@@ -2,7 +2,7 @@ import ./history { Visit }
 
 // Each class is at another site.
 fn attending(days: [Day], absences: [Span] = []) -> History {
-  History(1, days.map(day => Visit { day, site_id: day, minutes: 60 }), absences)
+  History(1, days.map(day => Visit { day, site_id: day, minutes: 60 }), [], absences)
 }
 
 fn ended(first: Day, last: Day) -> Period { Period { span: Span { first, last }, exited_on: last } }
