@@ -1,0 +1,98 @@
+// Compares the figures with a slow model that lives through the calendar a day at a time. The model
+// is written from the spec's words, and calls none of the rules.
+import ./days { Span }
+import ./history { History, LevelTest, Visit }
+import ./tally { Figures, Tally }
+
+// Few values, so that records often meet on a day, at a site or at the limit.
+type SmallDay = Int where 0 <= it <= 24
+type SmallSite = Int where 1 <= it <= 3
+type SmallLevel = Int where 1 <= it <= 4
+type SmallLimit = Int where 1 <= it <= 6
+type Length = Int where 0 <= it <= 5
+
+data Records {
+  classes: List<(SmallDay, SmallSite)>,
+  tests: List<(SmallDay, SmallSite, SmallLevel)>,
+  absences: List<(SmallDay, Length)>,
+}
+
+const today = 24
+const year = Span { first: 6, last: 18 }
+
+// The first and last class of each period, and whether it has ended.
+fn model_periods(records: Records, limit: Int) -> List<(Int, Int, Bool)> {
+  var found = List<(Int, Int, Bool)>(), is_participating = false, silent = 0
+  for day in 0..=today {
+    if records.classes.any(class => class.0 == day) {
+      if not is_participating { found.push((day, day, false)) }
+      found[found.size - 1].1 = day
+      is_participating = true
+      silent = 0
+    } else if is_participating and day < today {
+      if not records.absences.any(((first, length)) => first <= day <= first + length) {
+        silent += 1
+      }
+
+      if silent == limit {
+        found[found.size - 1].2 = true
+        is_participating = false
+      }
+    }
+  }
+
+  found
+}
+
+// One learner's figures, at one site or else in the whole city.
+fn model_figures(records: Records, limit: Int, site: Int?) -> Figures {
+  var figures = Figures {}
+  for (day, at) in records.classes {
+    if counts(day, at, site) { figures.minutes += 30 + day }
+  }
+
+  for number, (first, last, has_ended) in model_periods(records, limit) {
+    inside = records.classes.filter(class => first <= class.0 <= last).sorted()
+    if number > 0 and counts(first, inside[0].1, site) { figures.returns += 1 }
+    if has_ended and counts(last, inside[inside.size - 1].1, site) { figures.exits += 1 }
+
+    for at in 1..=3 {
+      arrival = inside.first_where(class => class.1 == at) else continue
+      if arrival.0 > first and counts(arrival.0, at, site) { figures.transfers += 1 }
+    }
+
+    for day in first..=last {
+      before = records.tests.filter(t => first <= t.0 < day).map(t => Int(t.2)).max() else continue
+      best = records.tests.filter(t => t.0 == day).min_by(t => (-t.2, t.1)) else continue
+      if best.2 > before and counts(day, best.1, site) { figures.levels_gained += best.2 - before }
+    }
+  }
+
+  figures.learners = Int(figures.minutes > 0)
+  figures.learners_with_gain = Int(figures.levels_gained > 0)
+  figures.learners_who_returned = Int(figures.returns > 0)
+  figures
+}
+
+fn counts(day: Int, at: Int, site: Int?) -> Bool {
+  year.first <= day <= year.last and (site is none or site == at)
+}
+
+fn Records.history(self) -> History {
+  History(
+    1,
+    @classes.map(((day, site_id)) => Visit { day, site_id, minutes: 30 + day }),
+    @tests.map(((day, site_id, level)) => LevelTest { day, site_id, level }),
+    @absences.map(((first, length)) => Span { first, last: first + length }),
+  )
+}
+
+test "a learner's figures agree with the model" (records: Records, limit: SmallLimit) {
+  var figures = Tally(year)
+  figures.add(records.history(), limit, today)
+
+  expect figures.city == model_figures(records, limit, none)
+  for site in 1..=3 {
+    expect (figures.sites.get(site) else Figures {}) == model_figures(records, limit, site)
+  }
+}
