@@ -24,3 +24,10 @@ pub fn with_token(name: Str, token: Str) -> TestClient {
 pub fn admin() -> TestClient { with_token("admin", admin_token) }
 
 pub fn named(name: Str) -> Text { json.object().put("name", name).finish() }
+
+// Returns the account's id, and a client with its token.
+pub fn add_account(name: Str, role: Str) -> (Int, TestClient) {
+  body = json.object().put("name", name).put("role", role).finish()
+  id = admin().post("/accounts", body).int_at("id")
+  (id, with_token(name, admin().post("/accounts/{id}/token", "").text_at("token")))
+}

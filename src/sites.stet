@@ -2,17 +2,24 @@
 import error
 import json { Json }
 import sql { Row }
-import server/db { Tx }
-import server/http { Created }
+import server/db { Page, Tx }
+import server/http { Created, SignedIn }
 import server/row_ids { Id }
 import server/verbs { Verbs }
 import ./access { Coordinator, Sites }
-import ./fields { Name }
+import ./fields { Name, Paging }
 
-pub fn add_routes(edit router: http.Router<Text>) { router.change("POST /sites", add_site) }
+pub fn add_routes(edit router: http.Router<Text>) {
+  router.read("GET /sites", list_sites)
+  router.change("POST /sites", add_site)
+}
 
 data Site is Json, Row { id: Id<Sites>, name: Text }
 data NewSite is Json { name: Name }
+
+fn list_sites(_: SignedIn<Text>, paging: Paging) -> Page<Site> {
+  db.page<Site>(access.all_sites(), "id", paging.page())
+}
 
 fn add_site(coordinator: Coordinator, edit tx: Tx, new: NewSite) -> Created<Site> {
   site = tx.execute_one<Site>("""

@@ -1,0 +1,34 @@
+import keys
+import server/scenarios { anonymous }
+import ./scene { admin, named, with_server }
+
+with scenarios
+with Keys, KeyChecks = scene.fake_keys()
+
+test "only a coordinator manages accounts and sites" {
+  with_server(() => {
+    for role in ["teacher", "funder"] {
+      (id, client) = scene.add_account(role, role)
+      expect client.get("/sites").status() == 200
+      expect client.get("/accounts").status() == 403
+      expect client.post("/accounts", `{"name":"Me","role":"coordinator"}`).status() == 403
+      expect client.post("/accounts/{id}/token", "").status() == 403
+      expect client.post("/sites", named("North")).status() == 403
+    }
+
+    (_, cora) = scene.add_account("Cora", "coordinator")
+    expect cora.get("/accounts").json_at("items.2") == `{"id":3,"name":"Cora","role":"coordinator"}`
+    expect anonymous().get("/sites").status() == 401
+  })
+}
+
+test "a token stops working when it's replaced or revoked" {
+  with_server(() => {
+    (id, first) = scene.add_account("Tess", "teacher")
+    second = scene.with_token("Tess", admin().post("/accounts/{id}/token", "").text_at("token"))
+    expect first.get("/sites").status() == 401 and second.get("/sites").status() == 200
+    expect admin().delete("/accounts/{id}/token").status() == 204
+    expect second.get("/sites").status() == 401
+    expect admin().post("/accounts/99/token", "").status() == 404
+  })
+}
