@@ -8,6 +8,7 @@ import server/auth
 import server/http
 import server/row_ids
 import server/tables
+import server/verbs
 
 // ## Callers
 
@@ -17,6 +18,12 @@ pub Role is Json
 pub Role is Row
 
 pub type Coordinator = http.Staff<Text>
+
+// A teacher or a coordinator, and never a funder.
+pub type Educator = verbs.HasRole<Text, 1>
+expect Int(Role.teacher) == 1
+
+pub fn is_coordinator(educator: Educator) -> Bool { educator.caller.role == Int(Role.coordinator) }
 
 // The id of whoever holds ADMIN_TOKEN, who is a coordinator.
 const admin_id: Str = "admin"
@@ -64,3 +71,37 @@ pub Sites is row_ids.Table {
 pub fn all_sites() -> sql.Rows<Sites> { Sites.rows().read_only() }
 
 pub fn sites_to_manage(_: Coordinator) -> sql.Writable<Sites, sql.Everyone> { Sites.rows() }
+
+// Which teacher works at which site.
+pub type Teaching {}
+Teaching is tables.Shared { name = "teaching" }
+
+pub fn teaching(_: Coordinator) -> sql.Writable<Teaching, sql.Everyone> { Teaching.rows() }
+
+// A coordinator reaches every site, and a teacher those where they teach. All that an educator can
+// reach below follows from this.
+pub fn own_sites(educator: Educator) -> sql.Rows<Sites> {
+  if is_coordinator(educator) { return all_sites() }
+  account_id = educator.caller.id.to_int() else panic("a teacher's id is their account's")
+  all_sites().where("""
+    id in (select teaching.site_id from {Teaching.rows()} where teaching.account_id = {account_id})
+    """)
+}
+
+// ## Classes
+
+pub type Classes {}
+
+Classes is tables.Shared {
+  name = "class"
+  fixed = ["site_id"]
+}
+
+pub Classes is row_ids.Table {
+  Key = Int
+  fn column() -> row_ids.Column { Classes.whole().ids_in("id") }
+}
+
+pub fn classes(educator: Educator) -> sql.Writable<Classes, sql.Everyone> {
+  Classes.rows().restrict_to("site_id in (select site.id from {own_sites(educator)})")
+}

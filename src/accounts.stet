@@ -19,7 +19,7 @@ pub fn add_routes(edit router: http.Router<Text>) {
   router.change("DELETE /accounts/:id/token", revoke_token)
 }
 
-data Account is Json, Row { id: Id<Accounts>, name: Text, role: Role }
+pub data Account is Json, Row { id: Id<Accounts>, name: Text, role: Role }
 data NewAccount is Json { name: Name, role: Role }
 
 fn list_accounts(coordinator: Coordinator, paging: Paging) -> Page<Account> {

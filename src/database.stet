@@ -24,5 +24,19 @@ pub Migrations is db.Schema {
           token_hash bytea unique)
         """,
     ),
+    db.step(
+      "create_teaching_and_class",
+      """
+        create table teaching (
+          account_id bigint not null references account,
+          site_id bigint not null references site,
+          primary key (account_id, site_id));
+        create table class (
+          id bigserial primary key,
+          site_id bigint not null references site,
+          name text not null,
+          unique (site_id, name))
+        """,
+    ),
   ]
 }

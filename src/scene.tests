@@ -31,3 +31,14 @@ pub fn add_account(name: Str, role: Str) -> (Int, TestClient) {
   id = admin().post("/accounts", body).int_at("id")
   (id, with_token(name, admin().post("/accounts/{id}/token", "").text_at("token")))
 }
+
+// A site with one teacher and one class.
+pub data School { id: Int, teacher_id: Int, teacher: TestClient, class_id: Int }
+
+pub fn add_school(name: Str) -> School {
+  id = admin().post("/sites", named(name)).int_at("id")
+  (teacher_id, teacher) = add_account("{name} teacher", "teacher")
+  expect admin().put("/sites/{id}/teachers/{teacher_id}", "").status() == 204
+  class_id = teacher.post("/sites/{id}/classes", named("{name} evening class")).int_at("id")
+  School { id, teacher_id, teacher, class_id }
+}
