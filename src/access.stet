@@ -4,7 +4,9 @@
 import json { Json }
 import keys
 import sql { Row }
+import time { Date }
 import server/auth
+import server/db { Tx }
 import server/http
 import server/row_ids
 import server/tables
@@ -104,4 +106,39 @@ pub Classes is row_ids.Table {
 
 pub fn classes(educator: Educator) -> sql.Writable<Classes, sql.Everyone> {
   Classes.rows().restrict_to("site_id in (select site.id from {own_sites(educator)})")
+}
+
+// ## Learners
+
+// A row is just an id, which a person's enrollments share.
+pub type Learners {}
+Learners is tables.Shared { name = "learner" }
+
+pub fn learners(_: Educator) -> sql.Writable<Learners, sql.Everyone> { Learners.rows() }
+
+// The only table with learners' names. Every function that gives them out needs an Educator.
+pub type Enrollments {}
+
+Enrollments is tables.Shared {
+  name = "enrollment"
+  fixed = ["site_id"]
+}
+
+pub Enrollments is row_ids.Table {
+  Key = Int
+  fn column() -> row_ids.Column { Enrollments.whole().ids_in("id") }
+}
+
+pub fn enrollments(educator: Educator) -> sql.Writable<Enrollments, sql.Everyone> {
+  Enrollments.rows().restrict_to("site_id in (select site.id from {own_sites(educator)})")
+}
+
+pub data Match is Row { learner_id: Int, site_id: Int }
+
+// This looks at every site, but only for someone who knows both the name and the date of birth.
+pub fn citywide_matches(_: Educator, edit tx: Tx, name_key: Str, born_on: Date) -> List<Match> {
+  tx.all<Match>("""
+    select learner_id, site_id from {Enrollments.rows()}
+    where name_key = {name_key} and born_on = {born_on}
+    """)
 }

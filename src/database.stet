@@ -38,5 +38,21 @@ pub Migrations is db.Schema {
           unique (site_id, name))
         """,
     ),
+    db.step(
+      "create_learner_and_enrollment",
+      """
+        create table learner (id bigserial primary key, created_at timestamptz not null);
+        create table enrollment (
+          id bigserial primary key,
+          site_id bigint not null references site,
+          learner_id bigint not null references learner,
+          name text not null,
+          name_key text not null,
+          born_on date not null);
+        create index enrollment_by_site on enrollment (site_id, id);
+        create index enrollment_by_learner on enrollment (learner_id);
+        create index enrollment_by_birth on enrollment (born_on)
+        """,
+    ),
   ]
 }

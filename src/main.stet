@@ -10,14 +10,17 @@ import server/db { Db }
 import server/http
 import ./access { Role }
 import ./accounts
+import ./calendar
 import ./classes
 import ./database
+import ./enrollments
 import ./sites
 
 fn add_routes(edit router: http.Router<Text>) {
   sites.add_routes(edit router)
   accounts.add_routes(edit router)
   classes.add_routes(edit router)
+  enrollments.add_routes(edit router)
   router.health("/healthz", () => true)
 }
 
@@ -31,6 +34,7 @@ fn main() {
     fail config.invalid("ADMIN_TOKEN", "it's under 16 bytes, so it could be guessed")
   }
 
+  time_zone = calendar.zone_from_settings()
   http_config = http.Config { max_body: 65_536, staff_role: Int(Role.coordinator) }
 
   // Check the settings first, since a migration can't be undone.
@@ -42,7 +46,7 @@ fn main() {
   opened.migrate<database.Migrations>()
 
   cores.each(config.core_count(port), _ => {
-    with Db = opened {
+    with Db = opened, settings.Given = settings.give(time_zone) {
       http.serve(
         host,
         port,

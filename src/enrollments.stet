@@ -1,0 +1,109 @@
+// An enrollment is one site's record of a person. Enrollments that share a `learner_id` are the
+// same person, and that's how records are joined across sites.
+import error
+import json { Json }
+import sql { Row }
+import text_search
+import time { Date }
+import unicode
+import server/db { Page, Tx }
+import server/http { Created }
+import server/row
+import server/row_ids { Id }
+import server/verbs { Verbs }
+import ./access { Educator, Enrollments }
+import ./calendar { RecentDate }
+import ./fields { Name, Paging }
+import ./sites
+
+pub fn add_routes(edit router: http.Router<Text>) {
+  router.read("GET /enrollments", list_enrollments)
+  router.change("POST /sites/:site_id/enrollments", enroll)
+}
+
+pub data Enrollment is Json, Row {
+  id: Id<Enrollments>,
+  site_id: Int,
+  learner_id: Int,
+  name: Text,
+  born_on: Date,
+}
+
+// Fails with 404 unless the enrollment is at one of the caller's sites.
+pub fn find(educator: Educator, edit tx: Tx, id: Int) -> Enrollment {
+  error.found(tx.find<Enrollment>(access.enrollments(educator), id))
+}
+
+// Two schools seldom type a name alike, so case, accents and spacing don't count.
+// Keys are stored, so they have to be made again if this or `fold` ever changes.
+fn name_key(name: Str) -> Text { unicode.words(text_search.fold(name)).join(" ") }
+
+data Filter is http.Query {
+  site_id: Int? = none,
+  learner_id: Int? = none,
+  name: Name? = none,
+  born_on: RecentDate? = none,
+}
+
+fn list_enrollments(educator: Educator, filter: Filter, paging: Paging) -> Page<Enrollment> {
+  var rows = access.enrollments(educator)
+  if filter.site_id is some(id) { rows = rows.where("site_id = {id}") }
+  if filter.learner_id is some(id) { rows = rows.where("learner_id = {id}") }
+  if filter.name is some(part) { rows = rows.where("strpos(name_key, {name_key(part)}) > 0") }
+  if filter.born_on is some(date) { rows = rows.where("born_on = {date}") }
+  db.page<Enrollment>(rows, "id", paging.page())
+}
+
+// `is_namesake` says that this isn't the person who already has this name and date of birth.
+data NewEnrollment is Json { name: Name, born_on: RecentDate, is_namesake: Bool = false }
+
+fn enroll(
+  educator: Educator,
+  edit tx: Tx,
+  site_id: Int,
+  new: NewEnrollment,
+) -> Created<Enrollment> {
+  sites.check_reach(educator, edit tx, site_id)
+  calendar.refuse_future(new.born_on)
+
+  key = name_key(new.name)
+  known = if new.is_namesake {
+    none
+  } else {
+    recognize(educator, edit tx, site_id, key, new.born_on)
+  }
+
+  learner_id = known else add_learner(educator, edit tx)
+  Created(row.required(tx.execute_one<Enrollment>("""
+    insert into {access.enrollments(educator)} (site_id, learner_id, name, name_key, born_on)
+    values ({site_id}, {learner_id}, {new.name}, {key}, {new.born_on})
+    returning *
+    """)))
+}
+
+// Returns the learner whom another site knows by this name and date of birth.
+fn recognize(educator: Educator, edit tx: Tx, site_id: Int, key: Str, born_on: Date) -> Int? {
+  matches = access.citywide_matches(educator, edit tx, key, born_on)
+  first = try matches.first()
+  if matches.any(found => found.site_id == site_id) {
+    fail error.conflict(
+      "This site has a learner with that name and date of birth. If this is someone else, send is_namesake.",
+      code: "already_enrolled",
+    )
+  }
+
+  if matches.any(found => found.learner_id != first.learner_id) {
+    fail error.conflict(
+      "Several learners have that name and date of birth. Send is_namesake, and ask a coordinator to join the records.",
+      code: "several_matches",
+    )
+  }
+
+  first.learner_id
+}
+
+fn add_learner(educator: Educator, edit tx: Tx) -> Int {
+  row.required(tx.execute_one<Int>("""
+    insert into {access.learners(educator)} (created_at) values (now()) returning id
+    """))
+}
