@@ -142,3 +142,12 @@ pub fn citywide_matches(_: Educator, edit tx: Tx, name_key: Str, born_on: Date) 
     where name_key = {name_key} and born_on = {born_on}
     """)
 }
+
+// ## What teachers record
+
+pub type Attendance {}
+Attendance is tables.Shared { name = "attendance" }
+
+pub fn attendance(educator: Educator) -> sql.Writable<Attendance, sql.Everyone> {
+  Attendance.rows().restrict_to("class_id in (select class.id from {classes(educator)})")
+}

@@ -54,5 +54,17 @@ pub Migrations is db.Schema {
         create index enrollment_by_birth on enrollment (born_on)
         """,
     ),
+    db.step(
+      "create_attendance",
+      """
+        create table attendance (
+          class_id bigint not null references class,
+          day date not null,
+          enrollment_id bigint not null references enrollment,
+          minutes integer not null check (minutes between 1 and 1440),
+          primary key (class_id, day, enrollment_id));
+        create index attendance_by_enrollment on attendance (enrollment_id, day)
+        """,
+    ),
   ]
 }

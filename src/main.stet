@@ -10,6 +10,7 @@ import server/db { Db }
 import server/http
 import ./access { Role }
 import ./accounts
+import ./attendance
 import ./calendar
 import ./classes
 import ./database
@@ -21,6 +22,7 @@ fn add_routes(edit router: http.Router<Text>) {
   accounts.add_routes(edit router)
   classes.add_routes(edit router)
   enrollments.add_routes(edit router)
+  attendance.add_routes(edit router)
   router.health("/healthz", () => true)
 }
 

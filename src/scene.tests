@@ -3,7 +3,7 @@
 import json
 import keys { FakeKeys }
 import server/db { Schema }
-import server/scenarios { TestClient, as_user }
+import server/scenarios { Reply, TestClient, as_user }
 import server/test_db
 import ./database
 import ./main
@@ -41,4 +41,20 @@ pub fn add_school(name: Str) -> School {
   expect admin().put("/sites/{id}/teachers/{teacher_id}", "").status() == 204
   class_id = teacher.post("/sites/{id}/classes", named("{name} evening class")).int_at("id")
   School { id, teacher_id, teacher, class_id }
+}
+
+pub data Enrolled { id: Int, learner_id: Int }
+
+// Everyone has the same date of birth, so a name is one learner at every school.
+pub fn School.enroll(self, name: Str) -> Enrolled {
+  body = json.object().put("name", name).put("born_on", "1990-05-17").finish()
+  reply = @teacher.post("/sites/{@id}/enrollments", body)
+  Enrolled { id: reply.int_at("id"), learner_id: reply.int_at("learner_id") }
+}
+
+pub fn School.send_register(self, day: Str, enrollment_ids: [Int], minutes: Int = 90) -> Reply {
+  entries = enrollment_ids.map(
+    id => json.object().put("enrollment_id", id).put("minutes", minutes).finish()
+  )
+  @teacher.put("/classes/{@class_id}/registers/{day}", "\{\"present\":[{entries.join(",")}]}")
 }
