@@ -151,3 +151,11 @@ Attendance is tables.Shared { name = "attendance" }
 pub fn attendance(educator: Educator) -> sql.Writable<Attendance, sql.Everyone> {
   Attendance.rows().restrict_to("class_id in (select class.id from {classes(educator)})")
 }
+
+pub type LevelTests {}
+LevelTests is tables.Shared { name = "level_test" }
+
+pub fn level_tests(educator: Educator) -> sql.Writable<LevelTests, sql.Everyone> {
+  LevelTests.rows()
+    .restrict_to("enrollment_id in (select enrollment.id from {enrollments(educator)})")
+}

@@ -66,5 +66,15 @@ pub Migrations is db.Schema {
         create index attendance_by_enrollment on attendance (enrollment_id, day)
         """,
     ),
+    db.step(
+      "create_level_test",
+      """
+        create table level_test (
+          enrollment_id bigint not null references enrollment,
+          day date not null,
+          level integer not null check (level between 0 and 1000),
+          primary key (enrollment_id, day))
+        """,
+    ),
   ]
 }

@@ -15,6 +15,7 @@ import ./calendar
 import ./classes
 import ./database
 import ./enrollments
+import ./level_tests
 import ./sites
 
 fn add_routes(edit router: http.Router<Text>) {
@@ -23,6 +24,7 @@ fn add_routes(edit router: http.Router<Text>) {
   classes.add_routes(edit router)
   enrollments.add_routes(edit router)
   attendance.add_routes(edit router)
+  level_tests.add_routes(edit router)
   router.health("/healthz", () => true)
 }
 

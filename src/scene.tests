@@ -58,3 +58,7 @@ pub fn School.send_register(self, day: Str, enrollment_ids: [Int], minutes: Int 
   )
   @teacher.put("/classes/{@class_id}/registers/{day}", "\{\"present\":[{entries.join(",")}]}")
 }
+
+pub fn School.send_test(self, learner: Enrolled, day: Str, level: Int) -> Reply {
+  @teacher.put("/enrollments/{learner.id}/tests/{day}", json.object().put("level", level).finish())
+}
