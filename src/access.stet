@@ -159,3 +159,26 @@ pub fn level_tests(educator: Educator) -> sql.Writable<LevelTests, sql.Everyone>
   LevelTests.rows()
     .restrict_to("enrollment_id in (select enrollment.id from {enrollments(educator)})")
 }
+
+pub type Absences {}
+
+Absences is tables.Shared {
+  name = "absence"
+  fixed = ["enrollment_id"]
+}
+
+fn own_absences(educator: Educator) -> sql.Writable<Absences, sql.Everyone> {
+  Absences.rows()
+    .restrict_to("enrollment_id in (select enrollment.id from {enrollments(educator)})")
+}
+
+pub fn absences(educator: Educator) -> sql.Rows<Absences> { own_absences(educator).read_only() }
+
+// Only a coordinator can give an absence any other status, or change one that has it.
+pub fn absences_to_plan(educator: Educator) -> sql.Writable<Absences, sql.Everyone> {
+  own_absences(educator).restrict_to("status = 'pending'")
+}
+
+pub fn absences_to_decide(_: Coordinator) -> sql.Writable<Absences, sql.Everyone> {
+  Absences.rows()
+}

@@ -76,5 +76,18 @@ pub Migrations is db.Schema {
           primary key (enrollment_id, day))
         """,
     ),
+    db.step(
+      "create_absence",
+      """
+        create table absence (
+          id bigserial primary key,
+          enrollment_id bigint not null references enrollment,
+          first_day date not null,
+          last_day date not null check (last_day >= first_day),
+          reason text not null,
+          status text not null check (status in ('pending', 'approved', 'declined')));
+        create index absence_by_enrollment on absence (enrollment_id)
+        """,
+    ),
   ]
 }

@@ -8,6 +8,7 @@ import system
 import server/config
 import server/db { Db }
 import server/http
+import ./absences
 import ./access { Role }
 import ./accounts
 import ./attendance
@@ -25,6 +26,7 @@ fn add_routes(edit router: http.Router<Text>) {
   enrollments.add_routes(edit router)
   attendance.add_routes(edit router)
   level_tests.add_routes(edit router)
+  absences.add_routes(edit router)
   router.health("/healthz", () => true)
 }
 

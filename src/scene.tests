@@ -62,3 +62,12 @@ pub fn School.send_register(self, day: Str, enrollment_ids: [Int], minutes: Int 
 pub fn School.send_test(self, learner: Enrolled, day: Str, level: Int) -> Reply {
   @teacher.put("/enrollments/{learner.id}/tests/{day}", json.object().put("level", level).finish())
 }
+
+pub fn School.plan_absence(self, learner: Enrolled, first_day: Str, last_day: Str) -> Reply {
+  body = json.object().put("first_day", first_day).put("last_day", last_day).put("reason", "work")
+  @teacher.post("/enrollments/{learner.id}/absences", body.finish())
+}
+
+pub fn set_status(absence_id: Int, status: Str) -> Reply {
+  admin().put("/absences/{absence_id}/status", json.object().put("status", status).finish())
+}
