@@ -60,6 +60,15 @@ pub Accounts is row_ids.Table {
 
 pub fn accounts(_: Coordinator) -> sql.Writable<Accounts, sql.Everyone> { Accounts.rows() }
 
+// ## The policy
+
+pub type Policies {}
+Policies is tables.Shared { name = "policy" }
+
+pub fn policy() -> sql.Rows<Policies> { Policies.rows().read_only() }
+
+pub fn policy_to_set(_: Coordinator) -> sql.Writable<Policies, sql.Everyone> { Policies.rows() }
+
 // ## Sites
 
 pub type Sites {}

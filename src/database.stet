@@ -89,5 +89,16 @@ pub Migrations is db.Schema {
         create index absence_by_enrollment on absence (enrollment_id)
         """,
     ),
+    db.step(
+      "create_policy",
+      """
+        create table policy (
+          is_only_row boolean primary key default true check (is_only_row),
+          exit_after_days bigint not null,
+          warn_after_days bigint not null check (warn_after_days between 0 and exit_after_days - 1),
+          year_starts_in_month integer not null check (year_starts_in_month between 1 and 12));
+        insert into policy (exit_after_days, warn_after_days, year_starts_in_month) values (90, 60, 7)
+        """,
+    ),
   ]
 }

@@ -17,6 +17,7 @@ import ./classes
 import ./database
 import ./enrollments
 import ./level_tests
+import ./policy
 import ./sites
 
 fn add_routes(edit router: http.Router<Text>) {
@@ -27,6 +28,7 @@ fn add_routes(edit router: http.Router<Text>) {
   attendance.add_routes(edit router)
   level_tests.add_routes(edit router)
   absences.add_routes(edit router)
+  policy.add_routes(edit router)
   router.health("/healthz", () => true)
 }
 

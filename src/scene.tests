@@ -71,3 +71,11 @@ pub fn School.plan_absence(self, learner: Enrolled, first_day: Str, last_day: St
 pub fn set_status(absence_id: Int, status: Str) -> Reply {
   admin().put("/absences/{absence_id}/status", json.object().put("status", status).finish())
 }
+
+pub fn set_policy(exit_after_days: Int, warn_after_days: Int, month: Int = 7) -> Reply {
+  body = json.object()
+    .put("exit_after_days", exit_after_days)
+    .put("warn_after_days", warn_after_days)
+    .put("year_starts_in_month", month)
+  admin().put("/policy", body.finish())
+}
