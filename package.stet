@@ -7,4 +7,6 @@ limits src/main.stet
 
   // One file says which rows a statement can reach. Plain SQL can reach any.
   only src/access may use server/tables
+  only src/histories may use src/access.citywide_links, src/access.citywide_attendance
+  only src/histories may use src/access.citywide_tests, src/access.citywide_absences
   nobody may use db.unchecked

@@ -191,3 +191,18 @@ pub fn absences_to_plan(educator: Educator) -> sql.Writable<Absences, sql.Everyo
 pub fn absences_to_decide(_: Coordinator) -> sql.Writable<Absences, sql.Everyone> {
   Absences.rows()
 }
+
+// ## The whole city, without names
+// Periods are derived from every site's records, whoever asks. package.stet lets only
+// histories.stet call these.
+
+pub data Link is Row { id: Int, site_id: Int, learner_id: Int }
+
+// Enrollments, without their names or dates of birth.
+pub fn citywide_links() -> sql.Rows<Link> {
+  "select id, site_id, learner_id from {Enrollments.rows()}"
+}
+
+pub fn citywide_attendance() -> sql.Rows<Attendance> { Attendance.rows().read_only() }
+pub fn citywide_tests() -> sql.Rows<LevelTests> { LevelTests.rows().read_only() }
+pub fn citywide_absences() -> sql.Rows<Absences> { Absences.rows().read_only() }

@@ -20,3 +20,11 @@ pub fn refuse_future(date: Date) {
     fail error.bad_request("That date is in the future.", code: "in_the_future")
   }
 }
+
+pub type Hours = Decimal(2)
+
+// Rounds to a hundredth of an hour, so add up the minutes first.
+pub fn hours(minutes: Int) -> Hours { Hours.units((minutes * 100 + 30) / 60) }
+
+expect [0, 1, 2, 45, 90].map(minutes => hours(minutes).text())
+  == ["0.00", "0.02", "0.03", "0.75", "1.50"]

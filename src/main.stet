@@ -16,6 +16,7 @@ import ./calendar
 import ./classes
 import ./database
 import ./enrollments
+import ./learners
 import ./level_tests
 import ./policy
 import ./sites
@@ -29,6 +30,7 @@ fn add_routes(edit router: http.Router<Text>) {
   level_tests.add_routes(edit router)
   absences.add_routes(edit router)
   policy.add_routes(edit router)
+  learners.add_routes(edit router)
   router.health("/healthz", () => true)
 }
 

@@ -79,3 +79,8 @@ pub fn set_policy(exit_after_days: Int, warn_after_days: Int, month: Int = 7) ->
     .put("year_starts_in_month", month)
   admin().put("/policy", body.finish())
 }
+
+// The learner is alone in class on each of these days, for an hour and a half.
+pub fn School.teach(self, learner: Enrolled, days: [Str]) {
+  for day in days { expect @send_register(day, [learner.id]).status() == 204 }
+}

@@ -17,9 +17,7 @@ pub fn in_periods(history: History, periods: [Period]) -> List<Event> {
 }
 
 fn in_period(history: History, period: Period, is_return: Bool) -> List<Event> {
-  start = history.visits.partition_point(visit => visit.day < period.span.first)
-  end = history.visits.partition_point(visit => visit.day <= period.span.last)
-  visits = history.visits[start..end]
+  visits = history.visits_in(period.span)
   first = visits.first() else panic("a period begins with a class")
 
   var events = List<Event>(), sites = Set<Int>()

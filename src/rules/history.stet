@@ -1,16 +1,17 @@
 // All that's been recorded about one learner, at every site. It has no name in it.
+import sql { Row }
 import ./days { Day, Span }
 import ./silence { Absences }
 
 pub type Minutes = Int where 1 <= it <= 24 * 60
 
 // One class that the learner attended.
-pub data Visit { day: Day, site_id: Int, minutes: Minutes }
+pub data Visit is Row { day: Day, site_id: Int, minutes: Minutes }
 
 // On the city's own scale, where a higher level is better.
 pub type Level = Int where 0 <= it <= 1000
 
-pub data LevelTest { day: Day, site_id: Int, level: Level }
+pub data LevelTest is Row { day: Day, site_id: Int, level: Level }
 
 pub type History {
   pub readonly learner_id: Int,
@@ -44,4 +45,10 @@ pub fn History.new(
     tests: tests.sorted_by(taken => (taken.day, -taken.level, taken.site_id)),
     absences: Absences(absences),
   }
+}
+
+pub fn History.visits_in(self, span: Span) -> [Visit] {
+  start = @visits.partition_point(visit => visit.day < span.first)
+  end = @visits.partition_point(visit => visit.day <= span.last)
+  @visits[start..end]
 }

@@ -1,0 +1,48 @@
+// Gathers learners' records from every site. Nothing that's read here has a name in it.
+import sql { Row }
+import time { Date }
+import server/db { Tx }
+import ./access
+import ./rules/days { Span }
+import ./rules/history { History, LevelTest, Visit }
+
+data VisitRow is Row { learner_id: Int, visit: Visit }
+data TestRow is Row { learner_id: Int, taken: LevelTest }
+data AbsenceRow is Row { learner_id: Int, first_day: Date, last_day: Date }
+
+data Records { visits: List<Visit> = [], tests: List<LevelTest> = [], absences: List<Span> = [] }
+
+// The rules count days from this one.
+const day_zero: Sql = "date '1970-01-01'"
+
+pub fn load_one(edit tx: Tx, learner_id: Int) -> History { load(edit tx, [learner_id]).remove(0) }
+
+fn load(edit tx: Tx, learner_ids: [Int]) -> List<History> {
+  links = access.citywide_links().where("learner_id = any({learner_ids})")
+
+  // Someone who was enrolled twice may be in a register twice, but only sat through the class once.
+  visits = tx.all<VisitRow>("""
+    select link.learner_id, link.site_id, day - {day_zero} as day, max(minutes) as minutes
+    from {links} link join {access.citywide_attendance()} on attendance.enrollment_id = link.id
+    group by link.learner_id, link.site_id, attendance.class_id, attendance.day
+    """)
+  tests = tx.all<TestRow>("""
+    select link.learner_id, link.site_id, day - {day_zero} as day, level
+    from {links} link join {access.citywide_tests()} on level_test.enrollment_id = link.id
+    """)
+  absences = tx.all<AbsenceRow>("""
+    select link.learner_id, first_day, last_day
+    from {links} link join {access.citywide_absences()} on absence.enrollment_id = link.id
+    where absence.status = 'approved'
+    """)
+
+  var records = Map.of(learner_ids, id => (id, Records {}))
+  for found in visits { records[found.learner_id].visits.push(found.visit) }
+  for found in tests { records[found.learner_id].tests.push(found.taken) }
+  for found in absences {
+    span = Span { first: found.first_day.day_number(), last: found.last_day.day_number() }
+    records[found.learner_id].absences.push(span)
+  }
+
+  records.map((id, own) => History(id, own.visits, own.tests, own.absences))
+}
