@@ -17,6 +17,28 @@ const day_zero: Sql = "date '1970-01-01'"
 
 pub fn load_one(edit tx: Tx, learner_id: Int) -> History { load(edit tx, [learner_id]).remove(0) }
 
+// Loads a few learners at a time, so that a city's attendance never has to fit in memory.
+pub fn for_each(edit tx: Tx, learner_ids: [Int], visit: fn(History)) {
+  for some_ids in learner_ids.chunks(200) {
+    for learner in load(edit tx, some_ids) { visit(learner) }
+  }
+}
+
+// The ids of the learners with a class or a test in this span, each once.
+pub fn with_records_in(edit tx: Tx, span: Span) -> List<Int> {
+  (first, last) = (Date.from_day_number(span.first), Date.from_day_number(span.last))
+  tx.all<Int>("""
+    select distinct link.learner_id from {access.citywide_links()} link
+    where link.id in (
+      select attendance.enrollment_id from {access.citywide_attendance()}
+      where attendance.day between {first} and {last}
+      union
+      select level_test.enrollment_id from {access.citywide_tests()}
+      where level_test.day between {first} and {last})
+    order by link.learner_id
+    """)
+}
+
 fn load(edit tx: Tx, learner_ids: [Int]) -> List<History> {
   links = access.citywide_links().where("learner_id = any({learner_ids})")
 

@@ -19,6 +19,7 @@ import ./enrollments
 import ./learners
 import ./level_tests
 import ./policy
+import ./reports
 import ./sites
 
 fn add_routes(edit router: http.Router<Text>) {
@@ -31,6 +32,7 @@ fn add_routes(edit router: http.Router<Text>) {
   absences.add_routes(edit router)
   policy.add_routes(edit router)
   learners.add_routes(edit router)
+  reports.add_routes(edit router)
   router.health("/healthz", () => true)
 }
 

@@ -18,7 +18,7 @@ pub fn add_routes(edit router: http.Router<Text>) {
   router.change("DELETE /sites/:site_id/teachers/:account_id", remove_teacher)
 }
 
-data Site is Json, Row { id: Id<Sites>, name: Text }
+pub data Site is Json, Row { id: Id<Sites>, name: Text }
 data NewSite is Json { name: Name }
 
 fn list_sites(_: SignedIn<Text>, paging: Paging) -> Page<Site> {

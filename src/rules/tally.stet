@@ -1,10 +1,11 @@
 // Adds up a funding year's figures, for the city and for each site, one learner at a time.
+import json { Json }
 import ./days { Day, Span }
 import ./events { Event }
 import ./history { History, Visit }
 import ./periods { SilenceLimit }
 
-pub data Figures {
+pub data Figures is Json {
   learners: Int = 0,  // who attended a class
   minutes: Int = 0,
   learners_with_gain: Int = 0,

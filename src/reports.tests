@@ -1,0 +1,74 @@
+import keys
+import server/scenarios { Reply, anonymous }
+import ./scene { admin, set_policy, with_server }
+
+with scenarios
+with Keys, KeyChecks = scene.fake_keys()
+
+fn figures(report: Reply, of: Str, names: [Str]) -> List<Int> {
+  names.map(name => report.int_at("{of}.{name}"))
+}
+
+test "a funder gets each year's hours, gains and returns, with no names" {
+  with_server(() => {
+    (north, south) = (scene.add_school("North"), scene.add_school("South"))
+    (_, funder) = scene.add_account("Fund", "funder")
+
+    // Ana leaves North in June, and returns at South in the next year. Her tests span the exit.
+    (ana_north, ana_south) = (north.enroll("Ana Lima"), south.enroll("Ana Lima"))
+    north.teach(ana_north, ["2026-06-30"])
+    south.teach(ana_south, ["2027-02-01"])
+    _ = north.send_test(ana_north, "2026-06-30", 1)
+    _ = south.send_test(ana_south, "2027-02-01", 2)
+
+    // Bo moves from North to South without a break, and gains two levels.
+    (bo_north, bo_south) = (north.enroll("Bo Chen"), south.enroll("Bo Chen"))
+    north.teach(bo_north, ["2026-07-01"])
+    south.teach(bo_south, ["2026-09-01"])
+    _ = north.send_test(bo_north, "2026-07-01", 3)
+    _ = south.send_test(bo_south, "2026-09-01", 5)
+
+    names = ["learners", "minutes", "levels_gained", "transfers", "exits", "returns"]
+    expect figures(funder.get("/reports/2025"), "city", names) == [1, 90, 0, 0, 1, 0]
+
+    report = funder.get("/reports/2026")
+    expect figures(report, "city", names) == [2, 270, 2, 1, 1, 1]
+    expect figures(report, "sites.0", names) == [1, 90, 0, 0, 0, 0]
+    expect figures(report, "sites.1", names) == [2, 180, 2, 1, 1, 1]
+    expect report.json_at("city.hours") == "4.50" and report.text_at("last_day") == "2027-06-30"
+    expect not report.contains("Lima") and not report.contains("Chen")
+
+    expect funder.get("/learners/{ana_north.learner_id}").status() == 403
+    expect funder.get("/enrollments").status() == 403
+    expect anonymous().get("/reports/2026").status() == 401
+
+    _ = set_policy(90, 60, month: 1)
+    expect figures(funder.get("/reports/2026"), "city", names) == [2, 270, 2, 1, 2, 0]
+  })
+}
+
+test "a gain is reported in a year with no class, if an absence keeps the period going" {
+  with_server(() => {
+    north = scene.add_school("North")
+    ana = north.enroll("Ana")
+    north.teach(ana, ["2025-06-30", "2026-07-01"])
+    _ = scene.set_status(
+      north.plan_absence(ana, "2025-07-01", "2026-06-30").int_at("id"),
+      "approved",
+    )
+    _ = north.send_test(ana, "2025-06-30", 1)
+    _ = north.send_test(ana, "2026-06-30", 2)
+    expect figures(admin().get("/reports/2025"), "city", ["learners", "levels_gained"]) == [0, 1]
+  })
+}
+
+test "a year with no records has zeros, and an impossible one isn't found" {
+  with_server(() => {
+    _ = scene.add_school("North")
+    for year in [1900, 9998] {
+      expect admin().get("/reports/{year}").int_at("sites.0.learners") == 0
+    }
+
+    for year in ["1899", "9999", "soon"] { expect admin().get("/reports/{year}").status() == 404 }
+  })
+}
