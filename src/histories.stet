@@ -39,6 +39,20 @@ pub fn with_records_in(edit tx: Tx, span: Span) -> List<Int> {
     """)
 }
 
+// The ids of the learners with a class or an approved absence on this day or later. It needn't be a
+// day that a Date can hold.
+pub fn seen_since(edit tx: Tx, day: Int) -> List<Int> {
+  tx.all<Int>("""
+    select distinct link.learner_id from {access.citywide_links()} link
+    where {day} <= (
+      select max(attendance.day) - {day_zero} from {access.citywide_attendance()}
+      where attendance.enrollment_id = link.id)
+    or link.id in (
+      select absence.enrollment_id from {access.citywide_absences()}
+      where absence.status = 'approved' and {day} <= absence.last_day - {day_zero})
+    """)
+}
+
 fn load(edit tx: Tx, learner_ids: [Int]) -> List<History> {
   links = access.citywide_links().where("learner_id = any({learner_ids})")
 

@@ -11,6 +11,7 @@ import server/http
 import ./absences
 import ./access { Role }
 import ./accounts
+import ./at_risk
 import ./attendance
 import ./calendar
 import ./classes
@@ -33,6 +34,7 @@ fn add_routes(edit router: http.Router<Text>) {
   policy.add_routes(edit router)
   learners.add_routes(edit router)
   reports.add_routes(edit router)
+  at_risk.add_routes(edit router)
   router.health("/healthz", () => true)
 }
 

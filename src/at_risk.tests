@@ -1,0 +1,63 @@
+import keys
+import server/scenarios { TestClient }
+import ./scene { admin, set_policy, set_status, with_server }
+
+with scenarios
+with Keys, KeyChecks = scene.fake_keys()
+
+// Each learner's name and days left.
+fn listed(client: TestClient, query: Str = "") -> List<Text> {
+  reply = client.get("/at-risk{query}")
+  List.filled_by(Size(reply.int_at("items.size")), at => {
+    "{reply.text_at("items.{at}.enrollment.name")} {reply.int_at("items.{at}.days_left")}"
+  })
+}
+
+// Today is March 1, so a last class on February 23 leaves five silent days.
+test "a learner is listed from the warning until the exit, the most urgent first" {
+  with_server(() => {
+    north = scene.add_school("North")
+    _ = set_policy(10, 5)
+    _ = north.enroll("Never came")
+    for day in [24, 23, 19, 18] { north.teach(north.enroll("Feb{day}"), ["2027-02-{day}"]) }
+    expect listed(north.teacher) == ["Feb19 1", "Feb23 5"]
+
+    _ = set_policy(Int.max_value(), 0)
+    expect listed(north.teacher).size == 4
+  })
+}
+
+test "a learner who moved is only the concern of their new school" {
+  with_server(() => {
+    (north, south) = (scene.add_school("North"), scene.add_school("South"))
+    _ = set_policy(10, 5)
+    for (name, before, after) in [("Ana", "02-20", "02-28"), ("Bo", "02-19", "02-21")] {
+      north.teach(north.enroll(name), ["2027-{before}"])
+      south.teach(south.enroll(name), ["2027-{after}"])
+    }
+
+    expect listed(north.teacher) == [] and listed(north.teacher, "?site_id={south.id}") == []
+    expect listed(south.teacher) == ["Bo 3"] and listed(admin()) == ["Bo 3"]
+    expect listed(admin(), "?site_id={north.id}") == []
+  })
+}
+
+test "an approved absence holds a learner's place, however long ago their last class was" {
+  with_server(() => {
+    north = scene.add_school("North")
+    _ = set_policy(10, 5)
+    for (name, class, away_from, away_until) in [
+      ("Paused", "2026-01-01", "2026-01-10", "9999-12-31"),
+      ("Overdue", "2026-01-02", "2026-01-03", "2027-02-23"),
+      ("Last day", "2026-01-03", "2026-01-04", "2027-02-19"),
+      ("Away", "2026-01-04", "2026-01-05", "2027-03-31"),
+    ] {
+      learner = north.enroll(name)
+      north.teach(learner, [class])
+      _ = set_status(north.plan_absence(learner, away_from, away_until).int_at("id"), "approved")
+    }
+
+    expect listed(north.teacher) == ["Last day 1", "Overdue 5", "Paused 2"]
+    expect north.teacher.get("/at-risk").json_at("items.2.is_paused") == "true"
+  })
+}
