@@ -123,9 +123,10 @@ pub fn classes(educator: Educator) -> sql.Writable<Classes, sql.Everyone> {
 pub type Learners {}
 Learners is tables.Shared { name = "learner" }
 
-pub fn learners(_: Educator) -> sql.Writable<Learners, sql.Everyone> { Learners.rows() }
+pub fn learners() -> sql.Writable<Learners, sql.Everyone> { Learners.rows() }
 
-// The only table with learners' names. Every function that gives them out needs an Educator.
+// The only table with learners' names. Every function that gives them out needs an Educator or a
+// Coordinator.
 pub type Enrollments {}
 
 Enrollments is tables.Shared {
@@ -140,6 +141,10 @@ pub Enrollments is row_ids.Table {
 
 pub fn enrollments(educator: Educator) -> sql.Writable<Enrollments, sql.Everyone> {
   Enrollments.rows().restrict_to("site_id in (select site.id from {own_sites(educator)})")
+}
+
+pub fn enrollments_to_correct(_: Coordinator) -> sql.Writable<Enrollments, sql.Everyone> {
+  Enrollments.rows()
 }
 
 pub data Match is Row { learner_id: Int, site_id: Int }

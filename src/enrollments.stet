@@ -36,7 +36,7 @@ pub fn find(educator: Educator, edit tx: Tx, id: Int) -> Enrollment {
 
 // Two schools seldom type a name alike, so case, accents and spacing don't count.
 // Keys are stored, so they have to be made again if this or `fold` ever changes.
-fn name_key(name: Str) -> Text { unicode.words(text_search.fold(name)).join(" ") }
+pub fn name_key(name: Str) -> Text { unicode.words(text_search.fold(name)).join(" ") }
 
 data Filter is http.Query {
   site_id: Int? = none,
@@ -73,7 +73,7 @@ fn enroll(
     recognize(educator, edit tx, site_id, key, new.born_on)
   }
 
-  learner_id = known else add_learner(educator, edit tx)
+  learner_id = known else add_learner(edit tx)
   Created(row.required(tx.execute_one<Enrollment>("""
     insert into {access.enrollments(educator)} (site_id, learner_id, name, name_key, born_on)
     values ({site_id}, {learner_id}, {new.name}, {key}, {new.born_on})
@@ -102,8 +102,8 @@ fn recognize(educator: Educator, edit tx: Tx, site_id: Int, key: Str, born_on: D
   first.learner_id
 }
 
-fn add_learner(educator: Educator, edit tx: Tx) -> Int {
+pub fn add_learner(edit tx: Tx) -> Int {
   row.required(tx.execute_one<Int>("""
-    insert into {access.learners(educator)} (created_at) values (now()) returning id
+    insert into {access.learners()} (created_at) values (now()) returning id
     """))
 }

@@ -15,6 +15,7 @@ import ./at_risk
 import ./attendance
 import ./calendar
 import ./classes
+import ./corrections
 import ./database
 import ./enrollments
 import ./learners
@@ -35,6 +36,7 @@ fn add_routes(edit router: http.Router<Text>) {
   learners.add_routes(edit router)
   reports.add_routes(edit router)
   at_risk.add_routes(edit router)
+  corrections.add_routes(edit router)
   router.health("/healthz", () => true)
 }
 

@@ -1,0 +1,52 @@
+// A coordinator mends what matching by name got wrong. Attendance, tests and absences stay with
+// their enrollment, so a join or a split loses nothing, and each undoes the other.
+import error
+import json { Json }
+import server/db { Tx }
+import server/http
+import server/verbs { Verbs }
+import ./access { Coordinator }
+import ./calendar { RecentDate }
+import ./enrollments { Enrollment }
+import ./fields { Name }
+
+pub fn add_routes(edit router: http.Router<Text>) {
+  router.change("PUT /enrollments/:id", correct_details)
+  router.change("POST /enrollments/:id/join", join)
+  router.change("POST /enrollments/:id/split", split)
+}
+
+data Details is Json { name: Name, born_on: RecentDate }
+
+// The enrollment stays with the same learner.
+fn correct_details(coordinator: Coordinator, edit tx: Tx, id: Int, new: Details) -> Enrollment {
+  calendar.refuse_future(new.born_on)
+  error.found(tx.execute_one<Enrollment>("""
+    update {access.enrollments_to_correct(coordinator)}
+    set name = {new.name}, name_key = {enrollments.name_key(new.name)}, born_on = {new.born_on}
+    where id = {id} returning *
+    """))
+}
+
+data Target is Json { learner_id: Int }
+
+fn join(coordinator: Coordinator, edit tx: Tx, id: Int, target: Target) -> Enrollment {
+  rows = access.enrollments_to_correct(coordinator)
+  if tx.one<Int>("select id from {rows} where learner_id = {target.learner_id} limit 1") is none {
+    fail error.bad_request("No enrollment has that learner_id.", code: "unknown_learner")
+  }
+
+  move_to(coordinator, edit tx, id, target.learner_id)
+}
+
+fn split(coordinator: Coordinator, edit tx: Tx, id: Int) -> Enrollment {
+  learner_id = enrollments.add_learner(edit tx)
+  move_to(coordinator, edit tx, id, learner_id)
+}
+
+fn move_to(coordinator: Coordinator, edit tx: Tx, id: Int, learner_id: Int) -> Enrollment {
+  error.found(tx.execute_one<Enrollment>("""
+    update {access.enrollments_to_correct(coordinator)} set learner_id = {learner_id}
+    where id = {id} returning *
+    """))
+}

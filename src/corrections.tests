@@ -1,0 +1,59 @@
+import json
+import keys
+import server/scenarios { Reply }
+import ./scene { Enrolled, admin, with_server }
+
+with scenarios
+with Keys, KeyChecks = scene.fake_keys()
+
+fn send_join(enrolled: Enrolled, learner_id: Int) -> Reply {
+  admin()
+    .post("/enrollments/{enrolled.id}/join", json.object().put("learner_id", learner_id).finish())
+}
+
+fn city(figure: Str) -> Int { admin().get("/reports/2026").int_at("city.{figure}") }
+
+test "joining a misspelled record turns a false exit into a transfer, and a split undoes that" {
+  with_server(() => {
+    (north, south) = (scene.add_school("North"), scene.add_school("South"))
+    (ana, misspelled) = (north.enroll("Ana Lima"), south.enroll("Anna Lima"))
+    north.teach(ana, ["2026-11-01"])
+    south.teach(misspelled, ["2027-01-15"])
+    expect ["learners", "exits", "transfers"].map(name => city(name)) == [2, 1, 0]
+
+    expect send_join(misspelled, ana.learner_id).int_at("learner_id") == ana.learner_id
+    expect ["learners", "exits", "transfers"].map(name => city(name)) == [1, 0, 1]
+    expect admin().get("/learners/{misspelled.learner_id}").status() == 404
+    expect send_join(ana, misspelled.learner_id).text_at("code") == "unknown_learner"
+
+    expect south.teacher.post("/enrollments/{misspelled.id}/split", "").status() == 403
+    expect admin().post("/enrollments/{misspelled.id}/split", "").status() == 200
+    expect ["learners", "exits", "transfers"].map(name => city(name)) == [2, 1, 0]
+  })
+}
+
+test "someone who was in a register twice gets its hours once, and those of another class too" {
+  with_server(() => {
+    north = scene.add_school("North")
+    (ana, twin) = (north.enroll("Ana Lima"), north.enroll("Anna Lima"))
+    _ = north.send_register("2027-02-01", [ana.id, twin.id], 60)
+    _ = send_join(twin, ana.learner_id)
+    expect city("minutes") == 60
+
+    class_id = north.teacher.post("/sites/{north.id}/classes", scene.named("Morning")).int_at("id")
+    _ = scene.School { ..north, class_id }.send_register("2027-02-01", [ana.id], 60)
+    expect city("minutes") == 120 and city("learners") == 1
+  })
+}
+
+test "a corrected name is the one that the next school matches" {
+  with_server(() => {
+    (north, south) = (scene.add_school("North"), scene.add_school("South"))
+    ana = north.enroll("Anna Lima")
+    details = `{"name":"Ana Lima","born_on":"1990-05-17"}`
+    expect north.teacher.put("/enrollments/{ana.id}", details).status() == 403
+    expect admin().put("/enrollments/99", details).status() == 404
+    expect admin().put("/enrollments/{ana.id}", details).text_at("name") == "Ana Lima"
+    expect south.enroll("Ana Lima").learner_id == ana.learner_id
+  })
+}
