@@ -100,5 +100,13 @@ pub Migrations is db.Schema {
         insert into policy (exit_after_days, warn_after_days, year_starts_in_month) values (90, 60, 7)
         """,
     ),
+    // A learner's rows are scattered over the table, so a report reads them from the index alone.
+    db.step(
+      "cover_attendance_by_enrollment",
+      """
+        drop index attendance_by_enrollment;
+        create index attendance_by_enrollment on attendance (enrollment_id, day) include (class_id, minutes)
+        """,
+    ),
   ]
 }

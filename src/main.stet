@@ -34,9 +34,14 @@ fn add_routes(edit router: http.Router<Text>) {
   absences.add_routes(edit router)
   policy.add_routes(edit router)
   learners.add_routes(edit router)
-  reports.add_routes(edit router)
-  at_risk.add_routes(edit router)
   corrections.add_routes(edit router)
+
+  // These go through a whole city's attendance, which can take more than a usual request's limits.
+  router.with(http.Options { time_limit: 5m }, group => {
+    reports.add_routes(edit group)
+    at_risk.add_routes(edit group)
+  })
+
   router.health("/healthz", () => true)
 }
 
