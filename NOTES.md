@@ -15,3 +15,32 @@
 5. Each learner counts once in a year's citywide total.
 6. Funders see no names.
 7. A teacher reaches only the learners of their own schools.
+
+## Other rules
+**Joining records**
+- An enrollment joins the learner who has the same name and date of birth at another site. Case, accents and spacing don't count, but spelling and the order of names do.
+- It's refused with 409 if that site already has the name and date, or if several learners do. `is_namesake` then makes a new learner, whom a coordinator can join to another.
+- Correcting a name or a date of birth doesn't join or split anything.
+- A learner who is in one register under two enrollments gets the longer of the two times, and not both.
+- A teacher who enrolls a learner sees their periods, tests and the dates of approved absences from every site. They don't see other sites' enrollments, or the reasons for absences there.
+
+**Silence**
+- Silent days are calendar days, including weekends and holidays. Neither the day of a class nor today is one. So with a limit of 90, a class on the 90th day after the last continues the period, and one on the 91st is a return.
+- Enrolling or taking a test doesn't start a period or break a silence.
+- An approved absence counts at every site, and covers all of its days even if the learner comes back early. One that begins after the limit was reached doesn't undo the exit.
+- Only a pending absence can be withdrawn. A coordinator can make one pending again.
+- Attendance, tests and births can't be in the future, and no date can be before 1900. A class gives a learner 1 to 1,440 minutes.
+
+**A year's figures**
+- `learners` are those who attended a class in the year. A learner counts at each site that they attended, so the sites can add up to more than the city.
+- An exit belongs to the year and site of the last class, so a year's exits can still rise after it ends.
+- A return is the first class of any period but the learner's first, and belongs to that class's year and site.
+- A transfer is a first class at a site, on a later day than the period's first. Taking on a second school counts, and going back to one within the same period doesn't.
+- A gain is a test that beats the period's best earlier one, and belongs to the later test's year and site. The earlier test may be in another year. Of a day's tests, only the best counts.
+- A test after the last class of an open period counts once the learner attends again.
+- If a day has several sites, a return or a tied test goes to the one with the lowest id, and an exit or a warning to the highest.
+- Hours are the total minutes, rounded once to a hundredth of an hour.
+
+**Close to dropping out**
+- A learner is listed at the site of their last class, with the fewest days left first. Someone who has never attended isn't listed.
+- Someone who passed the warning before an approved absence began stays listed during it, at the end, with `is_paused`.
