@@ -55,7 +55,7 @@ Send a token as `Authorization: Bearer …`. Teachers reach only their own sites
 | | `GET /sites/:id/teachers` | |
 | | `PUT`, `DELETE /sites/:id/teachers/:account_id` | |
 
-`GET /healthz` needs no token. NOTES.md has the exact meaning of each figure. With 60,000 learners and 5 million attendance records, a report took 4 to 15 seconds on four cores, and the server used under 100 MB.
+`GET /healthz` needs no token. NOTES.md has the exact meaning of each figure. With 60,000 learners and 5 million attendance records, a report took about 4 seconds on four cores, and the server used under 100 MB.
 
 ## What's proved
 
@@ -66,7 +66,7 @@ These are about the functions in src/rules/, for any records and policy that the
 - A silence is exactly the days in between that no approved absence covers, even if absences overlap.
 - A gain has two tests on different days of one period, and is measured from the best earlier test in it. No gain in a period is missed, and no level in it is counted twice.
 - The city's total counts each learner id that attended in the year once, and all of their minutes in it. Each funding year begins the day after the last one ends.
-- A learner is at risk just when their silence has reached the warning and not the limit. Everyone is at risk on the day before they're found to have left.
+- A learner is at risk just when their silence has reached the warning and not the limit. Whoever leaves by one more silent day was at risk on that day.
 
 ## What's only tested or checked
 

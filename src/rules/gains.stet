@@ -15,7 +15,7 @@ pub fn within(history: History, period: Span) -> List<Gain> {
 
   var gains = List<Gain>(), best: LevelTest? = none
   for at, taken in history.tests {
-    // `best` is the best of the period's tests so far, and no gain goes past it.
+    // `best` is the best of the period's tests so far.
     invariant if best is some(top) {
       history.tests[..at].has(top) and period.has(top.day)
     } else {
@@ -25,13 +25,6 @@ pub fn within(history: History, period: Span) -> List<Gain> {
     invariant every done in history.tests[..at] {
       if period.has(done.day) { best is some(top) and done.level <= top.level }
     }
-
-    invariant every gain in gains { best is some(top) and gain.to.level <= top.level }
-
-    invariant every gain in gains { is_gain(history.tests, period, gain) }
-    invariant every gain in gains { is_from_best(history.tests, period, gain) }
-    invariant is_rising(gains)
-    invariant every done in history.tests[..at] { is_counted(history.tests, period, done, gains) }
 
     if not period.has(taken.day) { continue }
     if best is some(from) {

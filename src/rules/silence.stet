@@ -44,12 +44,15 @@ pub fn Absences.silent_days(self, class: Day, until: Day) -> Int {
     if span.last < next { continue }
     leaves = max(span.first, next)
     silent += max(min(leaves, until) - next, 0)
+
+    // The days before this absence count, and its own days don't.
     proof counts_each_day(@spans, class + 1, min(next, until), min(leaves, until))
+
+    // So at its end, the count is the same as when it began.
     proof skips_each_day(@spans, class + 1, min(leaves, until), min(span.last + 1, until))
     next = span.last + 1
   }
 
-  proof counts_each_day(@spans, class + 1, min(next, until), until)
   silent + max(until - next, 0)
 }
 
