@@ -1,6 +1,6 @@
 import keys
 import tasks
-import server/scenarios { Reply }
+import server/scenarios { Reply, TestClient }
 import ./scene { School, admin, with_server }
 
 with scenarios
@@ -24,6 +24,46 @@ test "the same name and date of birth at another site is the same learner" {
     expect send(south, "José Núñez", "1990-05-18").int_at("learner_id") != id
     expect send(south, "José Núñez Paz").int_at("learner_id") != id
     expect send(north, "Jose Nunez").text_at("code") == "already_enrolled"
+  })
+}
+
+test "spaces, hyphens, apostrophes and full stops don't make a second learner" {
+  with_server(() => {
+    (north, south) = (scene.add_school("North"), scene.add_school("South"))
+    pairs = [
+      ("Xiao Ming Li", "XIAOMING LI"),
+      ("Ana Lima-Souza", "Ana Lima Souza"),
+      ("Awa N’Diaye", "Awa Ndiaye"),
+      ("Luis Paz Jr.", "Luis Paz Jr"),
+      ("王 小明", "王小明"),
+    ]
+    for (first, second) in pairs {
+      expect north.enroll(first).learner_id == south.enroll(second).learner_id
+    }
+  })
+}
+
+test "spelling, the order of names and the date of birth tell learners apart" {
+  with_server(() => {
+    (north, south) = (scene.add_school("North"), scene.add_school("South"))
+    for (first, second) in [("Ana Lima", "Lima Ana"), ("Bo Chen", "Bo Cheng"), ("राम", "रमा")] {
+      expect north.enroll(first).learner_id != south.enroll(second).learner_id
+    }
+
+    id = north.enroll("Ana De La Cruz").learner_id
+    expect send(south, "Ana Delacruz", "1990-05-18").int_at("learner_id") != id
+  })
+}
+
+test "a site that has a name refuses it with other spacing, unless it's a namesake's" {
+  with_server(() => {
+    north = scene.add_school("North")
+    id = north.enroll("Ana De La Cruz").learner_id
+    again = send(north, "Ana DeLa Cruz")
+    expect again.status() == 409 and again.text_at("code") == "already_enrolled"
+
+    namesake = send(north, "Ana DeLa Cruz", is_namesake: true)
+    expect namesake.status() == 201 and namesake.int_at("learner_id") != id
   })
 }
 
@@ -57,6 +97,22 @@ test "a teacher finds only their own site's enrollments" {
     expect admin().get("/enrollments?born_on=1980-01-01").text_at("items.0.name") == "Ana Limón"
     expect admin().get("/enrollments?learner_id=2").text_at("items.0.name") == "Bo Chen"
     expect send(School { ..north, id: south.id }, "Cy Diaz").status() == 404
+  })
+}
+
+fn search(client: TestClient, part: Str) -> List<Text> {
+  found = client.get("/enrollments?name={part.percent_encode()}")
+  List.filled_by(found.int_at("items.size"), i => found.text_at("items.{i}.name"))
+}
+
+test "a search finds a name however it's spaced, and shows it as it was typed" {
+  with_server(() => {
+    (north, south) = (scene.add_school("North"), scene.add_school("South"))
+    _ = (north.enroll("Ana De La Cruz"), south.enroll("Ana Delacruz"))
+    for part in ["delacruz", "de la cruz"] {
+      expect search(admin(), part) == ["Ana De La Cruz", "Ana Delacruz"]
+      expect search(north.teacher, part) == ["Ana De La Cruz"]
+    }
   })
 }
 

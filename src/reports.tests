@@ -47,6 +47,25 @@ test "a funder gets each year's hours, gains and returns, with no names" {
   })
 }
 
+test "a learner whose next school spaces her name differently has transferred" {
+  with_server(() => {
+    (north, south) = (scene.add_school("North"), scene.add_school("South"))
+    _ = scene.add_school("East")
+    (ana_north, ana_south) = (north.enroll("Ana De La Cruz"), south.enroll("Ana Delacruz"))
+    _ = north.send_register("2025-09-08", [ana_north.id], 120)
+    _ = south.send_register("2025-10-06", [ana_south.id], 120)
+    _ = north.send_test(ana_north, "2025-09-08", 2)
+    _ = south.send_test(ana_south, "2025-10-06", 3)
+
+    report = admin().get("/reports/2025")
+    names = ["learners", "transfers", "levels_gained", "exits", "returns"]
+    expect figures(report, "city", names) == [1, 1, 1, 1, 0]
+    expect report.json_at("city.hours") == "4.00"
+    expect report.int_at("sites.0.exits") == 0 and report.int_at("sites.1.exits") == 1
+    expect ana_north.learner_id == ana_south.learner_id
+  })
+}
+
 test "a gain is reported in a year with no class, if an absence keeps the period going" {
   with_server(() => {
     north = scene.add_school("North")
