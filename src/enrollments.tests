@@ -77,6 +77,19 @@ test "namesakes are kept apart, and the service doesn't guess between them" {
   })
 }
 
+test "names that the first release saved are matched, and its learners stay apart" {
+  saved: List<(Int, Text)> = [(1, "Ana De La Cruz"), (2, "Ana Delacruz"), (1, "Xiao Ming Li")]
+  scene.with_first_release_data(saved, () => {
+    listed = admin().get("/enrollments")
+    expect [0, 1, 2].map(i => listed.int_at("items.{i}.learner_id")) == [1, 2, 3]
+
+    east = scene.add_school("East")
+    ana = send(east, "Ana de la Cruz")
+    expect ana.status() == 409 and ana.text_at("code") == "several_matches"
+    expect send(east, "Xiaoming Li").int_at("learner_id") == 3
+  })
+}
+
 test "when several sites enroll one person at once, there's one learner" {
   with_server(() => {
     schools = ["North", "South", "East"].map(name => scene.add_school(name))

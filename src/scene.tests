@@ -2,6 +2,9 @@
 // starts on 2027-03-01.
 import json
 import keys { FakeKeys }
+import sql { Sql }
+import text_search
+import unicode
 import server/db { Schema }
 import server/scenarios { Reply, TestClient, as_user }
 import server/test_db
@@ -16,6 +19,22 @@ pub fn fake_keys() -> FakeKeys {
 }
 
 pub fn with_server(scene: fn()) { test_db.run(main.main, database.Migrations.steps, scene) }
+
+// Starts the server on a database that the first release wrote, whose keys kept a name's spaces and
+// punctuation. It has sites 1 to 3, and a learner of their own for each site and name in `saved`.
+pub fn with_first_release_data(saved: [(Int, Text)], scene: fn()) {
+  var inserts: List<Sql> = ["insert into site (name) values ('North'), ('South'), ('West')"]
+  for (site_id, name) in saved {
+    key = unicode.words(text_search.fold(name)).join(" ")
+    inserts.push("""
+      with added as (insert into learner (created_at) values (now()) returning id)
+      insert into enrollment (site_id, learner_id, name, name_key, born_on)
+      select {site_id}, id, {name}, {key}, '1990-05-17' from added
+      """)
+  }
+
+  test_db.run(main.main, database.Migrations.steps[..11], inserts: inserts, scene)
+}
 
 pub fn with_token(name: Str, token: Str) -> TestClient {
   as_user(name).with_header("authorization", "Bearer {token}")

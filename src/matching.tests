@@ -1,0 +1,143 @@
+// Makes up people, and has schools type their names in any way. The tests know who each name is
+// meant to be, so they need no rule of their own for comparing names.
+import json
+import keys
+import random
+import server/scenarios { Reply }
+import ./enrollments
+import ./scene { admin }
+
+// The ways to type each letter. The last two are a consonant and a vowel sign in Hindi.
+table Letter | forms: List<Text> {
+  a          | ["a", "A", "á", "Ã", "a\u{301}"]
+  n          | ["n", "N", "ñ", "N\u{303}"]
+  d          | ["д", "Д"]
+  wang       | ["王"]
+  ra         | ["र"]
+  aa         | ["ा"]
+}
+
+const spaces: Str = " \t\u{a0}\u{2003}\u{3000}\u{200b}\u{200c}\u{2060}\u{feff}፡"
+const hyphens: Str = "-\u{ad}‐‑–—―－﹣゠֊־"
+const apostrophes: Str = "'’‘ʼʻ＇`´‛ʹʽʾʿꞋꞌ՚׳"
+const full_stops: Str = ".．․﹒。｡։۔।።"
+
+// Types the letters in any of their forms, with anything that doesn't count around them.
+fn typed(letters: [Letter], seed: Int) -> Text {
+  var rng = random.new(seed), name = ""
+  for at in 0..=letters.size {
+    for _ in 0..rng.below(3) {
+      marks = [spaces, hyphens, apostrophes, full_stops][rng.below(4)].char_list()
+      name.push_char(marks[rng.below(marks.size)])
+    }
+
+    if letters.get(at) is some(letter) { name.add(letter.forms[rng.below(letter.forms.size)]) }
+  }
+
+  name
+}
+
+test "two names are the same just when their letters are" (
+  first: List<Letter>,
+  second: List<Letter>,
+  seeds: (Int, Int),
+) {
+  key = enrollments.name_key(typed(first, seeds.0))
+  for other in [first, second, first.reversed(), first + second] {
+    expect (enrollments.name_key(typed(other, seeds.1)) == key) == (other == first)
+  }
+}
+
+// ## The server, against a plain list
+
+// Few enough that they meet often. One's name is part of the others'.
+table Person | letters: List<Letter> {
+  ana        | [:a, :n, :a]
+  anna       | [:a, :n, :n, :a]
+  na         | [:n, :a]
+}
+
+type Site = Int where 1 <= it <= 3
+data Typing { person: Person, site: Site, seed: Int }
+type Typings = List<Typing> where it.size <= 6
+
+fn Typing.name(self) -> Text { typed(@person.letters, @seed) }
+
+type Step = enroll(Typing) | enroll_namesake(Typing) | correct_first(Typing)
+type Steps = List<Step> where it.size <= 8
+
+// An enrollment, as it should be.
+data Entry { person: Person, site: Int, name: Text, learner_id: Int }
+
+fn details(name: Str) -> json.Writer {
+  json.object().put("name", name).put("born_on", "1990-05-17")
+}
+
+fn enroll(edit entries: List<Entry>, typing: Typing, is_namesake: Bool) {
+  body = details(typing.name()).put("is_namesake", is_namesake).finish()
+  reply = admin().post("/sites/{typing.site}/enrollments", body)
+  known = entries.filter(entry => entry.person == typing.person and not is_namesake)
+  if known.any(entry => entry.site == typing.site) {
+    expect reply.status() == 409 and reply.text_at("code") == "already_enrolled"
+  } else if Set.of(known.map(entry => entry.learner_id)).size > 1 {
+    expect reply.status() == 409 and reply.text_at("code") == "several_matches"
+  } else {
+    learner_id = reply.int_at("learner_id")
+    expect entries.all(entry => entry.learner_id != learner_id) == known.is_empty()
+    expect known.all(entry => entry.learner_id == learner_id)
+    entries.push(Entry {
+      person: typing.person,
+      site: typing.site,
+      name: typing.name(),
+      learner_id,
+    })
+  }
+}
+
+fn expect_listed(reply: Reply, entries: [Entry]) {
+  expect reply.int_at("items.size") == entries.size
+  for i, entry in entries {
+    expect reply.text_at("items.{i}.name") == entry.name
+    expect reply.int_at("items.{i}.learner_id") == entry.learner_id
+  }
+}
+
+fn Person.has_part(self, part: [Letter]) -> Bool {
+  any at in 0..@letters.size { @letters[at..].first_items(part.size) == part }
+}
+
+test "a name is matched and found however it's typed, whenever it was saved" (
+  saved: Typings,
+  steps: Steps,
+  seed: Int,
+) with scenarios, Keys, KeyChecks = scene.fake_keys() {
+  var entries = List<Entry>()
+  for i, typing in saved {
+    entries.push(Entry {
+      person: typing.person,
+      site: typing.site,
+      name: typing.name(),
+      learner_id: i + 1,
+    })
+  }
+
+  scene.with_first_release_data(entries.map(entry => (entry.site, entry.name)), () => {
+    for step in steps {
+      match step {
+        :enroll(typing) => enroll(edit entries, typing, false)
+        :enroll_namesake(typing) => enroll(edit entries, typing, true)
+        :correct_first(typing) => if not entries.is_empty() {
+          expect admin().put("/enrollments/1", details(typing.name()).finish()).status() == 200
+          entries[0].person = typing.person
+          entries[0].name = typing.name()
+        }
+      }
+    }
+
+    expect_listed(admin().get("/enrollments"), entries)
+    for person in Person.all {
+      found = admin().get("/enrollments?name={typed(person.letters, seed).percent_encode()}")
+      expect_listed(found, entries.filter(entry => entry.person.has_part(person.letters)))
+    }
+  })
+}
