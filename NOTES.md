@@ -15,10 +15,12 @@
 5. Each learner counts once in a year's citywide total.
 6. Funders see no names.
 7. A teacher reaches only the learners of their own schools.
+8. Two names that differ only in case, accents, spaces, hyphens, apostrophes or full stops are the same name, whenever each was saved.
+9. No saved enrollment moves to another learner unless a coordinator joins or splits it.
 
 ## Other rules
 **Joining records**
-- An enrollment joins the learner who has the same name and date of birth at another site. Case, accents and spacing don't count, but spelling and the order of names do.
+- An enrollment joins the learner who has the same name and date of birth at another site. README.md says how names are compared.
 - It's refused with 409 if that site already has the name and date, or if several learners do. `is_namesake` then makes a new learner, whom a coordinator can join to another.
 - Correcting a name or a date of birth doesn't join or split anything.
 - A learner who is in one register under two enrollments gets the longer of the two times, and not both.

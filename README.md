@@ -11,6 +11,8 @@ Postgres 14 or later has to be installed.
 
 That builds it and serves http://127.0.0.1:8080 on a development database. `stet release` builds it for production, where DATABASE_URL names the database. HOST and PORT say where it listens, and HOSTS lists its public names. TIME_ZONE says when the city's day ends, and is UTC if it isn't set.
 
+It brings an older database up to date as it starts. Stop any older copies first: they can't enroll most names after that, and won't start again.
+
 ADMIN_TOKEN signs in as a coordinator. Here a learner stops at one school and returns at another:
 
 ```sh
@@ -57,6 +59,17 @@ Send a token as `Authorization: Bearer …`. Teachers reach only their own sites
 
 `GET /healthz` needs no token. NOTES.md has the exact meaning of each figure. With 60,000 learners and 5 million attendance records, a report took about 4 seconds on four cores, and the server used under 100 MB.
 
+## How names are compared
+
+Learners' names are compared without their spaces, hyphens, apostrophes and full stops, wherever those stand, and without case or accents. So "Ana De La Cruz" is "Ana Delacruz", and "Awa N’Diaye" is "AWA NDIAYE". That one rule serves for joining at enrollment, for both of its 409 refusals and for searching by part of a name, whenever the name was saved. Names are shown as they were typed.
+
+The rule has limits, and a coordinator mends what it gets wrong:
+
+- Spelling, the order of names and the date of birth count, and so does other punctuation, such as a comma. "Ana Lima" is neither "Anna Lima" nor "Lima Ana", until the records are joined.
+- Two people with one date of birth whose names compare alike, such as "Li Na" and "Lina", are taken for one, unless the second is enrolled with `is_namesake` or split off later.
+- Accents are ignored in the Latin, Greek and Cyrillic alphabets, though й isn't и, and so are the optional vowel marks of Arabic and Hebrew. Other scripts' marks, such as Hindi's vowel signs, are spelling. So are a few rare capitals, such as Ɫ, and the hyphens and stops of rare scripts.
+- Enrollments that were saved as separate learners stay so until they're joined, even if their names compare alike.
+
 ## What's proved
 
 These are about the functions in src/rules/, for any records and policy that they're given.
@@ -72,5 +85,6 @@ These are about the functions in src/rules/, for any records and policy that the
 
 - Deciding which records are one person, loading them from Postgres (including which absences are approved, and which learners to look at), and writing the replies are only tested.
 - So are the counts of exits, returns, transfers and gains in a report, and each site's figures. They're compared with a day-by-day model, and test/city.py compares the built program's citywide figures with another.
+- The rule for names is tested on made-up names that are typed in many ways, some of them saved by the first release. The same test checks that enrolling, correcting and upgrading move no enrollment to another learner.
 - That funders see no names, and teachers only their own learners, is tested by trying every route. The reports' queries also read learners through a view that has no names.
 - That no learner is added to a report twice is checked on every call.

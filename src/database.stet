@@ -1,8 +1,18 @@
 // The tables. They hold only what people record, and nothing that's derived from it.
+import sql { Sql }
 import server/db
 import server/idempotency_sql
 
 pub type Migrations {}
+
+// The spaces, hyphens, apostrophes and full stops that the first release kept in a name's key. This
+// is part of the steps that use it, so never edit it.
+const name_marks: Sql = """
+  U&' \\200b\\200c\\2060\\feff\\1361'
+    || U&'-\\2015\\fe63\\30a0\\058a\\05be'
+    || U&'\\0027\\0060\\00b4\\201b\\02b9\\02bd\\02be\\02bf\\a78b\\a78c\\055a\\05f3'
+    || U&'.\\2024\\fe52\\3002\\ff61\\0589\\06d4\\0964\\1362'
+  """
 
 // At startup the server runs any of these that it hasn't run before. To change a table, add a step
 // at the end, and never edit one that has run.
@@ -106,6 +116,22 @@ pub Migrations is db.Schema {
       """
         drop index attendance_by_enrollment;
         create index attendance_by_enrollment on attendance (enrollment_id, day) include (class_id, minutes)
+        """,
+    ),
+    // An older build would miss the new keys, and make a second learner. So one can't start, and
+    // one that's still serving can't save a key of the old kind.
+    db.step(
+      "refuse_marks_in_name_key",
+      """
+        alter table enrollment add constraint name_key_has_no_marks
+        check (name_key = translate(name_key, {name_marks}, '')) not valid
+        """,
+    ).block_rollback(),
+    db.step(
+      "drop_marks_from_name_key",
+      """
+        update enrollment set name_key = translate(name_key, {name_marks}, '')
+        where name_key <> translate(name_key, {name_marks}, '')
         """,
     ),
   ]

@@ -5,7 +5,6 @@ import json { Json }
 import sql { Row }
 import text_search
 import time { Date }
-import unicode
 import server/db { Page, Tx }
 import server/http { Created }
 import server/row
@@ -34,9 +33,25 @@ pub fn find(educator: Educator, edit tx: Tx, id: Int) -> Enrollment {
   error.found(tx.find<Enrollment>(access.enrollments(educator), id))
 }
 
-// Two schools seldom type a name alike, so case, accents and spacing don't count.
-// Keys are stored, so they have to be made again if this or `fold` ever changes.
-pub fn name_key(name: Str) -> Text { unicode.words(text_search.fold(name)).join(" ") }
+// What doesn't count in a name, besides whitespace. `fold` has already turned the commonest
+// variants, such as a curly apostrophe or an en dash, into the plain ones.
+const ignored_marks: List<Char> = [
+  "\u{200b}\u{200c}\u{2060}\u{feff}\u{1361}",  // spaces of no width, and Ethiopic's
+  "-\u{2015}\u{fe63}\u{30a0}\u{58a}\u{5be}",  // hyphens
+  "'`\u{b4}\u{201b}\u{2b9}\u{2bd}\u{2be}\u{2bf}\u{a78b}\u{a78c}\u{55a}\u{5f3}",  // apostrophes
+  ".\u{2024}\u{fe52}\u{3002}\u{ff61}\u{589}\u{6d4}\u{964}\u{1362}",  // full stops
+].join("").char_list()
+
+// Two schools seldom type a name alike, so case, accents, spaces, hyphens, apostrophes and full
+// stops don't count. Keys are stored, so they have to be made again if this or `fold` ever changes.
+pub fn name_key(name: Str) -> Text {
+  var key = ""
+  for c in text_search.fold(name).chars {
+    if not c.is_space() and not ignored_marks.has(c) { key.push_char(c) }
+  }
+
+  key
+}
 
 data Filter is http.Query {
   site_id: Int? = none,

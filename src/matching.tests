@@ -3,7 +3,9 @@
 import json
 import keys
 import random
+import server/db
 import server/scenarios { Reply }
+import server/test_db
 import ./enrollments
 import ./scene { admin }
 
@@ -46,6 +48,34 @@ test "two names are the same just when their letters are" (
   for other in [first, second, first.reversed(), first + second] {
     expect (enrollments.name_key(typed(other, seeds.1)) == key) == (other == first)
   }
+}
+
+// The migration has its own list of what doesn't count, so try it on every character up to U+FFFF.
+test "a key that the first release saved becomes the one that's made today"
+    with scenarios, Keys, KeyChecks = scene.fake_keys() {
+  var chars = List<Text>()
+  for code in 1..=0xffff {
+    if Char.of(u32(code)) is some(c) { chars.push("{c}") }
+  }
+
+  names = chars.chunks(200).map(chunk => chunk.join(""))
+
+  scene.with_first_release_data(names.map(name => (1, name)), () => {
+    rows = test_db.rows("select name, name_key from enrollment order by id")
+    for i, name in names {
+      expect rows[i] == [some(name), some(enrollments.name_key(name))]
+    }
+  })
+}
+
+test "a copy of the first release that's still serving can't save its kind of key"
+    with scenarios, Keys, KeyChecks = scene.fake_keys() {
+  scene.with_first_release_data([(1, "Ana Lima")], () => {
+    with db.Pool = db.new_pool(), db.Db = test_db.of_scene() {
+      expect db.execute("update enrollment set name_key = 'analima'") succeeds
+      expect db.execute("update enrollment set name_key = 'ana lima'") fails _
+    }
+  })
 }
 
 // ## The server, against a plain list
