@@ -22,6 +22,7 @@
 **Joining records**
 - An enrollment joins the learner who has the same name and date of birth at another site. README.md says how names are compared.
 - It's refused with 409 if that site already has the name and date, or if several learners do. `is_namesake` then makes a new learner, whom a coordinator can join to another.
+- A search with a blank `?name=` filters nothing, like any other blank filter.
 - Correcting a name or a date of birth doesn't join or split anything.
 - A learner who is in one register under two enrollments gets the longer of the two times, and not both.
 - A teacher who enrolls a learner sees their periods, tests and the dates of approved absences from every site. They don't see other sites' enrollments, or the reasons for absences there.

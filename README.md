@@ -61,7 +61,7 @@ Send a token as `Authorization: Bearer …`. Teachers reach only their own sites
 
 ## How names are compared
 
-Learners' names are compared without their spaces, hyphens, apostrophes and full stops, wherever those stand, and without case or accents. So "Ana De La Cruz" is "Ana Delacruz", and "Awa N’Diaye" is "AWA NDIAYE". That one rule serves for joining at enrollment, for both of its 409 refusals and for searching by part of a name, whenever the name was saved. Names are shown as they were typed.
+Learners' names are compared without their spaces, hyphens, apostrophes and full stops, wherever those stand, and without case or accents. So "Ana De La Cruz" is "Ana Delacruz", and "Awa N’Diaye" is "AWA NDIAYE". That one rule serves for joining at enrollment, for both of its 409 refusals and for searching by part of a name, whenever the name was saved. Names are shown as they were typed. A learner's name, or a name that's searched for, gets 400 if it has nothing left to compare.
 
 The rule has limits, and a coordinator mends what it gets wrong:
 

@@ -7,8 +7,7 @@ import server/http
 import server/verbs { Verbs }
 import ./access { Coordinator }
 import ./calendar { RecentDate }
-import ./enrollments { Enrollment }
-import ./fields { Name }
+import ./enrollments { Enrollment, LearnerName }
 
 pub fn add_routes(edit router: http.Router<Text>) {
   router.change("PUT /enrollments/:id", correct_details)
@@ -16,7 +15,7 @@ pub fn add_routes(edit router: http.Router<Text>) {
   router.change("POST /enrollments/:id/split", split)
 }
 
-data Details is Json { name: Name, born_on: RecentDate }
+data Details is Json { name: LearnerName, born_on: RecentDate }
 
 // The enrollment stays with the same learner.
 fn correct_details(coordinator: Coordinator, edit tx: Tx, id: Int, new: Details) -> Enrollment {

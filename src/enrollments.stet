@@ -53,10 +53,15 @@ pub fn name_key(name: Str) -> Text {
   key
 }
 
+// An empty key would match every other such name, and a search for it would find everyone.
+pub type LearnerName = Name
+  where not name_key(it).is_empty(),
+    "must have more than spaces, hyphens, apostrophes and full stops"
+
 data Filter is http.Query {
   site_id: Int? = none,
   learner_id: Int? = none,
-  name: Name? = none,
+  name: LearnerName? = none,
   born_on: RecentDate? = none,
 }
 
@@ -70,7 +75,7 @@ fn list_enrollments(educator: Educator, filter: Filter, paging: Paging) -> Page<
 }
 
 // `is_namesake` says that this isn't the person who already has this name and date of birth.
-data NewEnrollment is Json { name: Name, born_on: RecentDate, is_namesake: Bool = false }
+data NewEnrollment is Json { name: LearnerName, born_on: RecentDate, is_namesake: Bool = false }
 
 fn enroll(
   educator: Educator,

@@ -139,3 +139,31 @@ test "an impossible name or date of birth is refused" {
     for name in ["", "Ana\0"] { expect send(north, name).status() == 400 }
   })
 }
+
+test "a learner's name with nothing left to compare is refused, and changes nothing" {
+  with_server(() => {
+    north = scene.add_school("North")
+    ana = north.enroll("Ana Lima")
+    before = admin().get("/enrollments").body
+    for name in ["- .", "-", "’", "\u{301}", "\u{200b}"] {
+      expect send(north, name).status() == 400
+      expect send(north, name, is_namesake: true).status() == 400
+      details = json.object().put("name", name).put("born_on", "1980-01-01").finish()
+      expect admin().put("/enrollments/{ana.id}", details).status() == 400
+      expect admin().get("/enrollments?name={name.percent_encode()}").status() == 400
+    }
+
+    expect admin().get("/enrollments").body == before
+    expect search(admin(), "") == ["Ana Lima"]
+    expect north.teacher.post("/sites/{north.id}/classes", scene.named("- .")).status() == 201
+  })
+}
+
+test "such a name that the first release saved is still listed, and can be corrected" {
+  scene.with_first_release_data([(1, "- .")], () => {
+    expect admin().get("/enrollments").text_at("items.0.name") == "- ."
+    expect admin().put("/enrollments/1", `{"name":"Bo Chen","born_on":"1990-05-17"}`).status()
+      == 200
+    expect search(admin(), "bochen") == ["Bo Chen"]
+  })
+}
