@@ -1,11 +1,7 @@
 # Notes
 
 ## Open questions about the spec
-- **Does a placement test before the first class count toward a gain?** Here it doesn't. A period runs from its first class to its last, and a test isn't a class. So record an intake test on a day when the learner also attends.
-- **Should a new silence limit change past years?** Here it does: one policy applies to all of history, and each report says which limit it used. Late registers, approvals and joins change past years too, so keep a copy of any report that's been sent.
-- **Is a long silence an exit if the learner comes back at another school?** Here it is, and they count as a return. The silence ends the period, and the school makes no difference either way.
-- **Who approves an absence?** Here only a coordinator does, and may do so after the fact.
-- **Should small counts be hidden from funders?** Here they aren't, so a report may show that a school had one learner. Funders see the names of schools, and of no person.
+None.
 
 ## Rules that must always hold
 1. Changing schools never counts as an exit. Only a silence as long as the coordinator's limit ends a period.
@@ -30,6 +26,8 @@
 **Silence**
 - Silent days are calendar days, including weekends and holidays. Neither the day of a class nor today is one. So with a limit of 90, a class on the 90th day after the last continues the period, and one on the 91st is a return.
 - Enrolling or taking a test doesn't start a period or break a silence.
+- A long silence is an exit even if the learner comes back at another school, and they count as a return. The school makes no difference either way.
+- Only a coordinator approves an absence, and may do so after the fact.
 - An approved absence counts at every site, and covers all of its days even if the learner comes back early. One that begins after the limit was reached doesn't undo the exit.
 - Only a pending absence can be withdrawn. A coordinator can make one pending again.
 - Attendance, tests and births can't be in the future, and no date can be before 1900. A class gives a learner 1 to 1,440 minutes.
@@ -40,9 +38,12 @@
 - A return is the first class of any period but the learner's first, and belongs to that class's year and site.
 - A transfer is a first class at a site, on a later day than the period's first. Taking on a second school counts, and going back to one within the same period doesn't.
 - A gain is a test that beats the period's best earlier one, and belongs to the later test's year and site. The earlier test may be in another year. Of a day's tests, only the best counts.
+- A placement test before the first class doesn't count toward a gain, since a period runs from its first class to its last. So record an intake test on a day when the learner also attends.
 - A test after the last class of an open period counts once the learner attends again.
 - If a day has several sites, a return or a tied test goes to the one with the lowest id, and an exit or a warning to the highest.
 - Hours are the total minutes, rounded once to a hundredth of an hour.
+- One policy applies to all of history, so a new silence limit changes past years, and each report says which limit it used. Late registers, approvals and joins change past years too, so keep a copy of any report that's been sent.
+- Small counts aren't hidden from funders, so a report may show that a school had one learner. Funders see the names of schools, and of no person.
 
 **Close to dropping out**
 - A learner is listed at the site of their last class, with the fewest days left first. Someone who has never attended isn't listed.

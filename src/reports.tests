@@ -81,6 +81,18 @@ test "a gain is reported in a year with no class, if an absence keeps the period
   })
 }
 
+test "a new silence limit changes a past year's report, which says what limit it used" {
+  with_server(() => {
+    north = scene.add_school("North")
+    north.teach(north.enroll("Ana"), ["2025-09-01", "2025-11-01"])
+    for (limit, returns) in [(90, 0), (30, 1)] {
+      _ = set_policy(limit, 20)
+      report = admin().get("/reports/2025")
+      expect report.int_at("exit_after_days") == limit and report.int_at("city.returns") == returns
+    }
+  })
+}
+
 test "a year with no records has zeros, and an impossible one isn't found" {
   with_server(() => {
     _ = scene.add_school("North")
