@@ -139,7 +139,15 @@ pub Enrollments is row_ids.Table {
   fn column() -> row_ids.Column { Enrollments.whole().ids_in("id") }
 }
 
-pub fn enrollments(educator: Educator) -> sql.Writable<Enrollments, sql.Everyone> {
+pub fn enrollments(educator: Educator) -> sql.Rows<Enrollments> {
+  own_enrollments(educator).read_only()
+}
+
+pub fn enrollments_to_add(educator: Educator) -> sql.Writable<Enrollments, sql.Everyone> {
+  own_enrollments(educator)
+}
+
+fn own_enrollments(educator: Educator) -> sql.Writable<Enrollments, sql.Everyone> {
   Enrollments.rows().restrict_to("site_id in (select site.id from {own_sites(educator)})")
 }
 

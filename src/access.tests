@@ -73,6 +73,25 @@ test "no route shows a funder a name, or a teacher another school's learners" {
   )
 }
 
+// This also finds any route that's added later.
+test "no route but a join or a split moves an enrollment, even for a coordinator" {
+  set_time_limit(5m)
+  access_test.run(
+    with_server,
+    name => {
+      people = [admin(), set_up_school(name).people[0]]
+      first_school: Sql = "select id, learner_id from enrollment where id <= 2"
+      Customer { people, never_changes: [(people, first_school)] }
+    },
+    [
+      :shared("/*"),
+      :untested("POST /enrollments/:id/join"),
+      :untested("POST /enrollments/:id/split"),
+    ],
+    read_rows: test_db.rows,
+  )
+}
+
 test "no sequence of requests makes the server fail" (seed: request_search.Seed) {
   set_time_limit(5m)
   request_search.run(with_server, seed, set_up_school)

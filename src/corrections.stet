@@ -43,9 +43,11 @@ fn split(coordinator: Coordinator, edit tx: Tx, id: Int) -> Enrollment {
   move_to(coordinator, edit tx, id, learner_id)
 }
 
+// The database refuses a change of learner that isn't counted in `times_moved`.
 fn move_to(coordinator: Coordinator, edit tx: Tx, id: Int, learner_id: Int) -> Enrollment {
   error.found(tx.execute_one<Enrollment>("""
-    update {access.enrollments_to_correct(coordinator)} set learner_id = {learner_id}
+    update {access.enrollments_to_correct(coordinator)}
+    set learner_id = {learner_id}, times_moved = times_moved + 1
     where id = {id} returning *
     """))
 }

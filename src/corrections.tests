@@ -1,6 +1,8 @@
 import json
 import keys
+import server/db
 import server/scenarios { Reply }
+import server/test_db
 import ./scene { Enrolled, admin, with_server }
 
 with scenarios
@@ -55,5 +57,39 @@ test "a corrected name is the one that the next school matches" {
     expect admin().put("/enrollments/99", details).status() == 404
     expect admin().put("/enrollments/{ana.id}", details).text_at("name") == "Ana Lima"
     expect south.enroll("Ana Lima").learner_id == ana.learner_id
+  })
+}
+
+fn learner_ids() -> List<Int> {
+  listed = admin().get("/enrollments")
+  List.filled_by(Size(listed.int_at("items.size")), at => listed.int_at("items.{at}.learner_id"))
+}
+
+test "a join or a split moves the enrollment that it names, and no other" {
+  with_server(() => {
+    (north, south) = (scene.add_school("North"), scene.add_school("South"))
+    (ana, ana_south, bo) = (north.enroll("Ana"), south.enroll("Ana"), north.enroll("Bo"))
+    expect learner_ids() == [1, 1, 2]
+    expect send_join(ana_south, bo.learner_id).status() == 200 and learner_ids() == [1, 2, 2]
+    expect admin().post("/enrollments/{bo.id}/split", "").status() == 200
+    expect learner_ids() == [ana.learner_id, 2, 3]
+  })
+}
+
+test "the database refuses any other statement that would move an enrollment" {
+  with_server(() => {
+    north = scene.add_school("North")
+    _ = ["Ana", "Bo"].map(name => north.enroll(name))
+    with db.Pool = db.new_pool(), db.Db = test_db.of_scene() {
+      expect db.execute("update enrollment set born_on = '1991-01-01'") succeeds
+      expect db.execute("update enrollment set learner_id = 1") fails _
+      expect db.execute("""
+        insert into enrollment (id, site_id, learner_id, name, name_key, born_on)
+        values (2, 1, 1, 'Ana', 'ana', '1991-01-01')
+        on conflict (id) do update set learner_id = excluded.learner_id
+        """) fails _
+    }
+
+    expect learner_ids() == [1, 2]
   })
 }

@@ -1,6 +1,7 @@
 // The tables. They hold only what people record, and nothing that's derived from it.
 import sql { Sql }
 import server/db
+import server/db_rules
 import server/idempotency_sql
 
 pub type Migrations {}
@@ -133,6 +134,16 @@ pub Migrations is db.Schema {
         update enrollment set name_key = translate(name_key, {name_marks}, '')
         where name_key <> translate(name_key, {name_marks}, '')
         """,
+    ),
+    // A statement has to say that it means to move an enrollment, so that none does by mistake.
+    db.step(
+      "count_enrollment_moves",
+      "alter table enrollment add column times_moved bigint not null default 0",
+    ),
+    db_rules.on_update(
+      "enrollment_keeps_its_learner",
+      "enrollment",
+      "new.learner_id = old.learner_id or new.times_moved = old.times_moved + 1",
     ),
   ]
 }

@@ -95,7 +95,7 @@ fn enroll(
 
   learner_id = known else add_learner(edit tx)
   Created(row.required(tx.execute_one<Enrollment>("""
-    insert into {access.enrollments(educator)} (site_id, learner_id, name, name_key, born_on)
+    insert into {access.enrollments_to_add(educator)} (site_id, learner_id, name, name_key, born_on)
     values ({site_id}, {learner_id}, {new.name}, {key}, {new.born_on})
     returning *
     """)))

@@ -24,6 +24,18 @@ import ./policy
 import ./reports
 import ./sites
 
+// Only a join or a split moves an enrollment to another learner.
+claim never uses corrections.move_to except [corrections.join, corrections.split]
+
+// No other handler writes to the table of enrollments, even to delete one and add it again.
+claim never uses access.enrollments_to_add except [enrollments.enroll]
+
+claim never uses access.enrollments_to_correct except [
+  corrections.correct_details,
+  corrections.join,
+  corrections.split,
+]
+
 fn add_routes(edit router: http.Router<Text>) {
   sites.add_routes(edit router)
   accounts.add_routes(edit router)
