@@ -10,3 +10,7 @@ limits src/main.stet
   only src/histories may use src/access.citywide_links, src/access.citywide_attendance
   only src/histories may use src/access.citywide_tests, src/access.citywide_absences
   nobody may use db.unchecked
+
+  // Only these let a funder in. Each handler that does has a claim about the tables that it reaches.
+  only src/sites, src/policy, src/reports may use http.SignedIn.admit
+  nobody may use http.Anyone.admit

@@ -33,6 +33,13 @@ pub fn find(educator: Educator, edit tx: Tx, id: Int) -> Enrollment {
   error.found(tx.find<Enrollment>(access.enrollments(educator), id))
 }
 
+// The learner's enrollments at the caller's sites.
+pub fn of_learner(educator: Educator, edit tx: Tx, learner_id: Int) -> List<Enrollment> {
+  tx.all<Enrollment>(
+    "select * from {access.enrollments(educator)} where learner_id = {learner_id} order by id"
+  )
+}
+
 // What doesn't count in a name, besides whitespace. `fold` has already turned the commonest
 // variants, such as a curly apostrophe or an en dash, into the plain ones.
 const ignored_marks: List<Char> = [

@@ -35,9 +35,7 @@ data TestView is Json { day: Date, site_id: Int, level: Int, is_within_period: B
 data AbsenceView is Json { first_day: Date, last_day: Date }
 
 fn show_learner(educator: Educator, edit tx: Tx, id: Int) -> Learner {
-  enrolled = tx.all<Enrollment>(
-    "select * from {access.enrollments(educator)} where learner_id = {id} order by id"
-  )
+  enrolled = enrollments.of_learner(educator, edit tx, id)
   if enrolled.is_empty() { fail error.not_found() }
 
   learner = histories.load_one(edit tx, id)

@@ -18,11 +18,20 @@ import ./classes
 import ./corrections
 import ./database
 import ./enrollments
+import ./histories
 import ./learners
 import ./level_tests
 import ./policy
 import ./reports
 import ./sites
+
+// Records from every site are only loaded for a report, which has totals, for the at-risk list, and
+// for a learner whom the same request has found at one of the caller's own sites.
+claim never uses histories.for_each except [reports.show_report, at_risk.list_at_risk]
+
+claim before histories.load_one(_, learner_id) inside http.run_route {
+  any enrollments.of_learner(_, _, id) returned own { id == learner_id and not own.is_empty() }
+}
 
 // Only a join or a split moves an enrollment to another learner.
 claim never uses corrections.move_to except [corrections.join, corrections.split]

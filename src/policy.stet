@@ -25,7 +25,11 @@ pub fn current(edit tx: Tx) -> Policy {
   row.required(tx.one<Policy>("select * from {access.policy()}"))
 }
 
-fn show_policy(_: SignedIn<Text>, edit tx: Tx) -> Policy { current(edit tx) }
+fn show_policy(_: SignedIn<Text>, edit tx: Tx) -> Policy {
+  claim never uses sql.any_owned except [access.policy]
+
+  current(edit tx)
+}
 
 fn replace_policy(coordinator: Coordinator, edit tx: Tx, new: Policy) -> Policy {
   if new.warn_after_days >= new.exit_after_days {

@@ -1,6 +1,7 @@
 // The report on a funding year. Funders read it, so it has totals and nothing about any one person.
 import format
 import json { Json }
+import sql
 import time { Date }
 import server/db { Tx }
 import server/http { SignedIn }
@@ -35,6 +36,16 @@ fn totals(figures: Figures) -> Totals {
 }
 
 fn show_report(_: SignedIn<Text>, edit tx: Tx, year: FundingYear) -> Report {
+  // None of these has a person's name in it.
+  claim never uses sql.any_owned except [
+    access.policy,
+    access.all_sites,
+    access.citywide_links,
+    access.citywide_attendance,
+    access.citywide_tests,
+    access.citywide_absences,
+  ]
+
   (rules, today) = (policy.current(edit tx), calendar.today())
   span = days.funding_year(year, rules.year_starts_in_month)
 

@@ -22,6 +22,8 @@ pub data Site is Json, Row { id: Id<Sites>, name: Text }
 data NewSite is Json { name: Name }
 
 fn list_sites(_: SignedIn<Text>, paging: Paging) -> Page<Site> {
+  claim never uses sql.any_owned except [access.all_sites]
+
   db.page<Site>(access.all_sites(), "id", paging.page())
 }
 
