@@ -40,12 +40,13 @@ fn show_learner(educator: Educator, edit tx: Tx, id: Int) -> Learner {
 
   learner = histories.load_one(edit tx, id)
   limit = policy.current(edit tx).exit_after_days
-  derived = periods.derive(learner, limit, calendar.today().day_number())
+  today = calendar.today().day_number()
+  derived = periods.derive(learner, limit, today)
   Learner {
     id,
     enrollments: enrolled,
     periods: derived.map(period => view_period(learner, period)),
-    events: events.in_periods(learner, derived).sorted_by(event => event.day).map(view_event),
+    events: events.derive(learner, limit, today).sorted_by(event => event.day).map(view_event),
     tests: learner.tests.map(taken => view_test(taken, derived)),
     approved_absences: learner.absences.spans.map(span => AbsenceView {
       first_day: Date.from_day_number(span.first),

@@ -7,8 +7,7 @@ const south = 2
 fn story(classes: [(Day, Int)], tests: [LevelTest] = []) -> List<(Int, Int, Kind)> {
   visits = classes.map(((day, site_id)) => Visit { day, site_id, minutes: 60 })
   learner = History(1, visits, tests, [])
-  in_periods(learner, periods.derive(learner, 5, 30))
-    .map(event => (Int(event.day), event.site_id, event.kind))
+  derive(learner, 5, 30).map(event => (Int(event.day), event.site_id, event.kind))
 }
 
 test "changing schools is a transfer, and never an exit" {

@@ -10,6 +10,7 @@ pub fn Gain.levels(self) -> Int { @to.level - @from.level }
 pub fn within(history: History, period: Span) -> List<Gain> {
   claim every gain in result { is_gain(history.tests, period, gain) }
   claim every gain in result { is_from_best(history.tests, period, gain) }
+  claim every gain in result { is_best_of_day(history.tests, gain.to) }
   claim is_rising(result)
   claim every taken in history.tests { is_counted(history.tests, period, taken, result) }
 
@@ -47,9 +48,18 @@ pub spec fn is_gain(tests: [LevelTest], period: Span, gain: Gain) -> Bool {
 }
 
 // It's measured from the best earlier test, so falling back and recovering is no gain.
-spec fn is_from_best(tests: [LevelTest], period: Span, gain: Gain) -> Bool {
+pub spec fn is_from_best(tests: [LevelTest], period: Span, gain: Gain) -> Bool {
   every earlier in tests {
     if period.first <= earlier.day < gain.to.day { earlier.level <= gain.from.level }
+  }
+}
+
+// Of a day's tests only the best counts, and a tie goes to the site with the lowest id.
+pub spec fn is_best_of_day(tests: [LevelTest], taken: LevelTest) -> Bool {
+  every other in tests {
+    if other.day == taken.day {
+      other.level < taken.level or (other.level == taken.level and taken.site_id <= other.site_id)
+    }
   }
 }
 

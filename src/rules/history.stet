@@ -21,6 +21,17 @@ pub type History {
 }
   claim every i in 0..@visits.size, j in i..@visits.size { @visits[i].day <= @visits[j].day }
 
+  // Records that tie are in the order of their sites.
+  claim every i in 0..@visits.size, j in i..@visits.size {
+    if @visits[i].day == @visits[j].day { @visits[i].site_id <= @visits[j].site_id }
+  }
+
+  claim every i in 0..@tests.size, j in i..@tests.size {
+    if @tests[i].day == @tests[j].day and @tests[i].level == @tests[j].level {
+      @tests[i].site_id <= @tests[j].site_id
+    }
+  }
+
   // Of a day's tests, the best comes first.
   claim every i in 0..@tests.size, j in i..@tests.size {
     @tests[i].day < @tests[j].day
@@ -48,6 +59,13 @@ pub fn History.new(
 }
 
 pub fn History.visits_in(self, span: Span) -> [Visit] {
+  claim every visit in result { @visits.has(visit) and span.has(visit.day) }
+  claim every visit in @visits {
+    if span.has(visit.day) { result.has(visit) }
+  }
+
+  claim result == @visits.filter(visit => span.has(visit.day))
+
   start = @visits.partition_point(visit => visit.day < span.first)
   end = @visits.partition_point(visit => visit.day <= span.last)
   @visits[start..end]

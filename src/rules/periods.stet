@@ -9,11 +9,11 @@ pub type SilenceLimit = Int where it >= 1
 // `span` runs from the period's first class to its last.
 pub data Period { span: Span, exited_on: Day? }
 
-spec fn is_long_silence(history: History, limit: Int, class: Int, until: Int) -> Bool {
+pub spec fn is_long_silence(history: History, limit: Int, class: Int, until: Int) -> Bool {
   silence.count_unexcused(history.absences.spans, class + 1, until) >= limit
 }
 
-spec fn attended_on(history: History, day: Int) -> Bool {
+pub spec fn attended_on(history: History, day: Int) -> Bool {
   any visit in history.visits { visit.day == day }
 }
 
@@ -39,6 +39,11 @@ pub fn derive(history: History, limit: SilenceLimit, today: Day) -> List<Period>
       != any period in result {
         period.span.has(history.visits[i - 1].day) and period.span.has(history.visits[i].day)
       }
+  }
+
+  // So a long silence lies between each period and the next.
+  claim every i in 1..result.size {
+    is_long_silence(history, limit, result[i - 1].span.last, result[i].span.first)
   }
 
   // A period has an exit just when a long silence follows it, and that's dated to its last class.

@@ -75,3 +75,16 @@ proof fn skips_each_day(spans: [Span], start: Int, from: Int, to: Int) {
 
   if from < to { skips_each_day(spans, start, from, to - 1) }
 }
+
+// A stretch has at least as many silent days as any part of it.
+pub proof fn grows_with_stretch(spans: [Span], start: Int, from: Int, to: Int, end: Int) {
+  require start <= from, to <= end
+  claim count_unexcused(spans, from, to) <= count_unexcused(spans, start, end)
+  decreases end - start
+
+  if to < end and start < end {
+    grows_with_stretch(spans, start, from, to, end - 1)
+  } else if start < end {
+    grows_with_stretch(spans, start, from, to - 1, end - 1)
+  }
+}

@@ -64,8 +64,7 @@ pub fn Tally.add(edit self, history: History, limit: SilenceLimit, today: Day) {
 
   year = @year
   visits = history.visits.filter(visit => year.has(visit.day))
-  happened = events.in_periods(history, periods.derive(history, limit, today))
-    .filter(event => year.has(event.day))
+  happened = events.derive(history, limit, today).filter(event => year.has(event.day))
 
   if not visits.is_empty() { @counted.add(history.learner_id) }
   @city.add(visits, happened)
