@@ -20,33 +20,12 @@ pub fn derive(history: History, limit: SilenceLimit, today: Day) -> List<Event> 
 
   claim has_no_repeats(result)
 
-  // The rest are worded from the learner's side, and don't depend on how periods are drawn.
-  // Changing schools is never an exit: after one, no school saw them for as long as the limit.
+  // Each is on the day of a class or a test.
   claim every event in result {
-    if event.kind is :exited {
-      is_at_class(history.visits, event) and stayed_away_after(history, limit, today, event.day)
-    }
+    is_at_class(history.visits, event) or any taken in history.tests { taken.day == event.day }
   }
 
-  // Nor is it a return, which follows such a silence.
-  claim every event in result {
-    if event.kind is :returned {
-      is_at_class(history.visits, event) and stayed_away_before(history, limit, event.day)
-    }
-  }
-
-  // A gain is the difference between two of their tests, with no such silence in between.
-  claim every event in result {
-    if event.kind is :gained(levels) {
-      any from in history.tests, to in history.tests {
-        from.day < to.day
-          and to.day == event.day
-          and 0 < levels
-          and levels == to.level - from.level
-          and kept_coming(history, limit, from.day, to.day)
-      }
-    }
-  }
+  claim every event in result { is_fair(history, limit, today, event) } by { cases event.kind }
 
   derived = periods.derive(history, limit, today)
   spec spans = history.absences.spans
@@ -85,6 +64,25 @@ pub fn derive(history: History, limit: SilenceLimit, today: Day) -> List<Event> 
   }
 
   in_periods(history, derived)
+}
+
+// This is worded from the learner's side, and doesn't depend on how periods are drawn. Changing
+// schools is never an exit or a return, which need a long silence from every school. A gain is the
+// difference between two of their tests, with no such silence in between.
+pub spec fn is_fair(history: History, limit: Int, today: Int, event: Event) -> Bool {
+  match event.kind {
+    :transferred => true
+    :exited =>
+      is_at_class(history.visits, event) and stayed_away_after(history, limit, today, event.day)
+    :returned =>
+      is_at_class(history.visits, event) and stayed_away_before(history, limit, event.day)
+    :gained(levels) => levels > 0 and any from in history.tests, to in history.tests {
+      from.day < to.day
+        and to.day == event.day
+        and levels == to.level - from.level
+        and kept_coming(history, limit, from.day, to.day)
+    }
+  }
 }
 
 pub spec fn stayed_away_after(history: History, limit: Int, today: Int, day: Int) -> Bool {
