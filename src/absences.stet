@@ -19,9 +19,9 @@ pub fn add_routes(edit router: http.Router<Text>) {
   router.change("DELETE /absences/:id", withdraw)
 }
 
-type Status = pending | approved | declined
+pub type Status = pending | approved | declined
 Status is Json
-Status is Row
+pub Status is Row
 
 // Cases and not free text, so that no private details are kept.
 type Reason = work | health | family | travel | other

@@ -2,13 +2,14 @@
 import sql { Row }
 import time { Date }
 import server/db { Tx }
+import ./absences { Status }
 import ./access
 import ./rules/days { Span }
 import ./rules/history { History, LevelTest, Visit }
 
 data VisitRow is Row { learner_id: Int, visit: Visit }
 data TestRow is Row { learner_id: Int, taken: LevelTest }
-data AbsenceRow is Row { learner_id: Int, first_day: Date, last_day: Date }
+data AbsenceRow is Row { learner_id: Int, span: Span, status: Status }
 
 data Records { visits: List<Visit> = [], tests: List<LevelTest> = [], absences: List<Span> = [] }
 
@@ -67,18 +68,83 @@ fn load(edit tx: Tx, learner_ids: [Int]) -> List<History> {
     from {links} link join {access.citywide_tests()} on level_test.enrollment_id = link.id
     """)
   absences = tx.all<AbsenceRow>("""
-    select link.learner_id, first_day, last_day
+    select link.learner_id, first_day - {day_zero} as first, last_day - {day_zero} as last, status
     from {links} link join {access.citywide_absences()} on absence.enrollment_id = link.id
-    where absence.status = 'approved'
     """)
 
+  gather(learner_ids, visits, tests, absences)
+}
+
+// Sorts the rows out by learner.
+fn gather(
+  learner_ids: [Int],
+  visits: [VisitRow],
+  tests: [TestRow],
+  absences: [AbsenceRow],
+) -> List<History> {
+  claim every id in learner_ids {
+    any learner in result { learner.learner_id == id }
+  }
+
+  claim every learner in result { learner_ids.has(learner.learner_id) }
+
+  // Each has all of their own classes and tests, and nobody else's.
+  claim every learner in result {
+    is_permutation(learner.visits, visits_of(visits, learner.learner_id))
+      and is_permutation(learner.tests, tests_of(tests, learner.learner_id))
+  }
+
+  // Of their absences, they have just those that were approved.
+  claim every learner in result {
+    is_permutation(learner.absences.spans, approved_spans_of(absences, learner.learner_id))
+  }
+
   var records = Map.of(learner_ids, id => (id, Records {}))
-  for found in visits { records[found.learner_id].visits.push(found.visit) }
-  for found in tests { records[found.learner_id].tests.push(found.taken) }
-  for found in absences {
-    span = Span { first: found.first_day.day_number(), last: found.last_day.day_number() }
-    records[found.learner_id].absences.push(span)
+  for at, found in visits {
+    invariant every id: Int { records.has(id) == learner_ids.has(id) }
+    invariant are_sorted_out(records, visits[..at], [], [])
+
+    records[found.learner_id].visits.push(found.visit)
+  }
+
+  for at, found in tests {
+    invariant every id: Int { records.has(id) == learner_ids.has(id) }
+    invariant are_sorted_out(records, visits, tests[..at], [])
+
+    records[found.learner_id].tests.push(found.taken)
+  }
+
+  for at, found in absences {
+    invariant every id: Int { records.has(id) == learner_ids.has(id) }
+    invariant are_sorted_out(records, visits, tests, absences[..at])
+
+    if found.status is :approved { records[found.learner_id].absences.push(found.span) }
   }
 
   records.map((id, own) => History(id, own.visits, own.tests, own.absences))
+}
+
+spec fn visits_of(rows: [VisitRow], learner_id: Int) -> [Visit] {
+  rows.filter(row => row.learner_id == learner_id).map(row => row.visit)
+}
+
+spec fn tests_of(rows: [TestRow], learner_id: Int) -> [LevelTest] {
+  rows.filter(row => row.learner_id == learner_id).map(row => row.taken)
+}
+
+spec fn approved_spans_of(rows: [AbsenceRow], learner_id: Int) -> [Span] {
+  rows.filter(row => row.learner_id == learner_id and row.status is :approved).map(row => row.span)
+}
+
+spec fn are_sorted_out(
+  records: Map<Int, Records>,
+  visits: [VisitRow],
+  tests: [TestRow],
+  absences: [AbsenceRow],
+) -> Bool {
+  every id, own in records {
+    own.visits == visits_of(visits, id)
+      and own.tests == tests_of(tests, id)
+      and own.absences == approved_spans_of(absences, id)
+  }
 }

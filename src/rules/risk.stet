@@ -43,6 +43,26 @@ pub proof fn nobody_leaves_without_a_warning(
   }
 }
 
+// So the list only has to look at learners who were seen within the limit.
+pub proof fn nobody_at_risk_is_out_of_sight(
+  history: History,
+  warn_after: Size,
+  limit: SilenceLimit,
+  today: Day,
+) {
+  claim if assess(history, warn_after, limit, today) is not none {
+    (any visit in history.visits { visit.day >= today - limit })
+      or any span in history.absences.spans { span.last >= today - limit }
+  }
+
+  spans = history.absences.spans
+  if history.visits.last() is some(last_class)
+      and last_class.day < today - limit
+      and every span in spans { span.last < today - limit } {
+    silence.counts_each_day(spans, last_class.day + 1, today - limit, today)
+  }
+}
+
 spec fn is_participating(derived: [periods.Period]) -> Bool {
   derived.last() is some(period) and period.exited_on is none
 }

@@ -57,7 +57,7 @@ pub fn Absences.silent_days(self, class: Day, until: Day) -> Int {
 }
 
 // Outside an absence, each day adds one to the count.
-proof fn counts_each_day(spans: [Span], start: Int, from: Int, to: Int) {
+pub proof fn counts_each_day(spans: [Span], start: Int, from: Int, to: Int) {
   require from == to or start <= from < to
   require every day in from..to { not is_excused(spans, day) }
   claim count_unexcused(spans, start, to) == count_unexcused(spans, start, from) + to - from
