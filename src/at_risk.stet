@@ -8,8 +8,11 @@ import ./access { Educator }
 import ./calendar
 import ./enrollments { Enrollment }
 import ./histories
-import ./policy
-import ./rules/risk { Risk }
+import ./policy { Policy }
+import ./rules/days { Day }
+import ./rules/history { History }
+import ./rules/risk
+import ./rules/silence
 
 pub fn add_routes(edit router: http.Router<Text>) { router.query("GET /at-risk", list_at_risk) }
 
@@ -25,32 +28,122 @@ data Warnings is Json { as_of: Date, items: List<Warning> }
 data Filter is http.Query { site_id: Int? = none }
 
 fn list_at_risk(educator: Educator, edit tx: Tx, filter: Filter) -> Warnings {
+  // It goes by the policy and today's date, and looks back far enough to find all who are at risk.
+  claim before histories.seen_since(_, day) {
+    any policy.current(_) returned rules {
+      any calendar.today() returned today { day <= today.day_number() - rules.exit_after_days }
+    }
+  }
+
+  claim before enrollments_of(_, _, ids, _) { histories.seen_since returned ids }
+  claim before warning_for(_, _, rules, today) {
+    policy.current returned rules
+      and any calendar.today() returned date { today == date.day_number() }
+  }
+
+  // Nobody is listed but by an enrollment that was found at one of the caller's sites.
+  claim if succeeds {
+    any enrollments_of(_, _, _, _) returned own {
+      every item in result.items { own.has(item.enrollment) }
+    }
+  }
+
+  // Each of those learners is looked at, and no warning is left out.
+  claim if succeeds {
+    any enrollments_of(_, _, _, _) returned own {
+      every enrollment in own { was_looked_at(enrollment) }
+    }
+  }
+
+  claim if succeeds {
+    every warning_for(_, _, _, _) returned found {
+      if found is some(item) { result.items.has(item) }
+    }
+  }
+
   (rules, as_of) = (policy.current(edit tx), calendar.today())
   today = as_of.day_number()
 
-  var rows = access.enrollments(educator)
-  if filter.site_id is some(id) { rows = rows.where("site_id = {id}") }
-
   // Anyone who's had neither a class nor an approved absence within the limit has already left.
   recent = histories.seen_since(edit tx, today - rules.exit_after_days)
-  enrolled = tx.all<Enrollment>("select * from {rows} where learner_id = any({recent}) order by id")
-    .group_by(enrollment => enrollment.learner_id)
+  own = enrollments_of(educator, edit tx, recent, filter)
+  enrolled = own.group_by(enrollment => enrollment.learner_id)
 
   var items = List<Warning>()
-  histories.for_each(edit tx, enrolled.keys(), learner => {
-    found = risk.assess(learner, rules.warn_after_days, rules.exit_after_days, today) else return
-    enrollment = enrolled[learner.learner_id].first_where(
-      own => own.site_id == found.last_class.site_id
-    ) else return
-    items.push(Warning {
-      enrollment,
-      last_class: Date.from_day_number(found.last_class.day),
-      silent_days: found.silent_days,
-      days_left: found.days_left,
-      is_paused: learner.absences.excuses(today),
-    })
-  })
+  ids = enrolled.keys()
+  for batch in ids.chunks(histories.batch_size) {
+    invariant every enrollment in own {
+      was_looked_at(enrollment)
+        or any later in _rest.remaining() { later.has(enrollment.learner_id) }
+    }
+
+    invariant every item in items { own.has(item.enrollment) }
+    invariant every warning_for(_, _, _, _) returned found {
+      if found is some(item) { items.has(item) }
+    }
+
+    spec later_batches = _rest.remaining()
+    learners = histories.load(edit tx, batch)
+    for at, learner in learners {
+      invariant every enrollment in own {
+        was_looked_at(enrollment)
+          or (any later in later_batches { later.has(enrollment.learner_id) })
+          or any i in at..learners.size { learners[i].learner_id == enrollment.learner_id }
+      }
+
+      invariant every item in items { own.has(item.enrollment) }
+      invariant every warning_for(_, _, _, _) returned found {
+        if found is some(item) { items.has(item) }
+      }
+
+      items.push(warning_for(learner, enrolled[learner.learner_id], rules, today) else continue)
+    }
+  }
 
   items.sort_by(warning => (warning.is_paused, warning.days_left))
   Warnings { as_of, items }
+}
+
+spec fn was_looked_at(enrollment: Enrollment) -> Bool {
+  any warning_for(learner, own, _, _) returned _ {
+    learner.learner_id == enrollment.learner_id and own.has(enrollment)
+  }
+}
+
+// These learners' enrollments at the caller's sites.
+fn enrollments_of(
+  educator: Educator,
+  edit tx: Tx,
+  learner_ids: [Int],
+  filter: Filter,
+) -> List<Enrollment> {
+  var rows = access.enrollments(educator)
+  if filter.site_id is some(id) { rows = rows.where("site_id = {id}") }
+  tx.all<Enrollment>("select * from {rows} where learner_id = any({learner_ids}) order by id")
+}
+
+// `own` has the learner's enrollments at the caller's sites.
+fn warning_for(learner: History, own: [Enrollment], rules: Policy, today: Day) -> Warning? {
+  // There's one just if they're at risk, and their last class was at one of those sites.
+  claim if risk.assess(learner, rules.warn_after_days, rules.exit_after_days, today) is some(found)
+      and any enrollment in own { enrollment.site_id == found.last_class.site_id } {
+    result is some(warning)
+      and own.has(warning.enrollment)
+      and warning.enrollment.site_id == found.last_class.site_id
+      and warning.last_class.day_number() == found.last_class.day
+      and warning.silent_days == found.silent_days
+      and warning.days_left == found.days_left
+      and warning.is_paused == silence.is_excused(learner.absences.spans, today)
+  } else {
+    result is none
+  }
+
+  found = try risk.assess(learner, rules.warn_after_days, rules.exit_after_days, today)
+  Warning {
+    enrollment: try own.first_where(enrollment => enrollment.site_id == found.last_class.site_id),
+    last_class: Date.from_day_number(found.last_class.day),
+    silent_days: found.silent_days,
+    days_left: found.days_left,
+    is_paused: learner.absences.excuses(today),
+  }
 }

@@ -18,12 +18,8 @@ const day_zero: Sql = "date '1970-01-01'"
 
 pub fn load_one(edit tx: Tx, learner_id: Int) -> History { load(edit tx, [learner_id]).remove(0) }
 
-// Loads a few learners at a time, so that a city's attendance never has to fit in memory.
-pub fn for_each(edit tx: Tx, learner_ids: [Int], visit: fn(History)) {
-  for some_ids in learner_ids.chunks(200) {
-    for learner in load(edit tx, some_ids) { visit(learner) }
-  }
-}
+// Load this many learners at a time, so that a city's attendance never has to fit in memory.
+pub const batch_size = 200
 
 // The ids of the learners with a class or a test in this span, each once.
 pub fn with_records_in(edit tx: Tx, span: Span) -> List<Int> {
@@ -54,7 +50,13 @@ pub fn seen_since(edit tx: Tx, day: Int) -> List<Int> {
     """)
 }
 
-fn load(edit tx: Tx, learner_ids: [Int]) -> List<History> {
+pub fn load(edit tx: Tx, learner_ids: [Int]) -> List<History> {
+  claim if succeeds {
+    every id in learner_ids {
+      any learner in result { learner.learner_id == id }
+    }
+  }
+
   links = access.citywide_links().where("learner_id = any({learner_ids})")
 
   // Someone who was enrolled twice may be in a register twice, but only sat through the class once.

@@ -27,7 +27,11 @@ import ./sites
 
 // Records from every site are only loaded for a report, which has totals, for the at-risk list, and
 // for a learner whom the same request has found at one of the caller's own sites.
-claim never uses histories.for_each except [reports.show_report, at_risk.list_at_risk]
+claim never uses histories.load except [
+  reports.show_report,
+  at_risk.list_at_risk,
+  histories.load_one,
+]
 
 claim before histories.load_one(_, learner_id) inside http.run_route {
   any enrollments.of_learner(_, _, id) returned own { id == learner_id and not own.is_empty() }

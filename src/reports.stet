@@ -10,7 +10,8 @@ import ./access
 import ./calendar { Hours }
 import ./histories
 import ./policy
-import ./rules/days { FundingYear }
+import ./rules/days { Day, FundingYear, Span }
+import ./rules/periods { SilenceLimit }
 import ./rules/tally { Figures, Tally }
 import ./sites { Site }
 
@@ -46,13 +47,23 @@ fn show_report(_: SignedIn<Text>, edit tx: Tx, year: FundingYear) -> Report {
     access.citywide_absences,
   ]
 
+  // The figures are those of the year that was asked for, under the policy and as of today.
+  claim if succeeds {
+    any policy.current(_) returned rules {
+      any count_year(_, span, limit, today) returned counts {
+        span == days.funding_year(year, rules.year_starts_in_month)
+          and limit == rules.exit_after_days
+          and calendar.today returned result.as_of
+          and today == result.as_of.day_number()
+          and result.exit_after_days == limit
+          and shows(result, counts)
+      }
+    }
+  }
+
   (rules, today) = (policy.current(edit tx), calendar.today())
   span = days.funding_year(year, rules.year_starts_in_month)
-
-  var counts = Tally(span)
-  histories.for_each(edit tx, histories.with_records_in(edit tx, span), learner => {
-    counts.add(learner, rules.exit_after_days, today.day_number())
-  })
+  counts = count_year(edit tx, span, rules.exit_after_days, today.day_number())
 
   Report {
     year,
@@ -61,9 +72,44 @@ fn show_report(_: SignedIn<Text>, edit tx: Tx, year: FundingYear) -> Report {
     as_of: today,
     exit_after_days: rules.exit_after_days,
     city: totals(counts.city),
-    sites: tx.all<Site>("select * from {access.all_sites()} order by id").map(site => SiteTotals {
-      site,
-      totals: format.Flat(totals(counts.sites.get(site.id.value) else Figures {})),
-    }),
+    sites: tx.all<Site>("select * from {access.all_sites()} order by id")
+      .map(site => SiteTotals { site, totals: format.Flat(totals(counts.at_site(site.id.value))) }),
   }
+}
+
+spec fn shows(report: Report, counts: Tally) -> Bool {
+  report.city.figures.value == counts.city and every entry in report.sites {
+    entry.totals.value.figures.value == tally.figures_at(counts.sites, entry.site.id.value)
+  }
+}
+
+fn count_year(edit tx: Tx, year: Span, limit: SilenceLimit, today: Day) -> Tally {
+  claim if succeeds { result.year == year }
+  claim before Tally.add(_, _, used_limit, used_day) { used_limit == limit and used_day == today }
+
+  // Everyone who was found to have a class or a test in the year is added.
+  claim if succeeds {
+    any histories.with_records_in(_, span) returned ids {
+      span == year and every id in ids { result.added.has(id) }
+    }
+  }
+
+  var counts = Tally(year)
+  ids = histories.with_records_in(edit tx, year)
+  for batch in ids.chunks(histories.batch_size) {
+    invariant every id in ids {
+      counts.added.has(id) or any later in _rest.remaining() { later.has(id) }
+    }
+
+    spec earlier = counts
+    learners = histories.load(edit tx, batch)
+    for at, learner in learners {
+      invariant every id in earlier.added { counts.added.has(id) }
+      invariant every done in learners[..at] { counts.added.has(done.learner_id) }
+
+      counts.add(learner, limit, today)
+    }
+  }
+
+  counts
 }
