@@ -5,20 +5,19 @@ import ./history { History, LevelTest, Visit }
 import ./tally { Figures, Tally }
 
 // Few values, so that records often meet on a day, at a site or at the limit.
-type SmallDay = Int where 0 <= it <= 24
-type SmallSite = Int where 1 <= it <= 3
-type SmallLevel = Int where 1 <= it <= 4
-type SmallLimit = Int where 1 <= it <= 6
-type Length = Int where 0 <= it <= 5
+pub type SmallDay = Int where 0 <= it <= 24
+pub type SmallSite = Int where 1 <= it <= 3
+pub type SmallLevel = Int where 1 <= it <= 4
+pub type SmallLimit = Int where 1 <= it <= 6
+pub type Length = Int where 0 <= it <= 5
 
-data Records {
+pub data Records {
   classes: List<(SmallDay, SmallSite)>,
   tests: List<(SmallDay, SmallSite, SmallLevel)>,
   absences: List<(SmallDay, Length)>,
 }
 
-const today = 24
-const year = Span { first: 6, last: 18 }
+pub const today = 24
 
 // The first and last class of each period, and whether it has ended.
 fn model_periods(records: Records, limit: Int) -> List<(Int, Int, Bool)> {
@@ -45,26 +44,28 @@ fn model_periods(records: Records, limit: Int) -> List<(Int, Int, Bool)> {
 }
 
 // One learner's figures, at one site or else in the whole city.
-fn model_figures(records: Records, limit: Int, site: Int?) -> Figures {
+pub fn model_figures(records: Records, limit: Int, year: Span, site: Int?) -> Figures {
   var figures = Figures {}
   for (day, at) in records.classes {
-    if counts(day, at, site) { figures.minutes += 30 + day }
+    if counts(day, at, year, site) { figures.minutes += 30 + day }
   }
 
   for number, (first, last, has_ended) in model_periods(records, limit) {
     inside = records.classes.filter(class => first <= class.0 <= last).sorted()
-    if number > 0 and counts(first, inside[0].1, site) { figures.returns += 1 }
-    if has_ended and counts(last, inside[inside.size - 1].1, site) { figures.exits += 1 }
+    if number > 0 and counts(first, inside[0].1, year, site) { figures.returns += 1 }
+    if has_ended and counts(last, inside[inside.size - 1].1, year, site) { figures.exits += 1 }
 
     for at in 1..=3 {
       arrival = inside.first_where(class => class.1 == at) else continue
-      if arrival.0 > first and counts(arrival.0, at, site) { figures.transfers += 1 }
+      if arrival.0 > first and counts(arrival.0, at, year, site) { figures.transfers += 1 }
     }
 
     for day in first..=last {
       before = records.tests.filter(t => first <= t.0 < day).map(t => Int(t.2)).max() else continue
       best = records.tests.filter(t => t.0 == day).min_by(t => (-t.2, t.1)) else continue
-      if best.2 > before and counts(day, best.1, site) { figures.levels_gained += best.2 - before }
+      if best.2 > before and counts(day, best.1, year, site) {
+        figures.levels_gained += best.2 - before
+      }
     }
   }
 
@@ -74,7 +75,18 @@ fn model_figures(records: Records, limit: Int, site: Int?) -> Figures {
   figures
 }
 
-fn counts(day: Int, at: Int, site: Int?) -> Bool {
+// The site of the learner's last class and their silent days since, unless they've left.
+pub fn model_silence(records: Records, limit: Int) -> (Int, Int)? {
+  (last, site) = try records.classes.max()
+  var silent = 0
+  for day in last + 1..today {
+    if not records.absences.any(((first, length)) => first <= day <= first + length) { silent += 1 }
+  }
+
+  if silent < limit { (site, silent) } else { none }
+}
+
+fn counts(day: Int, at: Int, year: Span, site: Int?) -> Bool {
   year.first <= day <= year.last and (site is none or site == at)
 }
 
@@ -88,11 +100,12 @@ fn Records.history(self) -> History {
 }
 
 test "a learner's figures agree with the model" (records: Records, limit: SmallLimit) {
+  year = Span { first: 6, last: 18 }
   var figures = Tally(year)
   figures.add(records.history(), limit, today)
 
-  expect figures.city == model_figures(records, limit, none)
+  expect figures.city == model_figures(records, limit, year, none)
   for site in 1..=3 {
-    expect (figures.sites.get(site) else Figures {}) == model_figures(records, limit, site)
+    expect (figures.sites.get(site) else Figures {}) == model_figures(records, limit, year, site)
   }
 }

@@ -1,0 +1,190 @@
+// No proof sees what a query returns. So these check, through the real server, which learners a
+// report and the at-risk list look at, and which of their records are loaded.
+import json
+import keys
+import random
+import server/scenarios { Reply, move_clock }
+import ./rules/model { Length, SmallDay, SmallLevel, SmallLimit, SmallSite, today }
+import ./rules/tally { Figures }
+import ./scene { Enrolled, School, admin, with_server }
+
+with scenarios
+with Keys, KeyChecks = scene.fake_keys()
+
+// The model's day 12 is March 1, when the scene begins and so does a funding year.
+fn date_of(day: Int) -> Text {
+  "{Date.from_day_number(Date { year: 2027, month: 3, day: 1 }.day_number() + day - 12)}"
+}
+
+const years = [(2026, Span { first: 0, last: 11 }), (2027, Span { first: 12, last: today })]
+
+// An enrollment and its records, as they should be.
+data Entry {
+  enrolled: Enrolled,
+  site: SmallSite,
+  classes: Set<SmallDay> = Set(),
+  tests: Map<SmallDay, SmallLevel> = Map(),
+  approved: List<(SmallDay, Length)> = [],
+}
+
+// Enrolls this person at this school, with a few classes, tests and absences of any status.
+fn add_entry(school: School, name: Str, edit rng: random.Rng) -> Entry {
+  var entry = Entry { enrolled: school.enroll(name), site: SmallSite(school.id) }
+  for _ in 0..rng.below(5) {
+    day = SmallDay(rng.below(today + 1))
+    entry.classes.add(day)
+    if rng.below(3) == 0 { continue }
+
+    // Most tests are on the day of a class, and the rest on the day before.
+    (taken_on, level) = (SmallDay(max(day - rng.below(3) / 2, 0)), SmallLevel(1 + rng.below(4)))
+    expect school.send_test(entry.enrolled, date_of(taken_on), level).status() == 204
+    entry.tests[taken_on] = level
+  }
+
+  for _ in 0..rng.below(3) {
+    (first, length) = (SmallDay(rng.below(today + 1)), Length(rng.below(6)))
+    id = school.plan_absence(entry.enrolled, date_of(first), date_of(first + length)).int_at("id")
+    status = Status.all[rng.below(Status.all.size)]
+    expect scene.set_status(id, status.name).status() == 200
+    if status is :approved { entry.approved.push((first, length)) }
+  }
+
+  entry
+}
+
+fn send_registers(school: School, entries: [Entry]) {
+  for day in 0..=today {
+    present = entries.filter(entry => entry.site == school.id and entry.classes.has(SmallDay(day)))
+    if present.is_empty() { continue }
+    ids = present.map(entry => entry.enrolled.id)
+    expect school.send_register(date_of(day), ids, minutes: 30 + day).status() == 204
+  }
+}
+
+// Joins one enrollment to another's learner, or splits it off if they're one learner already.
+fn move_one(edit entries: List<Entry>, edit rng: random.Rng) {
+  target = entries[rng.below(entries.size)].enrolled.learner_id
+  edit moved = entries[rng.below(entries.size)].enrolled
+  reply = if moved.learner_id == target {
+    admin().post("/enrollments/{moved.id}/split", "")
+  } else {
+    admin().post("/enrollments/{moved.id}/join", json.object().put("learner_id", target).finish())
+  }
+
+  moved.learner_id = reply.int_at("learner_id")
+}
+
+// Each learner's records. One who's in a register twice was in that class once.
+fn by_learner(entries: [Entry]) -> List<(Int, model.Records)> {
+  entries
+    .group_by(entry => entry.enrolled.learner_id)
+    .map(
+      (id, own) => (
+        id,
+        model.Records {
+          classes: Set.of(own.flat_map(entry => entry.classes.keys().map(day => (day, entry.site))))
+            .keys(),
+          tests: own.flat_map(entry => entry.tests.map((day, level) => (day, entry.site, level))),
+          absences: own.flat_map(entry => entry.approved),
+        },
+      )
+    )
+}
+
+fn expect_figures(report: Reply, of: Str, each_learner: [Figures]) {
+  for member in json.parse(json.encode(Figures {})).root().entries() {
+    name = member.name
+    total = each_learner.sum(figures => json.parse(json.encode(figures)).at(name).int())
+    expect (of, name, report.int_at("{of}.{name}")) == (of, name, total)
+  }
+}
+
+fn expect_reports(entries: [Entry], limit: Int) {
+  learners = by_learner(entries)
+  for (year, span) in years {
+    report = admin().get("/reports/{year}")
+    for (of, site) in [("city", none), ("sites.0", some(1)), ("sites.1", some(2))] {
+      expect_figures(
+        report,
+        of,
+        learners.map(((_, records)) => model.model_figures(records, limit, span, site)),
+      )
+    }
+  }
+}
+
+fn expect_warnings(school: School, entries: [Entry], limit: Int, warn_after: Int) {
+  var expected = List<(Int, Int)>()
+  for (id, records) in by_learner(entries) {
+    (site, silent) = model.model_silence(records, limit) else continue
+    if site == school.id and silent >= warn_after { expected.push((id, silent)) }
+  }
+
+  reply = school.teacher.get("/at-risk")
+  listed = List.filled_by(Size(reply.int_at("items.size")), at => {
+    (reply.int_at("items.{at}.enrollment.learner_id"), reply.int_at("items.{at}.silent_days"))
+  })
+
+  expect listed.sorted() == expected.sorted()
+}
+
+test "reports and each school's at-risk list agree with the model, under every limit" (seed: Int) {
+  set_time_limit(120s)
+  with_server(() => {
+    move_clock(24h * 12)
+    var rng = random.new(seed), entries = List<Entry>()
+    schools = [scene.add_school("North"), scene.add_school("South")]
+    for school in schools {
+      for name in ["Ana", "Bo", "Cy", "Di"] { entries.push(add_entry(school, name, edit rng)) }
+      send_registers(school, entries)
+    }
+
+    for limit in 1..=8 {
+      warn_after = rng.below(limit)
+      expect scene.set_policy(limit, warn_after, month: 3).status() == 200
+      expect_reports(entries, limit)
+      for school in schools { expect_warnings(school, entries, limit, warn_after) }
+      move_one(edit entries, edit rng)
+    }
+  })
+}
+
+test "a year's report finds a learner by one class or one test, on its first or last day" {
+  with_server(() => {
+    north = scene.add_school("North")
+    _ = scene.set_policy(1000, 60)
+    for day in ["2025-06-30", "2025-07-01", "2026-06-30", "2026-07-01"] {
+      north.teach(north.enroll("Came on {day}"), [day])
+    }
+
+    expect admin().get("/reports/2025").int_at("city.learners") == 2
+
+    // These have classes only in the years on either side.
+    tested = ["2025-06-30", "2025-07-01", "2026-06-30", "2026-07-01"].map(
+      day => (north.enroll("Tested on {day}"), day)
+    )
+    for day in ["2025-06-01", "2026-08-01"] {
+      expect north.send_register(day, tested.map(((learner, _)) => learner.id)).status() == 204
+    }
+
+    for (learner, day) in tested {
+      _ = north.send_test(learner, "2025-06-01", 1)
+      _ = north.send_test(learner, day, 2)
+    }
+
+    expect admin().get("/reports/2025").int_at("city.learners_with_gain") == 2
+  })
+}
+
+test "an absence at one school keeps a learner on the at-risk list of another" {
+  with_server(() => {
+    (north, south) = (scene.add_school("North"), scene.add_school("South"))
+    _ = scene.set_policy(10, 5)
+    north.teach(north.enroll("Ana"), ["2026-01-01"])
+    id = south.plan_absence(south.enroll("Ana"), "2026-01-02", "2027-02-19").int_at("id")
+    for (status, listed) in [("pending", 0), ("approved", 1), ("declined", 0)] {
+      _ = scene.set_status(id, status)
+      expect north.teacher.get("/at-risk").int_at("items.size") == listed
+    }
+  })
+}
