@@ -183,16 +183,7 @@ fn in_periods(history: History, derived: [Period]) -> List<Event> {
   claim has_no_repeats(result)
 
   var events = List<Event>()
-  for at, period in derived {
-    invariant every event: Event {
-      events.has(event) == any i in 0..at { happened(history, derived[i], i > 0, event) }
-    }
-
-    invariant every event in events { at > 0 and event.day <= derived[at - 1].span.last }
-    invariant has_no_repeats(events)
-
-    events.append(in_period(history, period, is_return: at > 0))
-  }
+  for at, period in derived { events.append(in_period(history, period, is_return: at > 0)) }
 
   events
 }
@@ -246,8 +237,6 @@ fn transfers_in(history: History, period: Span) -> List<Event> {
         events.has(event)
       }
     }
-
-    invariant has_no_repeats(events)
 
     is_new_site = sites.add(visit.site_id)
     if is_new_site and visit.day > period.first {

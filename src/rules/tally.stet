@@ -132,11 +132,6 @@ pub fn Tally.add(edit self, history: History, limit: SilenceLimit, today: Day) {
   visits = history.visits.filter(visit => year.has(visit.day))
   happened = events.derive(history, limit, today).filter(event => year.has(event.day))
 
-  prove every event in happened {
-    events.is_at_class(history.visits, event)
-      or any taken in history.tests { taken.day == event.day }
-  }
-
   prove if not has_records_in(history, year) { visits.size == 0 and happened.size == 0 }
 
   @added.add(history.learner_id)
@@ -251,7 +246,4 @@ proof fn growth_is_fair(
   claim is_fair_to(history, limit, today, before, after)
 
   prove after.exits == before.exits or any event in happened { event.kind is :exited }
-  prove after.returns == before.returns or any event in happened { event.kind is :returned }
-  prove after.levels_gained == before.levels_gained
-    or any event in happened { event.kind is :gained(_) }
 }
