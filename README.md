@@ -11,7 +11,7 @@ Postgres 14 or later has to be installed.
 
 That builds it and serves http://127.0.0.1:8080 on a development database. `stet release` builds it for production, where DATABASE_URL names the database. HOST and PORT say where it listens, and HOSTS lists its public names. TIME_ZONE says when the city's day ends, and is UTC if it isn't set.
 
-It brings an older database up to date as it starts. Stop any older copies first: they can't enroll most names after that, and won't start again.
+It brings an older database up to date as it starts. Stop any older copies first: they can't join or split records after that. The first release can't enroll most names either, and won't start again.
 
 ADMIN_TOKEN signs in as a coordinator. Here a learner stops at one school and returns at another:
 
@@ -72,19 +72,45 @@ The rule has limits, and a coordinator mends what it gets wrong:
 
 ## What's proved
 
-These are about the functions in src/rules/, for any records and policy that they're given.
+No proof sees what a SQL statement returns or changes, so each one stops at the database. The numbers are those of the rules in NOTES.md.
+
+**Periods and events (1 to 4),** for any records and policy:
 
 - Every class is in exactly one period. A class is in the same period as the one before unless the silence between them reached the limit, whichever schools they were at.
 - A period has an exit just when such a silence follows it, and the exit is dated to its last class.
 - A silence is exactly the days in between that no approved absence covers, even if absences overlap.
 - A gain has two tests on different days of one period, and is measured from the best earlier test in it. No gain in a period is missed, and no level in it is counted twice.
-- The city's total counts each learner id that attended in the year once, and all of their minutes in it. Each funding year begins the day after the last one ends.
+- A learner's events are exactly their transfers, exits, returns and gains, once each, at the day and site that NOTES.md gives.
+- Of the rows that Postgres returns, each learner gets all of their own classes and tests, just their approved absences, and nothing of anyone else's.
+
+**Reports (1, 4 and 5):**
+
+- Each learner adds exactly their classes and events in the year to the city's figures, and those at a site to that site's. The city's total counts each learner id that attended once.
+- No exit or return is counted, for the city or a site, unless the learner stayed away from every school for as long as the limit. No gain is counted across such a silence.
+- A report uses the year that was asked for, the policy that it read and today's date. It adds every learner whom its query found, and shows the resulting figures for the city and for each site that it lists.
+- A learner with no class or test in the year would add nothing, so the query can leave them out. Each funding year begins the day after the last one ends.
+
+**The at-risk list:**
+
 - A learner is at risk just when their silence has reached the warning and not the limit. Whoever leaves by one more silent day was at risk on that day.
+- Whoever is at risk has had a class or an approved absence within the limit, and the list asks for learners that far back. It has each one found who's at risk, if their last class was at a site where the caller's query found their enrollment.
 
-## What's only tested or checked
+**Who reaches what (6, 7 and 9).** These are about which code can run:
 
-- Deciding which records are one person, loading them from Postgres (including which absences are approved, and which learners to look at), and writing the replies are only tested.
-- So are the counts of exits, returns, transfers and gains in a report, and each site's figures. They're compared with a day-by-day model, and test/city.py compares the built program's citywide figures with another.
-- The rule for names is tested on made-up names that are typed in many ways, some of them saved by the first release. The same test checks that enrolling, correcting and upgrading move no enrollment to another learner.
-- That funders see no names, and teachers only their own learners, is tested by trying every route. The reports' queries also read learners through a view that has no names.
+- Only the modules for sites, the policy and reports can let a funder in. Their three handlers that do can read only the sites, the policy, attendance, tests, absences and a view of enrollments. That the view has no names is tested, and a new handler in those modules needs a claim of its own.
+- On any route, records from every site are loaded only for a report, for the at-risk list, or for a learner whom the same request has found by the query for the caller's own enrollments. The at-risk list shows only enrollments that its query for the caller's own returned. That those queries keep to the caller's sites is tested.
+- Only enrolling, correcting, joining and splitting can write to enrollments, and only the last two can reach the statement that moves one. A new route could still call the handler for a join or a split, which a test looks for.
+
+## What's checked as it runs
+
+- The database refuses to change an enrollment's learner unless the statement also adds one to its `times_moved`, as only a join's or a split's does. That covers migrations and SQL run by hand too.
 - That no learner is added to a report twice is checked on every call.
+
+## What's only tested
+
+- Which learners and rows the queries find. Drawn records, joins and splits go through the server, and the city's figures, each site's and each at-risk list are compared with a day-by-day model. test/city.py compares the built program's citywide figures with another.
+- That funders learn nothing of names. One scene is played twice with different names and dates of birth, and every reply to a funder has to be the same, including refusals. Names do decide which records are one person, and so affect the counts in that way.
+- That teachers reach only their own learners. Every route is tried as another school's teacher and as one who has left, and a teacher's replies mustn't change with another school's records. That leaves out reports, which everyone shares, gaps in ids, and enrolling, which is meant to find a learner at any school. No test measures how long a reply takes.
+- That no route but a join or a split moves an enrollment is tried on every route, as a coordinator and a teacher.
+- The rule for names (8), and so which records are one person, is tested on made-up names that are typed in many ways, some of them saved by the first release. The same test checks that enrolling, correcting and upgrading move no enrollment to another learner.
+- Signing in, today's date in the city, turning minutes into hours, which sites a report lists, the order of lists, laying out a learner's story and writing the JSON.
