@@ -1,5 +1,6 @@
 import keys
-import server/scenarios { anonymous }
+import tasks
+import server/scenarios { anonymous, wait }
 import ./scene { admin, named, with_server }
 
 with scenarios
@@ -30,5 +31,21 @@ test "a token stops working when it's replaced or revoked" {
     expect admin().delete("/accounts/{id}/token").status() == 204
     expect second.get("/sites").status() == 401
     expect admin().post("/accounts/99/token", "").status() == 404
+  })
+}
+
+test "a coordinator can't outlast their token by asking slowly for another" {
+  with_server(() => {
+    (id, cora) = scene.add_account("Cora", "coordinator")
+    statuses = tasks.map_index(2, i => {
+      if i == 0 {
+        return cora.with_slow_body(1500ms).post("/accounts/{id}/token", "\{      }").status()
+      }
+
+      wait(500ms)
+      admin().delete("/accounts/{id}/token").status()
+    })
+
+    expect statuses == [401, 204]
   })
 }
