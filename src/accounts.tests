@@ -49,3 +49,26 @@ test "a coordinator can't outlast their token by asking slowly for another" {
     expect statuses == [401, 204]
   })
 }
+
+// This finds each route by itself, including any that's added later.
+test "no route accepts a write whose token stopped working before it had all arrived" {
+  set_time_limit(120s)
+  with_server(() => {
+    (id, _) = scene.add_account("Cora", "coordinator")
+    writes = scenarios.served_routes().filter(((method, _)) => method != "GET" and method != "HEAD")
+    expect writes.size > 10
+    ending = each("DELETE", "POST")  // The token is revoked, or replaced.
+    for (method, pattern) in writes {
+      token = admin().post("/accounts/{id}/token", "").text_at("token")
+      cora = scene.with_token("Cora", token).with_slow_body(1500ms)
+      path = scenarios.fill_in_path(pattern.replace(":day", "2027-02-01"), ["1"])[0]
+      statuses = tasks.map_index(2, i => {
+        if i == 0 { return cora.call(method, path, "\{      }").status() }
+        wait(500ms)
+        admin().call(ending, "/accounts/{id}/token", "").status()
+      })
+
+      expect (method, path, statuses[0]) == (method, path, 401)
+    }
+  })
+}
