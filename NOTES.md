@@ -15,6 +15,9 @@ None.
 9. No saved enrollment moves to another learner unless a coordinator joins or splits it.
 
 ## Other rules
+**Tokens**
+- A write gets 401 if its token was revoked or replaced before it ran, even if the request had begun to arrive.
+
 **Joining records**
 - An enrollment joins the learner who has the same name and date of birth at another site. README.md says how names are compared.
 - It's refused with 409 if that site already has the name and date, or if several learners do. `is_namesake` then makes a new learner, whom a coordinator can join to another.

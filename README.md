@@ -111,6 +111,7 @@ No proof sees what a SQL statement returns or changes, so each one stops at the 
 - Which learners and rows the queries find. Drawn records, joins and splits go through the server, and the city's figures, each site's and each at-risk list are compared with a day-by-day model. test/city.py compares the built program's citywide figures with another.
 - That funders learn nothing of names. One scene is played twice with different names and dates of birth, and every reply to a funder has to be the same, including refusals. Names do decide which records are one person, and so affect the counts in that way.
 - That teachers reach only their own learners. Every route is tried as another school's teacher and as one who has left, and a teacher's replies mustn't change with another school's records. That leaves out reports, which everyone shares, gaps in ids, and enrolling, which is meant to find a learner at any school. No test measures how long a reply takes.
+- That a revoked or replaced token can't finish a write is tried on every route that writes.
 - That no route but a join or a split moves an enrollment is tried on every route, as a coordinator and a teacher.
 - The rule for names (8), and so which records are one person, is tested on made-up names that are typed in many ways, some of them saved by the first release. The same test checks that enrolling, correcting and upgrading move no enrollment to another learner.
 - Signing in, today's date in the city, turning minutes into hours, which sites a report lists, the order of lists, laying out a learner's story and writing the JSON.

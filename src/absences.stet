@@ -7,12 +7,12 @@ import server/db { Page, Tx }
 import server/http { Created }
 import server/row
 import server/verbs { Verbs }
-import ./access { Coordinator, Educator }
+import ./access { Bearer, Coordinator, Educator }
 import ./calendar { RecentDate }
 import ./enrollments
 import ./fields { Paging }
 
-pub fn add_routes(edit router: http.Router<Text>) {
+pub fn add_routes(edit router: http.Router<Bearer>) {
   router.read("GET /absences", list_absences)
   router.change("POST /enrollments/:id/absences", plan_absence)
   router.change("PUT /absences/:id/status", decide)

@@ -1,6 +1,7 @@
 // Who is calling, and which rows they may reach. A statement can only take a table from one of
 // these functions, so a handler can't forget the rule.
 
+import error
 import json { Json }
 import keys
 import sql { Row }
@@ -19,34 +20,77 @@ pub type Role = funder | teacher | coordinator
 pub Role is Json
 pub Role is Row
 
-pub type Coordinator = http.Staff<Text>
+// Whoever holds ADMIN_TOKEN is a coordinator. Every other token is stored, as its hash.
+pub type Bearer = admin | account(id: Int, token_hash: [u8; 32])
 
-// A teacher or a coordinator, and never a funder.
-pub type Educator = verbs.HasRole<Text, 1>
-expect Int(Role.teacher) == 1
-
-pub fn is_coordinator(educator: Educator) -> Bool { educator.caller.role == Int(Role.coordinator) }
-
-// The id of whoever holds ADMIN_TOKEN, who is a coordinator.
-const admin_id: Str = "admin"
+fn Bearer.account_id(self) -> Text {
+  match self {
+    :admin => "admin"
+    :account(id, _) => "{id}"
+  }
+}
 
 data TokenOwner is Row { id: Int, role: Role }
 
-// Every token but the admin's is stored, as its hash.
-pub fn sign_in(request: http.SignInRequest, admin_token: keys.Key) -> auth.SignIn<Text> {
+pub fn sign_in(request: http.SignInRequest, admin_token: keys.Key) -> auth.SignIn<Bearer> {
   proof = auth.verify_key("ADMIN_TOKEN", request.bearer(), admin_token) catch e {
     return auth.key_unavailable(e)
   }
 
   if proof is not none {
-    return auth.by_proof_lookup(proof, _ => :found(copy admin_id, Int(Role.coordinator)))
+    return auth.by_proof_lookup_with_id(
+      proof,
+      _ => :found(Bearer.admin, Int(Role.coordinator)),
+      bearer => bearer.account_id(),
+    )
   }
 
-  auth.by_hash(request.bearer(), hash => {
-    owner = Accounts.whole().find_by_token<TokenOwner>("token_hash", hash) else return :unknown
-    :found("{owner.id}", Int(owner.role))
-  })
+  auth.by_hash_with_id(
+    request.bearer(),
+    hash => {
+      owner = Accounts.whole().find_by_token<TokenOwner>("token_hash", hash) else return :unknown
+      :found(Bearer.account(owner.id, hash), Int(owner.role))
+    },
+    bearer => bearer.account_id(),
+  )
 }
+
+// A caller signs in before their request's body arrives, and the token may be revoked in between.
+// So this looks again, in the handler's own transaction.
+fn check_token(edit tx: Tx, bearer: Bearer) {
+  :account(id, hash) = bearer else return
+  if tx.one<Int>("select id from {Accounts.rows()} where id = {id} and token_hash = {hash}")
+      is none {
+    fail error.new(401, code: "token_revoked")
+  }
+}
+
+pub check Coordinator {}
+
+pub Coordinator is verbs.Caller<Bearer> {
+  checks = ["coordinator", "token"]
+  role = Int(Role.coordinator)
+
+  fn admit(take by: http.SignedIn<Bearer>, _given: (), edit tx: Tx) -> Coordinator {
+    check_token(edit tx, by.id)
+    Coordinator {}
+  }
+}
+
+// A teacher or a coordinator, and never a funder.
+pub check Educator { caller: http.SignedIn<Bearer> }
+
+pub Educator is verbs.Caller<Bearer> {
+  checks = ["educator", "token"]
+  role = Int(Role.teacher)
+
+  fn admit(take by: http.SignedIn<Bearer>, _given: (), edit tx: Tx) -> Educator {
+    check_token(edit tx, by.id)
+    Educator { caller: by }
+  }
+}
+
+fn is_coordinator(educator: Educator) -> Bool { educator.caller.role == Int(Role.coordinator) }
 
 // ## Accounts
 
@@ -93,7 +137,7 @@ pub fn teaching(_: Coordinator) -> sql.Writable<Teaching, sql.Everyone> { Teachi
 // reach below follows from this.
 pub fn own_sites(educator: Educator) -> sql.Rows<Sites> {
   if is_coordinator(educator) { return all_sites() }
-  account_id = educator.caller.id.to_int() else panic("a teacher's id is their account's")
+  :account(account_id, _) = educator.caller.id else panic("the admin is a coordinator")
   all_sites().where("""
     id in (select teaching.site_id from {Teaching.rows()} where teaching.account_id = {account_id})
     """)

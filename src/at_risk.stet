@@ -4,7 +4,7 @@ import time { Date }
 import server/db { Tx }
 import server/http
 import server/verbs { Verbs }
-import ./access { Educator }
+import ./access { Bearer, Educator }
 import ./calendar
 import ./enrollments { Enrollment }
 import ./histories
@@ -14,7 +14,7 @@ import ./rules/history { History }
 import ./rules/risk
 import ./rules/silence
 
-pub fn add_routes(edit router: http.Router<Text>) { router.query("GET /at-risk", list_at_risk) }
+pub fn add_routes(edit router: http.Router<Bearer>) { router.query("GET /at-risk", list_at_risk) }
 
 data Warning is Json {
   enrollment: Enrollment,

@@ -7,12 +7,12 @@ import time { Date }
 import server/db { Tx }
 import server/http
 import server/verbs { Verbs }
-import ./access { Educator }
+import ./access { Bearer, Educator }
 import ./calendar { RecentDate }
 import ./classes { Class }
 import ./rules/history { Minutes }
 
-pub fn add_routes(edit router: http.Router<Text>) {
+pub fn add_routes(edit router: http.Router<Bearer>) {
   router.query("GET /classes/:class_id/registers/:day", show_register)
   router.change("PUT /classes/:class_id/registers/:day", replace_register)
 }

@@ -7,11 +7,11 @@ import server/db { Page, Tx }
 import server/http { Created }
 import server/row_ids { Id }
 import server/verbs { Verbs }
-import ./access { Classes, Educator }
+import ./access { Bearer, Classes, Educator }
 import ./fields { Name, Paging }
 import ./sites
 
-pub fn add_routes(edit router: http.Router<Text>) {
+pub fn add_routes(edit router: http.Router<Bearer>) {
   router.query("GET /sites/:site_id/classes", list_classes)
   router.change("POST /sites/:site_id/classes", add_class)
 }

@@ -5,11 +5,11 @@ import json { Json }
 import server/db { Tx }
 import server/http
 import server/verbs { Verbs }
-import ./access { Coordinator }
+import ./access { Bearer, Coordinator }
 import ./calendar { RecentDate }
 import ./enrollments { Enrollment, LearnerName }
 
-pub fn add_routes(edit router: http.Router<Text>) {
+pub fn add_routes(edit router: http.Router<Bearer>) {
   router.change("PUT /enrollments/:id", correct_details)
   router.change("POST /enrollments/:id/join", join)
   router.change("POST /enrollments/:id/split", split)

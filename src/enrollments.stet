@@ -10,12 +10,12 @@ import server/http { Created }
 import server/row
 import server/row_ids { Id }
 import server/verbs { Verbs }
-import ./access { Educator, Enrollments }
+import ./access { Bearer, Educator, Enrollments }
 import ./calendar { RecentDate }
 import ./fields { Name, Paging }
 import ./sites
 
-pub fn add_routes(edit router: http.Router<Text>) {
+pub fn add_routes(edit router: http.Router<Bearer>) {
   router.read("GET /enrollments", list_enrollments)
   router.change("POST /sites/:site_id/enrollments", enroll)
 }

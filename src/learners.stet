@@ -5,7 +5,7 @@ import time { Date }
 import server/db { Tx }
 import server/http
 import server/verbs { Verbs }
-import ./access { Educator }
+import ./access { Bearer, Educator }
 import ./calendar { Hours }
 import ./enrollments { Enrollment }
 import ./histories
@@ -14,7 +14,7 @@ import ./rules/events { Event }
 import ./rules/history { History, LevelTest }
 import ./rules/periods { Period }
 
-pub fn add_routes(edit router: http.Router<Text>) {
+pub fn add_routes(edit router: http.Router<Bearer>) {
   router.query("GET /learners/:id", show_learner)
 }
 

@@ -5,13 +5,13 @@ import time { Date }
 import server/db { Page, Tx }
 import server/http
 import server/verbs { Verbs }
-import ./access { Educator }
+import ./access { Bearer, Educator }
 import ./calendar { RecentDate }
 import ./enrollments
 import ./fields { Paging }
 import ./rules/history { Level }
 
-pub fn add_routes(edit router: http.Router<Text>) {
+pub fn add_routes(edit router: http.Router<Bearer>) {
   router.query("GET /enrollments/:id/tests", list_results)
   router.change("PUT /enrollments/:id/tests/:day", record_result)
   router.change("DELETE /enrollments/:id/tests/:day", remove_result)

@@ -9,7 +9,7 @@ import server/config
 import server/db { Db }
 import server/http
 import ./absences
-import ./access { Role }
+import ./access { Bearer }
 import ./accounts
 import ./at_risk
 import ./attendance
@@ -49,7 +49,7 @@ claim never uses access.enrollments_to_correct except [
   corrections.split,
 ]
 
-fn add_routes(edit router: http.Router<Text>) {
+fn add_routes(edit router: http.Router<Bearer>) {
   sites.add_routes(edit router)
   accounts.add_routes(edit router)
   classes.add_routes(edit router)
@@ -81,7 +81,7 @@ fn main() {
   }
 
   time_zone = calendar.zone_from_settings()
-  http_config = http.Config { max_body: 65_536, staff_role: Int(Role.coordinator) }
+  http_config = http.Config { max_body: 65_536 }
 
   // Check the settings first, since a migration can't be undone.
   http_config.validate(host)

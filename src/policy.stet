@@ -6,11 +6,11 @@ import server/db { Tx }
 import server/http { SignedIn }
 import server/row
 import server/verbs { Verbs }
-import ./access { Coordinator }
+import ./access { Bearer, Coordinator }
 import ./rules/days { Month }
 import ./rules/periods { SilenceLimit }
 
-pub fn add_routes(edit router: http.Router<Text>) {
+pub fn add_routes(edit router: http.Router<Bearer>) {
   router.query("GET /policy", show_policy)
   router.change("PUT /policy", replace_policy)
 }
@@ -25,7 +25,7 @@ pub fn current(edit tx: Tx) -> Policy {
   row.required(tx.one<Policy>("select * from {access.policy()}"))
 }
 
-fn show_policy(_: SignedIn<Text>, edit tx: Tx) -> Policy {
+fn show_policy(_: SignedIn<Bearer>, edit tx: Tx) -> Policy {
   claim never uses sql.any_owned except [access.policy]
 
   current(edit tx)

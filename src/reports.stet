@@ -6,7 +6,7 @@ import time { Date }
 import server/db { Tx }
 import server/http { SignedIn }
 import server/verbs { Verbs }
-import ./access
+import ./access { Bearer }
 import ./calendar { Hours }
 import ./histories
 import ./policy
@@ -15,7 +15,7 @@ import ./rules/periods { SilenceLimit }
 import ./rules/tally { Figures, Tally }
 import ./sites { Site }
 
-pub fn add_routes(edit router: http.Router<Text>) {
+pub fn add_routes(edit router: http.Router<Bearer>) {
   router.query("GET /reports/:year", show_report)
 }
 
@@ -36,7 +36,7 @@ fn totals(figures: Figures) -> Totals {
   Totals { hours: calendar.hours(figures.minutes), figures: format.Flat(figures) }
 }
 
-fn show_report(_: SignedIn<Text>, edit tx: Tx, year: FundingYear) -> Report {
+fn show_report(_: SignedIn<Bearer>, edit tx: Tx, year: FundingYear) -> Report {
   // None of these has a person's name in it.
   claim never uses sql.any_owned except [
     access.policy,

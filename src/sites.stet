@@ -6,11 +6,11 @@ import server/db { Page, Tx }
 import server/http { Created, SignedIn }
 import server/row_ids { Id }
 import server/verbs { Verbs }
-import ./access { Coordinator, Educator, Sites }
+import ./access { Bearer, Coordinator, Educator, Sites }
 import ./accounts { Account }
 import ./fields { Name, Paging }
 
-pub fn add_routes(edit router: http.Router<Text>) {
+pub fn add_routes(edit router: http.Router<Bearer>) {
   router.read("GET /sites", list_sites)
   router.change("POST /sites", add_site)
   router.query("GET /sites/:site_id/teachers", list_teachers)
@@ -21,7 +21,7 @@ pub fn add_routes(edit router: http.Router<Text>) {
 pub data Site is Json, Row { id: Id<Sites>, name: Text }
 data NewSite is Json { name: Name }
 
-fn list_sites(_: SignedIn<Text>, paging: Paging) -> Page<Site> {
+fn list_sites(_: SignedIn<Bearer>, paging: Paging) -> Page<Site> {
   claim never uses sql.any_owned except [access.all_sites]
 
   db.page<Site>(access.all_sites(), "id", paging.page())
