@@ -43,6 +43,27 @@ test "spaces, hyphens, apostrophes and full stops don't make a second learner" {
   })
 }
 
+test "a name is one learner in capitals, and however a keyboard encodes it" {
+  with_server(() => {
+    (north, south) = (scene.add_school("North"), scene.add_school("South"))
+    pairs = [
+      ("Mbɑ Ngɑ", "MBⱭ NGⱭ"),                                // Fe'fe', from Cameroon
+      ("Ba\u{1dc4}da", "Bada"),                              // a mark for a rising tone
+      ("김수", "\u{1100}\u{1175}\u{11b7}\u{1109}\u{116e}"),  // Korean, as a Mac may store it
+      ("রি\u{9df}া", "রি\u{9af}\u{9bc}া"),                   // Bengali's য় as one key or two
+      ("க\u{bcb}பி", "க\u{bc7}\u{bbe}பி"),                   // and Tamil's vowel in கோ
+      ("ヤマダ", "ﾔﾏﾀﾞ"),                                    // half-width Japanese
+      ("علي", "\u{fecb}\u{fee0}\u{fef2}"),                   // Arabic, copied from a PDF
+      ("ශ්\u{200d}රී", "ශ්රී"),                                  // Sinhala, with a joiner
+      ("Lima\u{2e17}Souza Jr\u{1803}", "Lima Souza Jr"),     // a rare hyphen and full stop
+    ]
+    apart = pairs.filter(
+      ((first, second)) => north.enroll(first).learner_id != south.enroll(second).learner_id
+    )
+    expect apart == []
+  })
+}
+
 test "spelling, the order of names and the date of birth tell learners apart" {
   with_server(() => {
     (north, south) = (scene.add_school("North"), scene.add_school("South"))
