@@ -3,13 +3,14 @@
 import json
 import keys
 import random
+import unicode
 import server/db
 import server/scenarios { Reply }
 import server/test_db
 import ./enrollments
 import ./scene { admin }
 
-// The ways to type each letter. The last two are a consonant and a vowel sign in Hindi.
+// The ways to type each letter. `ra` and `aa` are a consonant and a vowel sign in Hindi.
 table Letter | forms: List<Text> {
   a          | ["a", "A", "á", "Ã", "a\u{301}"]
   n          | ["n", "N", "ñ", "N\u{303}"]
@@ -17,12 +18,15 @@ table Letter | forms: List<Text> {
   wang       | ["王"]
   ra         | ["र"]
   aa         | ["ा"]
+  alpha      | ["ɑ", "Ɑ", "ɑ\u{1dc4}"]
+  kim        | ["김", "\u{1100}\u{1175}\u{11b7}"]
+  da         | ["ダ", "タ\u{3099}", "ﾀﾞ"]
 }
 
-const spaces: Str = " \t\u{a0}\u{2003}\u{3000}\u{200b}\u{200c}\u{2060}\u{feff}፡"
-const hyphens: Str = "-\u{ad}‐‑–—―－﹣゠֊־"
+const spaces: Str = " \t\u{a0}\u{2003}\u{3000}\u{200b}\u{200c}\u{2060}\u{feff}፡\u{200d}"
+const hyphens: Str = "-\u{ad}‐‑–—―－﹣゠֊־᐀᠆⸗"
 const apostrophes: Str = "'’‘ʼʻ＇`´‛ʹʽʾʿꞋꞌ՚׳"
-const full_stops: Str = ".．․﹒。｡։۔।።"
+const full_stops: Str = ".．․﹒。｡։۔।።܁܂᙮᠃᠉⳹⳾⸼꓿꘎꛳\u{16af5}\u{16e98}\u{1bc9f}\u{1da88}"
 
 // Types the letters in any of their forms, with anything that doesn't count around them.
 fn typed(letters: [Letter], seed: Int) -> Text {
@@ -49,6 +53,46 @@ test "two names are the same just when their letters are" (
     expect (enrollments.name_key(typed(other, seeds.1)) == key) == (other == first)
   }
 }
+
+// ## Every character, going by Unicode's own tables
+
+fn every_char() -> List<Char> {
+  List.filled_by(0x20000, code => code).filter_map(code => Char.of(u32(code)))
+}
+
+// Whether a name is the same with either text in it.
+fn is_same(first: Str, second: Str) -> Bool {
+  enrollments.name_key("b{first}d") == enrollments.name_key("b{second}d")
+}
+
+test "no letter's case counts" {
+  // Ancient Greek's iota subscript is ignored as an accent, but its capital is a whole letter.
+  chars = every_char().map(c => "{c}").filter(c => not unicode.nfd(c).contains("\u{345}"))
+  expect chars.first_where(
+    c => not is_same(c, unicode.upper(c)) or not is_same(c, unicode.lower(c))
+  ) == none
+}
+
+test "no letter's encoding counts" {
+  chars = every_char().map(c => "{c}")
+  expect chars.first_where(c => not is_same(c, unicode.nfd(c)) or not is_same(c, unicode.nfkc(c)))
+    == none
+}
+
+test "no space, dash or invisible character counts" {
+  marks = every_char().filter(c => {
+    unicode.category(c) is :space_separator | :dash_punctuation or unicode.is_default_ignorable(c)
+  })
+
+  expect marks.first_where(c => not is_same("{c}", "")) == none
+}
+
+test "each syllable of Korean, letter of Japanese and Chinese character is its own spelling" {
+  letters = every_char().filter(c => c is '가'..='힣' | 'ぁ'..='ゖ' | 'ァ'..='ヺ' | '一'..='鿿')
+  expect Set.of(letters.map(c => enrollments.name_key("{c}"))).size == letters.size
+}
+
+// ## Keys that were saved earlier
 
 // The migration has its own list of what doesn't count, so try it on every character up to U+FFFF.
 test "a key that the first release saved becomes the one that's made today"
@@ -85,6 +129,7 @@ table Person | letters: List<Letter> {
   ana        | [:a, :n, :a]
   anna       | [:a, :n, :n, :a]
   na         | [:n, :a]
+  kim        | [:kim, :alpha, :da]
 }
 
 type Site = Int where 1 <= it <= 3
