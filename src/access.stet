@@ -169,8 +169,8 @@ Learners is tables.Shared { name = "learner" }
 
 pub fn learners() -> sql.Writable<Learners, sql.Everyone> { Learners.rows() }
 
-// The only table with learners' names. Every function that gives them out needs an Educator or a
-// Coordinator.
+// The only table with learners' names. Every function that gives them out to a handler needs an
+// Educator or a Coordinator.
 pub type Enrollments {}
 
 Enrollments is tables.Shared {
@@ -198,6 +198,9 @@ fn own_enrollments(educator: Educator) -> sql.Writable<Enrollments, sql.Everyone
 pub fn enrollments_to_correct(_: Coordinator) -> sql.Writable<Enrollments, sql.Everyone> {
   Enrollments.rows()
 }
+
+// This is for startup, when there's no caller. A claim in main.stet keeps it from the handlers.
+pub fn enrollments_to_rekey() -> sql.Writable<Enrollments, sql.Everyone> { Enrollments.rows() }
 
 pub data Match is Row { learner_id: Int, site_id: Int }
 

@@ -145,5 +145,8 @@ pub Migrations is db.Schema {
       "enrollment",
       "new.learner_id = old.learner_id or new.times_moved = old.times_moved + 1",
     ),
+    // From here on the server makes keys again as it starts. An older build doesn't, and would miss
+    // those of a newer kind.
+    db.step("remake_name_keys_at_startup", "select 1").block_rollback(),
   ]
 }

@@ -5,6 +5,7 @@ import json { Json }
 import sql { Row }
 import text_search
 import time { Date }
+import unicode
 import server/db { Page, Tx }
 import server/http { Created }
 import server/row
@@ -40,24 +41,65 @@ pub fn of_learner(educator: Educator, edit tx: Tx, learner_id: Int) -> List<Enro
   )
 }
 
-// What doesn't count in a name, besides whitespace. `fold` has already turned the commonest
-// variants, such as a curly apostrophe or an en dash, into the plain ones.
-const ignored_marks: List<Char> = [
-  "\u{200b}\u{200c}\u{2060}\u{feff}\u{1361}",  // spaces of no width, and Ethiopic's
-  "-\u{2015}\u{fe63}\u{30a0}\u{58a}\u{5be}",  // hyphens
-  "'`\u{b4}\u{201b}\u{2b9}\u{2bd}\u{2be}\u{2bf}\u{a78b}\u{a78c}\u{55a}\u{5f3}",  // apostrophes
-  ".\u{2024}\u{fe52}\u{3002}\u{ff61}\u{589}\u{6d4}\u{964}\u{1362}",  // full stops
-].join("").char_list()
+// `fold` has already turned the commonest variants, such as a curly apostrophe, into plain ones.
+const apostrophes: Str = "'`\u{201b}\u{2b9}\u{2bd}\u{2be}\u{2bf}\u{a78b}\u{a78c}\u{55a}\u{5f3}"
+
+const full_stops: Str = ".。։۔।።܁܂᙮᠃᠉⳹⳾⸼꓿꘎꛳\u{16af5}\u{16e98}\u{1bc9f}\u{1da88}"
+const ethiopic_space: Str = "\u{1361}"
+const ignored_marks: List<Char> = "{apostrophes}{full_stops}{ethiopic_space}".char_list()
+
+fn is_ignored(c: Char) -> Bool {
+  c.is_space()
+    or unicode.is_default_ignorable(c)
+    or unicode.category(c) is :dash_punctuation
+    or ignored_marks.has(c)
+    or is_rare_accent(c)
+}
+
+fn is_rare_accent(c: Char) -> Bool {
+  c is '\u{1ab0}'..='\u{1aff}' | '\u{1dc0}'..='\u{1dff}' | '\u{fe20}'..='\u{fe2f}'
+}
 
 // Two schools seldom type a name alike, so case, accents, spaces, hyphens, apostrophes and full
-// stops don't count. Keys are stored, so they have to be made again if this or `fold` ever changes.
+// stops don't count, and nor does how a letter is encoded.
 pub fn name_key(name: Str) -> Text {
+  // `fold` drops accents, but only knows the case of the common letters.
+  folded = unicode.fold_full(text_search.fold(unicode.nfkd(name)))
+
   var key = ""
-  for c in text_search.fold(name).chars {
-    if not c.is_space() and not ignored_marks.has(c) { key.push_char(c) }
+  for c in folded.chars {
+    if not is_ignored(c) { key.push_char(c) }
   }
 
-  key
+  // The dot of Catalan's ŀ is an accent, and Armenian's և has two spellings in capitals.
+  unicode.nfc(key).replace("l·", "l").replace("եւ", "եվ")
+}
+
+data SavedKey is Row { id: Int, name: Text, name_key: Text }
+
+// Keys are stored, and `name_key` may have changed since, if only by an upgrade of Stet. So the
+// server runs this before it serves.
+pub fn remake_keys() {
+  var after = 0
+  loop {
+    after = db.transaction(tx => remake_batch(edit tx, after)) else return
+  }
+}
+
+// Returns the last id that it looked at, or none if there were no more.
+fn remake_batch(edit tx: Tx, after: Int) -> Int? {
+  rows = access.enrollments_to_rekey()
+  batch = tx.all<SavedKey>(
+    "select id, name, name_key from {rows} where id > {after} order by id limit 1000"
+  )
+  for saved in batch {
+    key = name_key(saved.name)
+    if key != saved.name_key {
+      tx.execute("update {rows} set name_key = {key} where id = {saved.id}")
+    }
+  }
+
+  batch.last()?.id
 }
 
 // An empty key would match every other such name, and a search for it would find everyone.

@@ -50,6 +50,8 @@ claim never uses access.enrollments_to_correct except [
 ]
 
 fn add_routes(edit router: http.Router<Bearer>) {
+  claim never uses access.enrollments_to_rekey
+
   sites.add_routes(edit router)
   accounts.add_routes(edit router)
   classes.add_routes(edit router)
@@ -90,6 +92,7 @@ fn main() {
   // handler has checked is still true when it commits.
   var opened = db.open_from_settings(db.all_serializable())
   opened.migrate<database.Migrations>()
+  with Db = opened { enrollments.remake_keys() }
 
   cores.each(config.core_count(port), _ => {
     with Db = opened, settings.Given = settings.give(time_zone) {

@@ -3,11 +3,15 @@
 import json
 import keys
 import random
+import sql { Sql }
+import text_search
 import unicode
-import server/db
+import server/db { Schema }
 import server/scenarios { Reply }
 import server/test_db
+import ./database
 import ./enrollments
+import ./main
 import ./scene { admin }
 
 // The ways to type each letter. `ra` and `aa` are a consonant and a vowel sign in Hindi.
@@ -79,6 +83,15 @@ test "no letter's encoding counts" {
     == none
 }
 
+test "what the first release took for one letter still is" {
+  // A double prime is two apostrophes, though that release took it for a quotation mark.
+  chars = every_char()
+    .filter(c => c != '\u{2033}' and unicode.category(c) is not :unassigned)
+    .map(c => "{c}")
+  expect chars.first_where(c => not is_same(c, text_search.fold(c))) == none
+  expect not is_same("й", "и") and is_same("Й", "и\u{306}")
+}
+
 test "no space, dash or invisible character counts" {
   marks = every_char().filter(c => {
     unicode.category(c) is :space_separator | :dash_punctuation or unicode.is_default_ignorable(c)
@@ -94,7 +107,7 @@ test "each syllable of Korean, letter of Japanese and Chinese character is its o
 
 // ## Keys that were saved earlier
 
-// The migration has its own list of what doesn't count, so try it on every character up to U+FFFF.
+// This tries every character up to U+FFFF.
 test "a key that the first release saved becomes the one that's made today"
     with scenarios, Keys, KeyChecks = scene.fake_keys() {
   var chars = List<Text>()
@@ -109,6 +122,23 @@ test "a key that the first release saved becomes the one that's made today"
     for i, name in names {
       expect rows[i] == [some(name), some(enrollments.name_key(name))]
     }
+  })
+}
+
+test "every saved key is made again at startup, and no enrollment moves"
+    with scenarios, Keys, KeyChecks = scene.fake_keys() {
+  inserts: List<Sql> = [
+    "insert into site (name) values ('North')",
+    "insert into learner (created_at) select now() from generate_series(1, 2001)",
+    """
+      insert into enrollment (site_id, learner_id, name, name_key, born_on)
+      select 1, id, 'MBⱭ', 'mbⱭ', '1990-05-17' from learner order by id
+      """,
+  ]
+  test_db.run(main.main, database.Migrations.steps[..15], inserts: inserts, () => {
+    expect admin().get("/enrollments?name={"mbɑ".percent_encode()}").int_at("items.0.id") == 1
+    expect test_db.rows("select id from enrollment where name_key = 'mbɑ' and learner_id = id").size
+      == 2001
   })
 }
 
