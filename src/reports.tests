@@ -1,5 +1,8 @@
 import keys
-import server/scenarios { Reply, anonymous }
+import tasks
+import server/db
+import server/scenarios { Reply, anonymous, wait }
+import server/test_db
 import ./scene { admin, set_policy, with_server }
 
 with scenarios
@@ -101,5 +104,40 @@ test "a year with no records has zeros, and an impossible one isn't found" {
     }
 
     for year in ["1899", "9999", "soon"] { expect admin().get("/reports/{year}").status() == 404 }
+  })
+}
+
+// A statement takes none of a test's time, so this makes reports slow by locking a table they read.
+fn while_reports_are_slow(scene: concurrent fn()) {
+  var database = test_db.of_scene()
+  database.idle_transaction_timeout = 10m
+  with db.Pool = db.new_pool(), db.Db = database {
+    db.transaction_no_retry(tx => {
+      _ = tx.execute_and_count("lock table level_test")
+      scene()
+    })
+  }
+}
+
+test "a teacher can save a register while a funder waits for many reports" {
+  with_server(() => {
+    north = scene.add_school("North")
+    ana = north.enroll("Ana")
+    (_, funder) = scene.add_account("Fund", "funder")
+    statuses = tasks.map_index(21, max_tasks: 21, i => {
+      if i > 0 {
+        wait(1s)
+        return funder.get("/reports/2026").status()
+      }
+
+      while_reports_are_slow(() => {
+        wait(2s)
+        expect north.send_register("2027-02-01", [ana.id]).status() == 204
+      })
+
+      200
+    })
+
+    expect statuses.all(status => status == 200)
   })
 }
