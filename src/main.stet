@@ -37,6 +37,11 @@ claim before histories.load_one(_, learner_id) inside http.run_route {
   any enrollments.of_learner(_, _, id) returned own { id == learner_id and not own.is_empty() }
 }
 
+// A search of the whole city's attendance is always part of a long read. Those only get a quarter
+// of the database's connections, which leaves the rest for teachers' work.
+claim before histories.with_records_in(_, _) inside db.long_snapshot { true }
+claim before histories.seen_since(_, _) inside db.long_snapshot { true }
+
 // Only a join or a split moves an enrollment to another learner.
 claim never uses corrections.move_to except [corrections.join, corrections.split]
 
