@@ -57,7 +57,7 @@ Send a token as `Authorization: Bearer …`. Teachers reach only their own sites
 | | `GET /sites/:id/teachers` | |
 | | `PUT`, `DELETE /sites/:id/teachers/:account_id` | |
 
-`GET /healthz` needs no token. NOTES.md has the exact meaning of each figure. With 60,000 learners and 5 million attendance records, a report took about 4 seconds on four cores, and the server used under 100 MB.
+`GET /healthz` needs no token. NOTES.md has the exact meaning of each figure. With 60,000 learners and 5 million attendance records, a report took about 4 seconds on four cores, and the server used under 100 MB. Reports and at-risk lists take turns, so that they can't hold up teachers: each copy runs four at once at most, and two for one caller. One that has waited four minutes gets 429.
 
 ## How names are compared
 
@@ -100,6 +100,8 @@ No proof sees what a SQL statement returns or changes, so each one stops at the 
 - Only the modules for sites, the policy and reports can let a funder in. Their three handlers that do can read only the sites, the policy, attendance, tests, absences and a view of enrollments. That the view has no names is tested, and a new handler in those modules needs a claim of its own.
 - On any route, records from every site are loaded only for a report, for the at-risk list, or for a learner whom the same request has found by the query for the caller's own enrollments. The at-risk list shows only enrollments that its query for the caller's own returned. That those queries keep to the caller's sites is tested.
 - Of the routes, only enrolling, correcting, joining and splitting can write to enrollments, and only the last two can reach the statement that moves one. A new route could still call the handler for a join or a split, which a test looks for.
+
+**Load.** The whole city's attendance is only searched in a long read, and the library gives those a quarter of the database's connections at most. That callers take turns is tested.
 
 ## What's checked as it runs
 

@@ -8,13 +8,14 @@ import ./access { Bearer, Educator }
 import ./calendar
 import ./enrollments { Enrollment }
 import ./histories
+import ./long_reads
 import ./policy { Policy }
 import ./rules/days { Day }
 import ./rules/history { History }
 import ./rules/risk
 import ./rules/silence
 
-pub fn add_routes(edit router: http.Router<Bearer>) { router.query("GET /at-risk", list_at_risk) }
+pub fn add_routes(edit router: http.Router<Bearer>) { router.read("GET /at-risk", list_at_risk) }
 
 data Warning is Json {
   enrollment: Enrollment,
@@ -27,7 +28,11 @@ data Warning is Json {
 data Warnings is Json { as_of: Date, items: List<Warning> }
 data Filter is http.Query { site_id: Int? = none }
 
-fn list_at_risk(educator: Educator, edit tx: Tx, filter: Filter) -> Warnings {
+fn list_at_risk(educator: Educator, filter: Filter) -> Warnings {
+  long_reads.run(tx => find_warnings(educator, edit tx, filter))
+}
+
+fn find_warnings(educator: Educator, edit tx: Tx, filter: Filter) -> Warnings {
   // It goes by the policy and today's date, and looks back far enough to find all who are at risk.
   claim before histories.seen_since(_, day) {
     any policy.current(_) returned rules {

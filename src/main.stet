@@ -8,6 +8,7 @@ import system
 import server/config
 import server/db { Db }
 import server/http
+import server/slots { SlotTable, Slots }
 import ./absences
 import ./access { Bearer }
 import ./accounts
@@ -21,6 +22,7 @@ import ./enrollments
 import ./histories
 import ./learners
 import ./level_tests
+import ./long_reads
 import ./policy
 import ./reports
 import ./sites
@@ -69,7 +71,7 @@ fn add_routes(edit router: http.Router<Bearer>) {
   corrections.add_routes(edit router)
 
   // These go through a whole city's attendance, which can take more than a usual request's limits.
-  router.with(http.Options { time_limit: 5m }, group => {
+  router.with(long_reads.options, group => {
     reports.add_routes(edit group)
     at_risk.add_routes(edit group)
   })
@@ -99,16 +101,19 @@ fn main() {
   opened.migrate<database.Migrations>()
   with Db = opened { enrollments.remake_keys() }
 
-  cores.each(config.core_count(port), _ => {
-    with Db = opened, settings.Given = settings.give(time_zone) {
-      http.serve(
-        host,
-        port,
-        http_config,
-        request => access.sign_in(request, admin_token),
-        http.json_errors,
-        add_routes,
-      )
-    }
-  })
+  // All cores share the connections, so they share the turns for long reads too.
+  with Slots = SlotTable.new() {
+    cores.each(config.core_count(port), _ => {
+      with Db = opened, settings.Given = settings.give(time_zone) {
+        http.serve(
+          host,
+          port,
+          http_config,
+          request => access.sign_in(request, admin_token),
+          http.json_errors,
+          add_routes,
+        )
+      }
+    })
+  }
 }

@@ -9,6 +9,7 @@ import server/verbs { Verbs }
 import ./access { Bearer }
 import ./calendar { Hours }
 import ./histories
+import ./long_reads
 import ./policy
 import ./rules/days { Day, FundingYear, Span }
 import ./rules/periods { SilenceLimit }
@@ -16,7 +17,7 @@ import ./rules/tally { Figures, Tally }
 import ./sites { Site }
 
 pub fn add_routes(edit router: http.Router<Bearer>) {
-  router.query("GET /reports/:year", show_report)
+  router.read("GET /reports/:year", show_report)
 }
 
 data Report is Json {
@@ -36,7 +37,7 @@ fn totals(figures: Figures) -> Totals {
   Totals { hours: calendar.hours(figures.minutes), figures: format.Flat(figures) }
 }
 
-fn show_report(_: SignedIn<Bearer>, edit tx: Tx, year: FundingYear) -> Report {
+fn show_report(_: SignedIn<Bearer>, year: FundingYear) -> Report {
   // None of these has a person's name in it.
   claim never uses sql.any_owned except [
     access.policy,
@@ -47,6 +48,10 @@ fn show_report(_: SignedIn<Bearer>, edit tx: Tx, year: FundingYear) -> Report {
     access.citywide_absences,
   ]
 
+  long_reads.run(tx => make_report(edit tx, year))
+}
+
+fn make_report(edit tx: Tx, year: FundingYear) -> Report {
   // The figures are those of the year that was asked for, under the policy and as of today.
   claim if succeeds {
     any policy.current(_) returned rules {

@@ -119,25 +119,54 @@ fn while_reports_are_slow(scene: concurrent fn()) {
   }
 }
 
-test "a teacher can save a register while a funder waits for many reports" {
+// Each funder asks for this many reports at once, and gets them all after `meanwhile` has run.
+fn with_reports_waiting(funder_count: Size, each_asks: Size, meanwhile: concurrent fn()) {
+  funders = List.filled_by(funder_count, i => scene.add_account("Fund {i}", "funder").1)
+  count = funder_count * each_asks
+  _ = tasks.map_index(count + 1, max_tasks: count + 1, i => {
+    if i < count {
+      wait(1s)
+      expect funders[i % funder_count].get("/reports/2026").status() == 200
+    } else {
+      while_reports_are_slow(() => {
+        wait(2s)
+        meanwhile()
+      })
+    }
+  })
+}
+
+test "a teacher can save a register while funders wait for many reports" {
   with_server(() => {
     north = scene.add_school("North")
     ana = north.enroll("Ana")
-    (_, funder) = scene.add_account("Fund", "funder")
-    statuses = tasks.map_index(21, max_tasks: 21, i => {
-      if i > 0 {
-        wait(1s)
-        return funder.get("/reports/2026").status()
+    (funder_count, each_asks) = each((1, 20), (10, 2))
+    with_reports_waiting(Size(funder_count), Size(each_asks), () => {
+      expect north.send_register("2027-02-01", [ana.id]).status() == 204
+    })
+  })
+}
+
+test "one funder's reports leave a turn for a teacher's at-risk list" {
+  with_server(() => {
+    north = scene.add_school("North")
+    with_reports_waiting(1, 20, () => { expect north.teacher.get("/at-risk").status() == 200 })
+  })
+}
+
+test "a report that has waited four minutes for its turn is refused" {
+  with_server(() => {
+    funder = scene.add_account("Fund", "funder").1.with_timeout(10m)
+    statuses = tasks.map_index(4, i => {
+      if i == 0 {
+        while_reports_are_slow(() => wait(250s))
+        return none
       }
 
-      while_reports_are_slow(() => {
-        wait(2s)
-        expect north.send_register("2027-02-01", [ana.id]).status() == 204
-      })
-
-      200
+      wait(1s * i)
+      some(funder.get("/reports/2026").status())
     })
 
-    expect statuses.all(status => status == 200)
+    expect statuses == [none, some(200), some(200), some(429)]
   })
 }
