@@ -95,9 +95,9 @@ No proof sees what a SQL statement returns or changes, so each one stops at the 
 - A learner is at risk just when their silence has reached the warning and not the limit. Whoever leaves by one more silent day was at risk on that day.
 - Whoever is at risk has had a class or an approved absence within the limit, and the list asks for learners that far back. It has each one found who's at risk, if their last class was at a site where the caller's query found their enrollment.
 
-**Who reaches what (6, 7 and 9).** These are about which code can run:
+**Who reaches what (6, 7 and 9).** These are about which code can run, and take the functions in src/access.stet as they are:
 
-- Only the modules for sites, the policy and reports can let a funder in. Their three handlers that do can read only the sites, the policy, attendance, tests, absences and a view of enrollments. That the view has no names is tested, and a new handler in those modules needs a claim of its own.
+- Only the modules for sites, the policy and reports can use a kind of caller that lets a funder in. That `Educator` and `Coordinator` refuse one is tested on every route, which would also catch a new kind that did not. The three handlers that do let one in can read only the sites, the policy, attendance, tests, absences and a view of enrollments. That the view has no names is tested, and a new handler in those modules needs a claim of its own.
 - On any route, records from every site are loaded only for a report, for the at-risk list, or for a learner whom the same request has found by the query for the caller's own enrollments. The at-risk list shows only enrollments that its query for the caller's own returned. That those queries keep to the caller's sites is tested.
 - Of the routes, only enrolling, correcting, joining and splitting can write to enrollments, and only the last two can reach the statement that moves one. A new route could still call the handler for a join or a split, which a test looks for.
 

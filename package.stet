@@ -14,3 +14,7 @@ limits src/main.stet
   // Only these let a funder in. Each handler that does has a claim about the tables that it reaches.
   only src/sites, src/policy, src/reports may use http.SignedIn.admit
   nobody may use http.Anyone.admit
+
+  // The library's other callers could let a funder in too, and don't check a token again.
+  nobody may use verbs.HasRole.admit, http.Staff.admit, http.MaybeStaff.admit
+  nobody may use http.IfSignedIn.admit, http.Visitor.admit, http.LoggingIn.admit, http.Sender.admit

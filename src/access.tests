@@ -48,7 +48,7 @@ fn set_up_school(name: Str) -> Customer {
       "POST /enrollments/:id/join",
       "POST /enrollments/:id/split",
     ],
-    refused: [(funder, "/* except /sites /policy /reports/* /healthz")],
+    refused: [(funder, "/* except /sites /policy /reports/:year /healthz")],
     never_sees: [([funder], "select name from enrollment union select name from account")],
     never_changes: [([school.teacher], "select * from absence where status <> 'pending'")],
     leavers: [(leaver, admin().new_request("DELETE", teaching, ""))],
