@@ -87,13 +87,13 @@ No proof sees what a SQL statement returns or changes, so each one stops at the 
 
 - Each learner adds exactly their classes and events in the year to the city's figures, and those at a site to that site's. The city's total counts each learner id that attended once.
 - No exit or return is counted, for the city or a site, unless the learner stayed away from every school for as long as the limit. No gain is counted across such a silence.
-- A report uses the year that was asked for, the policy that it read and today's date. It adds every learner whom its query found, and shows the resulting figures for the city and for each site that it lists.
-- A learner with no class or test in the year would add nothing, so the query can leave them out. Each funding year begins the day after the last one ends.
+- A report uses the year that was asked for, the policy that it read and today's date. It adds every learner whom its query found, with their records as they were loaded, and shows the resulting figures for the city and for each site that it lists.
+- A learner with no class or test in the year would add nothing, so the query can leave them out. Each funding year begins on the first of the policy's month, the day after the last one ends, and a report shows those dates.
 
 **The at-risk list:**
 
 - A learner is at risk just when their silence has reached the warning and not the limit. Whoever leaves by one more silent day was at risk on that day.
-- Whoever is at risk has had a class or an approved absence within the limit, and the list asks for learners that far back. It has each one found who's at risk, if their last class was at a site where the caller's query found their enrollment.
+- Whoever is at risk has had a class or an approved absence within the limit, and the list asks for learners that far back. It has each one found who's at risk, if their last class was at a site where the caller's query found their enrollment, and nobody who isn't at risk by the records that were loaded.
 
 **Who reaches what (6, 7 and 9).** These are about which code can run, and take the functions in src/access.stet as they are:
 

@@ -46,6 +46,15 @@ fn find_warnings(educator: Educator, edit tx: Tx, filter: Filter) -> Warnings {
       and any calendar.today() returned date { today == date.day_number() }
   }
 
+  // A learner is judged by their records just as they were loaded, and only listed if at risk.
+  claim before warning_for(learner, _, _, _) {
+    any histories.load(_, _) returned loaded { loaded.has(learner) }
+  }
+
+  claim if succeeds {
+    every item in result.items { was_warned_of(item) }
+  }
+
   // Nobody is listed but by an enrollment that was found at one of the caller's sites.
   claim if succeeds {
     any enrollments_of(_, _, _, _) returned own {
@@ -82,7 +91,7 @@ fn find_warnings(educator: Educator, edit tx: Tx, filter: Filter) -> Warnings {
         or any later in _rest.remaining() { later.has(enrollment.learner_id) }
     }
 
-    invariant every item in items { own.has(item.enrollment) }
+    invariant every item in items { own.has(item.enrollment) and was_warned_of(item) }
     invariant every warning_for(_, _, _, _) returned found {
       if found is some(item) { items.has(item) }
     }
@@ -96,7 +105,7 @@ fn find_warnings(educator: Educator, edit tx: Tx, filter: Filter) -> Warnings {
           or any i in at..learners.size { learners[i].learner_id == enrollment.learner_id }
       }
 
-      invariant every item in items { own.has(item.enrollment) }
+      invariant every item in items { own.has(item.enrollment) and was_warned_of(item) }
       invariant every warning_for(_, _, _, _) returned found {
         if found is some(item) { items.has(item) }
       }
@@ -113,6 +122,10 @@ spec fn was_looked_at(enrollment: Enrollment) -> Bool {
   any warning_for(learner, own, _, _) returned _ {
     learner.learner_id == enrollment.learner_id and own.has(enrollment)
   }
+}
+
+spec fn was_warned_of(item: Warning) -> Bool {
+  any warning_for(_, _, _, _) returned found { found == item }
 }
 
 // These learners' enrollments at the caller's sites.

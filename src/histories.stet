@@ -16,7 +16,11 @@ data Records { visits: List<Visit> = [], tests: List<LevelTest> = [], absences: 
 // The rules count days from this one.
 const day_zero: Sql = "date '1970-01-01'"
 
-pub fn load_one(edit tx: Tx, learner_id: Int) -> History { load(edit tx, [learner_id]).remove(0) }
+pub fn load_one(edit tx: Tx, learner_id: Int) -> History {
+  claim before load(_, ids) { ids == [learner_id] }
+
+  load(edit tx, [learner_id]).remove(0)
+}
 
 // Load this many learners at a time, so that a city's attendance never has to fit in memory.
 pub const batch_size = 200
@@ -54,6 +58,17 @@ pub fn load(edit tx: Tx, learner_ids: [Int]) -> List<History> {
   claim if succeeds {
     every id in learner_ids {
       any learner in result { learner.learner_id == id }
+    }
+  }
+
+  // The result is all of the rows that the queries returned, as `gather` sorts them out.
+  claim if succeeds {
+    any gather(ids, visits, tests, absences) returned gathered {
+      gathered == result
+        and ids == learner_ids
+        and (any Tx.all<VisitRow>(_, _) returned rows { rows == visits })
+        and (any Tx.all<TestRow>(_, _) returned rows { rows == tests })
+        and any Tx.all<AbsenceRow>(_, _) returned rows { rows == absences }
     }
   }
 

@@ -57,6 +57,9 @@ fn make_report(edit tx: Tx, year: FundingYear) -> Report {
     any policy.current(_) returned rules {
       any count_year(_, span, limit, today) returned counts {
         span == days.funding_year(year, rules.year_starts_in_month)
+          and result.year == year
+          and result.first_day.day_number() == span.first
+          and result.last_day.day_number() == span.last
           and limit == rules.exit_after_days
           and calendar.today returned result.as_of
           and today == result.as_of.day_number()
@@ -91,6 +94,11 @@ spec fn shows(report: Report, counts: Tally) -> Bool {
 fn count_year(edit tx: Tx, year: Span, limit: SilenceLimit, today: Day) -> Tally {
   claim if succeeds { result.year == year }
   claim before Tally.add(_, _, used_limit, used_day) { used_limit == limit and used_day == today }
+
+  // A learner is added with their records just as they were loaded.
+  claim before Tally.add(_, learner, _, _) {
+    any histories.load(_, _) returned loaded { loaded.has(learner) }
+  }
 
   // Everyone who was found to have a class or a test in the year is added.
   claim if succeeds {

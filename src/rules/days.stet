@@ -14,6 +14,8 @@ pub type FundingYear = Int where 1900 <= it <= 9998
 pub type Month = Int where 1 <= it <= 12
 
 pub fn funding_year(year: FundingYear, first_month: Month) -> Span {
+  claim time.Date.from_day_number(result.first) == time.Date { year, month: first_month, day: 1 }
+
   Span { first: first_day(year, first_month), last: first_day(year + 1, first_month) - 1 }
 }
 
