@@ -39,6 +39,8 @@ pub fn Absences.silent_days(self, class: Day, until: Day) -> Int {
   for at, span in @spans {
     invariant class < next
     invariant silent == count_unexcused(@spans, class + 1, min(next, until))
+
+    // No absence that's been passed can cover a day that's still to be counted.
     invariant every done in @spans[..at] { done.last < next }
 
     if span.last < next { continue }
