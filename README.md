@@ -101,7 +101,7 @@ No proof sees what a SQL statement returns or changes, so each one stops at the 
 - On any route, records from every site are loaded only for a report, for the at-risk list, or for a learner whom the same request has found by the query for the caller's own enrollments. The at-risk list shows only enrollments that its query for the caller's own returned. That those queries keep to the caller's sites is tested.
 - Of the routes, only enrolling, correcting, joining and splitting can write to enrollments, and only the last two can reach the statement that moves one. A new route could still call the handler for a join or a split, which a test looks for.
 
-**Load.** The whole city's attendance is only searched in a long read, and the library gives those a quarter of the database's connections at most. That callers take turns is tested.
+**Load.** The two queries that search the whole city's attendance only run in a long read, and the library gives those a quarter of the database's connections at most. That callers take turns is tested.
 
 ## What's checked as it runs
 
