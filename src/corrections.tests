@@ -76,6 +76,45 @@ test "a join or a split moves the enrollment that it names, and no other" {
   })
 }
 
+fn city_in_2025(names: [Str]) -> List<Int> {
+  report = admin().get("/reports/2025")
+  names.map(name => report.int_at("city.{name}"))
+}
+
+test "a join brings a learner's records from every school, and a split takes one school's away" {
+  with_server(() => {
+    schools = [1, 2, 3].map(number => scene.add_school("School {number}"))
+    ana = schools[0].enroll("Ana Lima")
+    (second, third) = (schools[1].enroll("Anna Lima"), schools[2].enroll("Anna Lima"))
+    _ = schools[0].send_register("2025-09-08", [ana.id], 120)
+    _ = schools[0].send_test(ana, "2025-09-08", 2)
+    _ = schools[1].send_register("2025-11-03", [second.id], 120)
+    for day in ["2026-01-12", "2026-03-02"] { _ = schools[2].send_register(day, [third.id], 120) }
+    _ = schools[2].send_test(third, "2026-03-02", 3)
+
+    joined = send_join(second, ana.learner_id)
+    expect joined.status() == 200
+    expect joined.body
+      == `{"id":2,"site_id":2,"learner_id":1,"name":"Anna Lima","born_on":"1990-05-17"}`
+    expect city_in_2025(["learners", "transfers", "exits", "returns", "levels_gained"])
+      == [1, 2, 1, 0, 1]
+    expect admin().get("/reports/2025").json_at("city.hours") == "8.00"
+    expect learner_ids() == [1, 1, 1]
+    expect admin().get("/learners/{second.learner_id}").status() == 404
+
+    expect send_join(third, ana.learner_id).status() == 200
+    refused = send_join(third, second.learner_id)
+    expect refused.status() == 400 and refused.text_at("code") == "unknown_learner"
+    expect learner_ids() == [1, 1, 1]
+
+    expect admin().post("/enrollments/{third.id}/split", "").status() == 200
+    expect city_in_2025(["learners", "transfers", "exits", "levels_gained"]) == [2, 1, 2, 0]
+    bo = schools[0].enroll("Bo Vo")
+    expect send_join(third, bo.learner_id).status() == 200
+    expect learner_ids() == [ana.learner_id, ana.learner_id, bo.learner_id, bo.learner_id]
+  })
+}
+
 test "the database refuses any other statement that would move an enrollment" {
   with_server(() => {
     north = scene.add_school("North")
