@@ -1,5 +1,6 @@
 import json
 import keys
+import tasks
 import server/db
 import server/scenarios { Reply }
 import server/test_db
@@ -65,14 +66,18 @@ fn learner_ids() -> List<Int> {
   List.filled_by(Size(listed.int_at("items.size")), at => listed.int_at("items.{at}.learner_id"))
 }
 
-test "a join or a split moves the enrollment that it names, and no other" {
+test "a join moves all of one learner's enrollments, and a split only the one that it names" {
   with_server(() => {
     (north, south) = (scene.add_school("North"), scene.add_school("South"))
     (ana, ana_south, bo) = (north.enroll("Ana"), south.enroll("Ana"), north.enroll("Bo"))
     expect learner_ids() == [1, 1, 2]
-    expect send_join(ana_south, bo.learner_id).status() == 200 and learner_ids() == [1, 2, 2]
+    expect send_join(ana_south, bo.learner_id).status() == 200 and learner_ids() == [2, 2, 2]
     expect admin().post("/enrollments/{bo.id}/split", "").status() == 200
-    expect learner_ids() == [ana.learner_id, 2, 3]
+    expect learner_ids() == [2, 2, 3]
+
+    nobody = Enrolled { ..ana, id: 99 }
+    expect send_join(nobody, bo.learner_id).status() == 404
+    expect send_join(nobody, ana.learner_id).text_at("code") == "unknown_learner"
   })
 }
 
@@ -112,6 +117,62 @@ test "a join brings a learner's records from every school, and a split takes one
     bo = schools[0].enroll("Bo Vo")
     expect send_join(third, bo.learner_id).status() == 200
     expect learner_ids() == [ana.learner_id, ana.learner_id, bo.learner_id, bo.learner_id]
+  })
+}
+
+// Three learners, who are at three schools, two and one.
+fn six_enrollments() -> List<Enrolled> {
+  schools = ["North", "South", "West"].map(name => scene.add_school(name))
+  [(0, "Ana"), (0, "Bo"), (1, "Ana"), (1, "Cy"), (2, "Ana"), (2, "Bo")].map(
+    ((at, name)) => schools[at].enroll(name)
+  )
+}
+
+type Pick = Int where 0 <= it < 6
+type Move = join(Pick, Pick) | split(Pick)
+type Moves = List<Move> where it.size <= 6
+
+test "after any join, all that two learners had is one's, and nobody else has moved" (
+  moves: Moves,
+) {
+  with_server(() => {
+    enrolled = six_enrollments()
+    for move in moves {
+      (before, rows) = (learner_ids(), test_db.rows("select * from enrollment order by id"))
+      match move {
+        :join(named, other) => {
+          (from, to) = (before[named], before[other])
+          reply = send_join(enrolled[named], to)
+          expect reply.int_at("id") == enrolled[named].id and reply.int_at("learner_id") == to
+          expect learner_ids() == before.map(id => if id == from { to } else { id })
+          if from == to {
+            expect test_db.rows("select * from enrollment order by id") == rows
+          }
+        }
+        :split(named) => {
+          reply = admin().post("/enrollments/{enrolled[named].id}/split", "")
+          var expected = copy before
+          expected[named] = reply.int_at("learner_id")
+          expect learner_ids() == expected and not before.has(expected[named])
+        }
+      }
+    }
+  })
+}
+
+test "joins and an enrollment that are sent at once leave no learner in two halves" {
+  with_server(() => {
+    (enrolled, east) = (six_enrollments(), scene.add_school("East"))
+    (ana, bo, cy) = (enrolled[0], enrolled[1], enrolled[3])
+    onward = each(ana, cy)
+    _ = tasks.map_index(3, i => match i {
+      0 => send_join(ana, bo.learner_id).status()
+      1 => send_join(bo, onward.learner_id).status()
+      else => east.enroll("Ana").id
+    })
+
+    expect test_db.rows("select distinct name, learner_id from enrollment").size == 3
+    expect Set.of(learner_ids()).size < 3
   })
 }
 

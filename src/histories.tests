@@ -61,17 +61,22 @@ fn send_registers(school: School, entries: [Entry]) {
   }
 }
 
-// Joins one enrollment to another's learner, or splits it off if they're one learner already.
+// Joins the learners of two enrollments, or splits one off if they're one learner already.
 fn move_one(edit entries: List<Entry>, edit rng: random.Rng) {
   target = entries[rng.below(entries.size)].enrolled.learner_id
-  edit moved = entries[rng.below(entries.size)].enrolled
-  reply = if moved.learner_id == target {
-    admin().post("/enrollments/{moved.id}/split", "")
-  } else {
-    admin().post("/enrollments/{moved.id}/join", json.object().put("learner_id", target).finish())
+  at = rng.below(entries.size)
+  named = entries[at].enrolled
+  if named.learner_id == target {
+    reply = admin().post("/enrollments/{named.id}/split", "")
+    entries[at].enrolled.learner_id = reply.int_at("learner_id")
+    return
   }
 
-  moved.learner_id = reply.int_at("learner_id")
+  body = json.object().put("learner_id", target).finish()
+  expect admin().post("/enrollments/{named.id}/join", body).status() == 200
+  for edit entry in entries {
+    if entry.enrolled.learner_id == named.learner_id { entry.enrolled.learner_id = target }
+  }
 }
 
 // Each learner's records. One who's in a register twice was in that class once.
