@@ -4,7 +4,6 @@
 - **Should revoking a coordinator's token also end the tokens that they handed out?** Today it doesn't, and nothing stores who made one. So a coordinator who kept another account's token still has access until that's replaced too.
 - **How far back may a register go?** Today to 1900, even before the learner was born, so a mistyped year makes a false exit and return. Nor is there a limit on a learner's classes: about 1.8 million among 180 learners made the report fail with 507, and a teacher could enter those on purpose with some 10,000 registers. The alternative is an earliest date, which the coordinator would set.
 - **Is the mark on й an accent?** Today й and и are different letters, as in Russian and Ukrainian, though ё is taken for е. If it's an accent, "Андрей" and "Андреи" become one name.
-- **Should a join move all of a learner's enrollments?** Today it moves only the one that it names. So joining a learner who's at two schools takes two joins, and until the second, their change of school can show as an exit.
 
 ## Rules that must always hold
 1. Changing schools never counts as an exit. Only a silence as long as the coordinator's limit ends a period.
@@ -15,7 +14,8 @@
 6. Funders see no names.
 7. A teacher reaches only the learners of their own schools.
 8. Two names that differ only in case, accents, spaces, hyphens, apostrophes or full stops are the same name, whenever each was saved.
-9. No saved enrollment moves to another learner unless a coordinator joins or splits it.
+9. No saved enrollment moves to another learner unless a coordinator splits it, or joins its learner to another.
+10. After a join, all that either learner had belongs to one learner, and nobody else's enrollment has moved.
 
 ## Other rules
 **Tokens**

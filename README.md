@@ -49,8 +49,8 @@ Send a token as `Authorization: Bearer …`. Teachers reach only their own sites
 | Coordinators | `PUT /policy` | `exit_after_days` (90 at first), `warn_after_days` (60), `year_starts_in_month` (7) |
 | | `PUT /absences/:id/status` | A `status` of pending, approved or declined |
 | | `PUT /enrollments/:id` | A corrected `name` and `born_on` |
-| | `POST /enrollments/:id/join` | The `learner_id` whose record this really is |
-| | `POST /enrollments/:id/split` | Makes this record a learner of its own |
+| | `POST /enrollments/:id/join` | The `learner_id` whose record this really is. Every enrollment of this one's learner moves there. Joining to its own learner changes nothing |
+| | `POST /enrollments/:id/split` | Makes this one record a learner of its own. To move just one, split it and then join it |
 | | `POST /sites` | `name` |
 | | `GET`, `POST /accounts` | `name`, and a `role` of coordinator, teacher or funder |
 | | `POST`, `DELETE /accounts/:id/token` | Replaces or revokes the account's token |
@@ -115,5 +115,6 @@ No proof sees what a SQL statement returns or changes, so each one stops at the 
 - That teachers reach only their own learners. Every route is tried as another school's teacher and as one who has left, and a teacher's replies mustn't change with another school's records. That leaves out reports, which everyone shares, gaps in ids, and enrolling, which is meant to find a learner at any school. No test measures how long a reply takes.
 - That a revoked or replaced token can't finish a write is tried on every route that writes.
 - That no route but a join or a split moves an enrollment is tried on every route, as a coordinator and a teacher.
+- That a join moves a whole learner and nobody else (10) is tested on drawn joins and splits, and on joins that are sent at once.
 - The rule for names (8), and so which records are one person, is tested on made-up names that are typed in many ways, some of them saved by the first release. The same test checks that enrolling, correcting and upgrading move no enrollment to another learner. Case and encoding are also tried on every character up to U+1FFFF.
 - Signing in, today's date in the city, turning minutes into hours, which sites a report lists, the order of lists, laying out a learner's story and writing the JSON.

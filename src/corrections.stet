@@ -1,11 +1,12 @@
 // A coordinator mends what matching by name got wrong. Attendance, tests and absences stay with
-// their enrollment, so a join or a split loses nothing, and each undoes the other.
+// their enrollment, so a join or a split loses nothing.
 import error
 import json { Json }
+import sql
 import server/db { Tx }
 import server/http
 import server/verbs { Verbs }
-import ./access { Bearer, Coordinator }
+import ./access { Bearer, Coordinator, Enrollments }
 import ./calendar { RecentDate }
 import ./enrollments { Enrollment, LearnerName }
 
@@ -29,25 +30,31 @@ fn correct_details(coordinator: Coordinator, edit tx: Tx, id: Int, new: Details)
 
 data Target is Json { learner_id: Int }
 
+// Moves every enrollment of this one's learner.
 fn join(coordinator: Coordinator, edit tx: Tx, id: Int, target: Target) -> Enrollment {
   rows = access.enrollments_to_correct(coordinator)
   if tx.one<Int>("select id from {rows} where learner_id = {target.learner_id} limit 1") is none {
     fail error.bad_request("No enrollment has that learner_id.", code: "unknown_learner")
   }
 
-  move_to(coordinator, edit tx, id, target.learner_id)
+  named = error.found(tx.find<Enrollment>(rows, id))
+  move_to(edit tx, rows.where("learner_id = {named.learner_id}"), target.learner_id)
+  Enrollment { ..named, learner_id: target.learner_id }
 }
 
+// Moves only this enrollment.
 fn split(coordinator: Coordinator, edit tx: Tx, id: Int) -> Enrollment {
+  rows = access.enrollments_to_correct(coordinator)
+  named = error.found(tx.find<Enrollment>(rows, id))
   learner_id = enrollments.add_learner(edit tx)
-  move_to(coordinator, edit tx, id, learner_id)
+  move_to(edit tx, rows.where("id = {id}"), learner_id)
+  Enrollment { ..named, learner_id }
 }
 
 // The database refuses a change of learner that isn't counted in `times_moved`.
-fn move_to(coordinator: Coordinator, edit tx: Tx, id: Int, learner_id: Int) -> Enrollment {
-  error.found(tx.execute_one<Enrollment>("""
-    update {access.enrollments_to_correct(coordinator)}
-    set learner_id = {learner_id}, times_moved = times_moved + 1
-    where id = {id} returning *
-    """))
+fn move_to(edit tx: Tx, rows: sql.Writable<Enrollments, sql.Everyone>, learner_id: Int) {
+  tx.execute("""
+    update {rows} set learner_id = {learner_id}, times_moved = times_moved + 1
+    where learner_id <> {learner_id}
+    """)
 }
