@@ -64,9 +64,9 @@ pub fn add_school(name: Str) -> School {
 
 pub data Enrolled { id: Int, learner_id: Int }
 
-// Everyone has the same date of birth, so a name is one learner at every school.
-pub fn School.enroll(self, name: Str) -> Enrolled {
-  body = json.object().put("name", name).put("born_on", "1990-05-17").finish()
+// By default everyone has the same date of birth, so a name is one learner at every school.
+pub fn School.enroll(self, name: Str, born_on: Str = "1990-05-17") -> Enrolled {
+  body = json.object().put("name", name).put("born_on", born_on).finish()
   reply = @teacher.post("/sites/{@id}/enrollments", body)
   Enrolled { id: reply.int_at("id"), learner_id: reply.int_at("learner_id") }
 }

@@ -1,0 +1,95 @@
+// No class or test may be dated before its enrollment's date of birth.
+import json
+import keys
+import sql { Sql }
+import server/db { Schema }
+import server/scenarios { Reply }
+import server/test_db
+import ./database
+import ./main
+import ./scene { Enrolled, School, admin, with_server }
+
+with scenarios
+with Keys, KeyChecks = scene.fake_keys()
+
+fn correct(learner: Enrolled, name: Str, born_on: Str) -> Reply {
+  body = json.object().put("name", name).put("born_on", born_on).finish()
+  admin().put("/enrollments/{learner.id}", body)
+}
+
+fn expect_refused(reply: Reply, learner: Enrolled) {
+  expect reply.status() == 400 and reply.text_at("code") == "before_birth"
+  expect reply.text_at("error").contains("Enrollment {learner.id} ")
+}
+
+fn returns_in_2024() -> Int { admin().get("/reports/2024").int_at("city.returns") }
+
+test "a class or a test before birth is refused, and so is a birth that's moved past one" {
+  with_server(() => {
+    north = scene.add_school("North")
+    (di, cy) = (north.enroll("Di Paz", born_on: "1920-01-01"), north.enroll("Cy Vo"))
+    _ = north.send_register("2024-09-09", [cy.id], 120)
+    expect north.send_register("1924-09-16", [di.id], 120).status() == 204
+    expect_refused(north.send_register("1924-09-16", [di.id, cy.id], 120), cy)
+    expect north.teacher.get("/classes/{north.class_id}/registers/1924-09-16").body
+      == `{"present":[{"enrollment_id":1,"minutes":120}]}`
+    expect returns_in_2024() == 0
+    expect_refused(north.send_test(cy, "1990-05-16", 2), cy)
+    expect north.send_test(cy, "1990-05-17", 2).status() == 204
+
+    listed = admin().get("/enrollments").body
+    expect_refused(correct(cy, "Cy Voh", "1990-05-18"), cy)
+    expect north.teacher.delete("/enrollments/{cy.id}/tests/1990-05-17").status() == 204
+    expect_refused(correct(cy, "Cy Voh", "2024-09-10"), cy)
+    expect admin().get("/enrollments").body == listed
+    expect correct(cy, "Cy Vo", "2024-09-09").status() == 200
+
+    expect north.plan_absence(cy, "1924-09-16", "1924-09-30").status() == 201
+  })
+}
+
+// Starts the server on a database in which an earlier release saved a class and a test for Cy in
+// 1924, and a class in 2024.
+fn with_records_before_birth(play: fn(School, Enrolled)) {
+  inserts: List<Sql> = [
+    "insert into site (name) values ('North')",
+    "insert into class (site_id, name) values (1, 'Evening')",
+    "insert into learner (created_at) values (now())",
+    """
+      insert into enrollment (site_id, learner_id, name, name_key, born_on)
+      values (1, 1, 'Cy Vo', 'cyvo', '1990-05-17')
+      """,
+    "insert into attendance values (1, '1924-09-16', 1, 120), (1, '2024-09-09', 1, 120)",
+    "insert into level_test values (1, '1924-09-16', 2)",
+  ]
+  test_db.run(main.main, database.Migrations.steps[..16], inserts: inserts, () => {
+    play(
+      School { id: 1, teacher_id: 0, teacher: admin(), class_id: 1 },
+      Enrolled { id: 1, learner_id: 1 },
+    )
+  })
+}
+
+test "records that were saved before a birth still count, and can be removed" {
+  with_records_before_birth((north, cy) => {
+    expect returns_in_2024() == 1
+    expect correct(cy, "Cy Voh", "1990-05-17").status() == 200
+    expect north.send_register("1924-09-16", []).status() == 204
+    expect returns_in_2024() == 0
+    expect admin().delete("/enrollments/{cy.id}/tests/1924-09-16").status() == 204
+  })
+}
+
+test "such records can be joined and split, but not sent again or left before a new birth" {
+  with_records_before_birth((north, cy) => {
+    target = json.object().put("learner_id", north.enroll("Si Vo").learner_id).finish()
+    expect admin().post("/enrollments/{cy.id}/join", target).status() == 200
+    expect admin().post("/enrollments/{cy.id}/split", "").status() == 200
+
+    expect_refused(north.send_register("1924-09-16", [cy.id], 120), cy)
+    expect_refused(north.send_test(cy, "1924-09-16", 2), cy)
+    expect_refused(correct(cy, "Cy Vo", "1989-01-01"), cy)
+    expect correct(cy, "Cy Vo", "1924-09-16").status() == 200
+    expect returns_in_2024() == 1
+  })
+}
