@@ -2,6 +2,7 @@
 import json
 import keys
 import sql { Sql }
+import tasks
 import server/db { Schema }
 import server/scenarios { Reply }
 import server/test_db
@@ -91,5 +92,106 @@ test "such records can be joined and split, but not sent again or left before a 
     expect_refused(correct(cy, "Cy Vo", "1989-01-01"), cy)
     expect correct(cy, "Cy Vo", "1924-09-16").status() == 200
     expect returns_in_2024() == 1
+  })
+}
+
+// The days of May 1990 around the usual date of birth.
+type Day = Int where 15 <= it <= 19
+type Who = Int where 0 <= it <= 1
+type Step = register(Day, Set<Who>) | take_test(Day, Who) | move_birth(Day, Who)
+type Steps = List<Step> where it.size <= 10
+
+// An enrollment's dates, as they should be.
+data Dates { birth: Day = 17, classes: Set<Day> = Set(), tests: Set<Day> = Set() }
+
+fn date_of(day: Day) -> Text { "1990-05-{day}" }
+
+fn as_rows(days: [Day]) -> List<List<Text?>> { days.sorted().map(day => [some(date_of(day))]) }
+
+test "a request is refused just if it would leave a record before a birth, and then saves nothing" (
+  steps: Steps,
+) {
+  with_server(() => {
+    north = scene.add_school("North")
+    enrolled = [north.enroll("Ana"), north.enroll("Anna")]
+
+    // They're one learner, but each enrollment goes by its own date of birth.
+    _ = admin().post("/enrollments/2/join", `{"learner_id":1}`)
+
+    var saved = [Dates {}, Dates {}]
+    for step in steps {
+      var asked = copy saved
+      reply = match step {
+        :register(day, present) => {
+          for edit dates in asked { _ = dates.classes.swap_remove(day) }
+          for who in present { asked[who].classes.add(day) }
+          north.send_register(date_of(day), present.map(who => enrolled[who].id))
+        }
+        :take_test(day, who) => {
+          asked[who].tests.add(day)
+          north.send_test(enrolled[who], date_of(day), 2)
+        }
+        :move_birth(day, who) => {
+          asked[who].birth = day
+          correct(enrolled[who], "Ana", date_of(day))
+        }
+      }
+
+      if asked.any(dates => dates.classes.union(dates.tests).any(day => day < dates.birth)) {
+        expect reply.status() == 400 and reply.text_at("code") == "before_birth"
+      } else {
+        expect reply.status() == if step is :move_birth(_, _) { 200 } else { 204 }
+        saved = asked
+      }
+
+      for who, dates in saved { expect_saved(enrolled[who].id, dates) }
+    }
+  })
+}
+
+fn expect_saved(id: Int, dates: Dates) {
+  expect test_db.rows("select born_on from enrollment where id = {id}") == as_rows([dates.birth])
+  expect test_db.rows("select day from attendance where enrollment_id = {id} order by day")
+    == as_rows(dates.classes.keys())
+  expect test_db.rows("select day from level_test where enrollment_id = {id} order by day")
+    == as_rows(dates.tests.keys())
+}
+
+test "of a record and a later birth that are sent at once, just one is saved" {
+  with_server(() => {
+    north = scene.add_school("North")
+    cy = north.enroll("Cy Vo")
+    (is_class, first) = (each(true, false), each(0, 1))
+    replies = tasks.map_index(2, i => {
+      if i == first { return correct(cy, "Cy Vo", "2000-01-02") }
+      if is_class {
+        north.send_register("2000-01-01", [cy.id])
+      } else {
+        north.send_test(cy, "2000-01-01", 2)
+      }
+    })
+
+    refusals = replies.filter(reply => reply.status() >= 300)
+    expect refusals.size == 1
+    expect_refused(refusals[0], cy)
+  })
+}
+
+test "the database refuses any statement that would put a record before a birth" {
+  with_server(() => {
+    north = scene.add_school("North")
+    (ana, bo) = (north.enroll("Ana"), north.enroll("Bo"))
+    north.teach(ana, ["2000-01-01"])
+    _ = north.send_test(bo, "2000-01-01", 2)
+    with db.Pool = db.new_pool(), db.Db = test_db.of_scene() {
+      expect db.execute("insert into attendance values (1, '1990-05-16', 1, 60)") fails _
+      expect db.execute("insert into level_test values (2, '1990-05-16', 2)") fails _
+      expect db.execute("update attendance set day = '1990-05-16'") fails _
+      expect db.execute("update level_test set day = '1990-05-16'") fails _
+      for id in [ana.id, bo.id] {
+        expect db.execute("update enrollment set born_on = '2000-01-02' where id = {id}") fails _
+        expect db.execute("update enrollment set born_on = '2000-01-01' where id = {id}") succeeds
+      }
+    }
   })
 }

@@ -15,6 +15,10 @@ const name_marks: Sql = """
     || U&'.\\2024\\fe52\\3002\\ff61\\0589\\06d4\\0964\\1362'
   """
 
+// This is part of its steps too.
+const follows_birth: Literal =
+  "new.day >= (select born_on from enrollment where id = new.enrollment_id)"
+
 // At startup the server runs any of these that it hasn't run before. To change a table, add a step
 // at the end, and never edit one that has run.
 pub Migrations is db.Schema {
@@ -148,5 +152,26 @@ pub Migrations is db.Schema {
     // From here on the server makes keys again as it starts. An older build doesn't, and would miss
     // those of a newer kind.
     db.step("remake_name_keys_at_startup", "select 1").block_rollback(),
+    // These are about writes and not rows, since older builds saved records from before a birth.
+    db_rules.on_insert("new_class_follows_birth", "attendance", follows_birth),
+    db_rules.on_update("changed_class_follows_birth", "attendance", follows_birth),
+    db_rules.on_insert("new_test_follows_birth", "level_test", follows_birth),
+    db_rules.on_update("changed_test_follows_birth", "level_test", follows_birth),
+    db_rules.on_update(
+      "changed_birth_precedes_classes",
+      "enrollment",
+      """
+        new.born_on = old.born_on
+        or not exists (select 1 from attendance where enrollment_id = new.id and day < new.born_on)
+        """,
+    ),
+    db_rules.on_update(
+      "changed_birth_precedes_tests",
+      "enrollment",
+      """
+        new.born_on = old.born_on
+        or not exists (select 1 from level_test where enrollment_id = new.id and day < new.born_on)
+        """,
+    ),
   ]
 }
