@@ -2,7 +2,6 @@
 
 ## Open questions about the spec
 - **Should revoking a coordinator's token also end the tokens that they handed out?** Today it doesn't, and nothing stores who made one. So a coordinator who kept another account's token still has access until that's replaced too.
-- **How far back may a register go?** Today to 1900, even before the learner was born, so a mistyped year makes a false exit and return. Nor is there a limit on a learner's classes: about 1.8 million among 180 learners made the report fail with 507, and a teacher could enter those on purpose with some 10,000 registers. The alternative is an earliest date, which the coordinator would set.
 - **Is the mark on й an accent?** Today й and и are different letters, as in Russian and Ukrainian, though ё is taken for е. If it's an accent, "Андрей" and "Андреи" become one name.
 
 ## Rules that must always hold
@@ -16,6 +15,7 @@
 8. Two names that differ only in case, accents, spaces, hyphens, apostrophes or full stops are the same name, whenever each was saved.
 9. No saved enrollment moves to another learner unless a coordinator splits it, or joins its learner to another.
 10. After a join, all that either learner had belongs to one learner, and nobody else's enrollment has moved.
+11. No request adds a class or a test from before its enrollment's birth, or moves a birth past one.
 
 ## Other rules
 **Tokens**
@@ -28,6 +28,11 @@
 - Correcting a name or a date of birth doesn't join or split anything.
 - A learner who is in one register under two enrollments gets the longer of the two times, and not both.
 - A teacher who enrolls a learner sees their periods, tests and the dates of approved absences from every site. They don't see other sites' enrollments, or the reasons for absences there.
+
+**Dates of birth**
+- Each enrollment goes by its own date of birth, even if its learner's others have another.
+- If a register has several enrollments that weren't born yet, the refusal names the lowest id.
+- A class or a test that an older build saved before a birth can't be sent again, so that day's register is refused until it leaves the enrollment out. While such a record remains, so is any new date of birth that's after it, even one that's earlier than the old.
 
 **Silence**
 - Silent days are calendar days, including weekends and holidays. Neither the day of a class nor today is one. So with a limit of 90, a class on the 90th day after the last continues the period, and one on the 91st is a return.

@@ -59,6 +59,12 @@ Send a token as `Authorization: Bearer …`. Teachers reach only their own sites
 
 `GET /healthz` needs no token. NOTES.md has the exact meaning of each figure. With 60,000 learners and 5 million attendance records, a report took about 4 seconds on four cores, and the server used under 100 MB. Reports and at-risk lists take turns, so that they can't hold up teachers: each copy runs four at once at most, and two for one caller. One that has waited four minutes gets 429.
 
+## Mistyped dates
+
+A register or a level test that's dated before an enrollment's date of birth gets 400 with the code `before_birth` and the enrollment's id, and nothing is saved. So does a correction that changes the date of birth to a day after one of that enrollment's classes or tests. The day of birth itself is allowed, and absences aren't compared with it. Such records that an older build saved still count until they're removed.
+
+Other mistyped years aren't caught: any day from the birth until today is accepted. So a register dated 2014 in place of 2024 makes a false exit and return, until an empty register replaces it.
+
 ## How names are compared
 
 Learners' names are compared without their spaces, hyphens, apostrophes and full stops, wherever those stand, and without case or accents. So "Ana De La Cruz" is "Ana Delacruz", and "Awa N’Diaye" is "AWA NDIAYE". Invisible characters don't count, and nor does how a keyboard encodes a letter, as with half-width Japanese. That one rule serves for joining at enrollment, for both of its 409 refusals and for searching by part of a name, whenever the name was saved. Names are shown as they were typed. A learner's name, or a name that's searched for, gets 400 if it has nothing left to compare.
@@ -106,6 +112,7 @@ No proof sees what a SQL statement returns or changes, so each one stops at the 
 ## What's checked as it runs
 
 - The database refuses to change an enrollment's learner unless the statement also adds one to its `times_moved`, as only a join's or a split's does. That covers migrations and SQL run by hand too.
+- The database refuses any write that would add a class or a test before its enrollment's birth, or move a birth past one (11). That just those requests get `before_birth` is tested on drawn requests, and on two that are sent at once.
 - That no learner is added to a report twice is checked on every call.
 
 ## What's only tested

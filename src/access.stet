@@ -229,6 +229,15 @@ pub fn level_tests(educator: Educator) -> sql.Writable<LevelTests, sql.Everyone>
     .restrict_to("enrollment_id in (select enrollment.id from {enrollments(educator)})")
 }
 
+// The day of the enrollment's earliest class or test.
+pub fn first_record_day(_: Coordinator, edit tx: Tx, enrollment_id: Int) -> Date? {
+  tx.one<Date>("""
+    select day from {Attendance.rows()} where enrollment_id = {enrollment_id}
+    union all select day from {LevelTests.rows()} where enrollment_id = {enrollment_id}
+    order by day limit 1
+    """)
+}
+
 pub type Absences {}
 
 Absences is tables.Shared {

@@ -10,6 +10,7 @@ import server/verbs { Verbs }
 import ./access { Bearer, Educator }
 import ./calendar { RecentDate }
 import ./classes { Class }
+import ./enrollments { Enrollment }
 import ./rules/history { Minutes }
 
 pub fn add_routes(edit router: http.Router<Bearer>) {
@@ -46,12 +47,16 @@ fn replace_register(
     fail error.bad_request("The register lists someone twice.", code: "listed_twice")
   }
 
-  enrolled = Set.of(tx.all<Int>("""
-    select id from {access.enrollments(educator)} where id = any({ids}) and site_id = {class.site_id}
-    """))
-  if ids.first_where(id => not enrolled.has(id)) is some(id) {
+  enrolled = tx.all<Enrollment>("""
+    select * from {access.enrollments(educator)}
+    where id = any({ids}) and site_id = {class.site_id} order by id
+    """)
+  enrolled_ids = Set.of(enrolled.map(enrollment => enrollment.id.value))
+  if ids.first_where(id => not enrolled_ids.has(id)) is some(id) {
     fail error.bad_request("Enrollment {id} isn't at this class's site.", code: "not_enrolled")
   }
+
+  for enrollment in enrolled { enrollment.refuse_before_birth(day) }
 
   rows = access.attendance(educator)
   tx.execute("delete from {rows} where class_id = {class_id} and day = {day}")

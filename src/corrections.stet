@@ -21,11 +21,22 @@ data Details is Json { name: LearnerName, born_on: RecentDate }
 // The enrollment stays with the same learner.
 fn correct_details(coordinator: Coordinator, edit tx: Tx, id: Int, new: Details) -> Enrollment {
   calendar.refuse_future(new.born_on)
-  error.found(tx.execute_one<Enrollment>("""
-    update {access.enrollments_to_correct(coordinator)}
+  rows = access.enrollments_to_correct(coordinator)
+  saved = error.found(tx.find<Enrollment>(rows, id))
+  corrected = Enrollment { ..saved, name: new.name, born_on: new.born_on }
+
+  // An older build may have saved a class before the birth, which mustn't hold up a change of name.
+  if new.born_on != saved.born_on
+      and access.first_record_day(coordinator, edit tx, id) is some(day) {
+    corrected.refuse_before_birth(day)
+  }
+
+  tx.must_change("""
+    update {rows}
     set name = {new.name}, name_key = {enrollments.name_key(new.name)}, born_on = {new.born_on}
-    where id = {id} returning *
-    """))
+    where id = {id}
+    """)
+  corrected
 }
 
 data Target is Json { learner_id: Int }

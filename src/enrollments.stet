@@ -41,6 +41,18 @@ pub fn of_learner(educator: Educator, edit tx: Tx, learner_id: Int) -> List<Enro
   )
 }
 
+// `day` is that of one of the enrollment's classes or tests.
+pub fn Enrollment.refuse_before_birth(self, day: Date) {
+  claim fails == (day < @born_on)
+
+  if day < @born_on {
+    fail error.bad_request(
+      "Enrollment {@id.value} can't have a class or a test before its date of birth.",
+      code: "before_birth",
+    )
+  }
+}
+
 // `fold` has already turned the commonest variants, such as a curly apostrophe, into plain ones.
 const apostrophes: Str = "'`\u{201b}\u{2b9}\u{2bd}\u{2be}\u{2bf}\u{a78b}\u{a78c}\u{55a}\u{5f3}"
 

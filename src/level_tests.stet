@@ -27,8 +27,9 @@ fn list_results(educator: Educator, edit tx: Tx, id: Int, paging: Paging) -> Pag
 }
 
 fn record_result(educator: Educator, edit tx: Tx, id: Int, day: RecentDate, new: NewResult) {
-  _ = enrollments.find(educator, edit tx, id)
+  enrollment = enrollments.find(educator, edit tx, id)
   calendar.refuse_future(day)
+  enrollment.refuse_before_birth(day)
 
   rows = access.level_tests(educator)
   tx.execute("delete from {rows} where enrollment_id = {id} and day = {day}")
