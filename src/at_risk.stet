@@ -29,6 +29,13 @@ data Warnings is Json { as_of: Date, items: List<Warning> }
 data Filter is http.Query { site_id: Int? = none }
 
 fn list_at_risk(educator: Educator, filter: Filter) -> Warnings {
+  // The reply is the whole list that was found for this caller and filter.
+  claim if succeeds {
+    any find_warnings(caller, _, asked) returned found {
+      identical(caller, educator) and asked == filter and found == result
+    }
+  }
+
   long_reads.run(tx => find_warnings(educator, edit tx, filter))
 }
 
@@ -40,7 +47,10 @@ fn find_warnings(educator: Educator, edit tx: Tx, filter: Filter) -> Warnings {
     }
   }
 
-  claim before enrollments_of(_, _, ids, _) { histories.seen_since returned ids }
+  claim before enrollments_of(caller, _, ids, asked) {
+    identical(caller, educator) and asked == filter and histories.seen_since returned ids
+  }
+
   claim before warning_for(_, _, rules, today) {
     policy.current returned rules
       and any calendar.today() returned date { today == date.day_number() }

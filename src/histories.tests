@@ -193,3 +193,21 @@ test "an absence at one school keeps a learner on the at-risk list of another" {
     }
   })
 }
+
+test "a report is for the year that was asked for, and a long at-risk list has everyone" {
+  with_server(() => {
+    north = scene.add_school("North")
+    ids = List.filled_by(600, number => north.enroll("Learner {number}").id)
+    expect north.send_register("2026-12-21", ids, 120).status() == 204  // That's 70 days ago.
+
+    listed = json.parse(north.teacher.get("/at-risk").body)
+    expect listed.at("items").items().map(item => item.at("enrollment").at("id").int()).sorted()
+      == ids
+
+    for (year, learners, hours) in [(2026, 600, "1200.00"), (2025, 0, "0.00")] {
+      report = admin().get("/reports/{year}")
+      expect report.int_at("year") == year and report.int_at("city.learners") == learners
+      expect report.json_at("city.hours") == hours
+    }
+  })
+}

@@ -48,6 +48,11 @@ fn show_report(_: SignedIn<Bearer>, year: FundingYear) -> Report {
     access.citywide_absences,
   ]
 
+  // The reply is the report that was made for this year, unchanged.
+  claim if succeeds {
+    any make_report(_, asked) returned made { asked == year and made == result }
+  }
+
   long_reads.run(tx => make_report(edit tx, year))
 }
 
