@@ -1,40 +1,16 @@
 #!/usr/bin/env python3
 """Has four schools enter three years of random records at once, through the built program. Then
 compares its reports with what a walk through each learner's calendar finds."""
-import http.client
 import json
-import os
 import random
-import subprocess
-import time
 from collections import Counter, defaultdict
 from concurrent.futures import ThreadPoolExecutor
 from datetime import date, timedelta
 
-ADMIN = "the-admin-token-for-this-script"
+from server import ADMIN, call, running
+
 SCHOOLS, LEARNERS, LIMIT, WARNING = 4, 500, 45, 20
 START = date.today() - timedelta(1100)
-
-
-def call(token, method, path, body=None):
-    connection = http.client.HTTPConnection("127.0.0.1", int(os.environ["PORT"]), timeout=120)
-    headers = {"authorization": f"Bearer {token}", "content-type": "application/json"}
-    text = None if body is None else json.dumps(body, separators=(",", ":"))
-    connection.request(method, path, text, headers)
-    reply = connection.getresponse()
-    answer = reply.read()
-    connection.close()
-    assert reply.status < 300, (method, path, reply.status, answer)
-    return json.loads(answer) if answer else None
-
-
-def wait_until_up():
-    for _ in range(600):
-        try:
-            return call(ADMIN, "GET", "/policy")
-        except OSError:
-            time.sleep(0.1)
-    raise SystemExit("the server didn't start")
 
 
 def add_account(role):
@@ -160,11 +136,7 @@ def check_largest_register():
     assert call(ADMIN, "GET", "/reports/2000")["city"]["hours"] == 1700 * 24
 
 
-server = subprocess.Popen(
-    [os.environ["PROGRAM"]], env={**os.environ, "ADMIN_TOKEN": ADMIN}, stderr=open("server.log", "w")
-)
-try:
-    wait_until_up()
+with running():
     policy = {"exit_after_days": LIMIT, "warn_after_days": WARNING, "year_starts_in_month": 7}
     call(ADMIN, "PUT", "/policy", policy)
     rng = random.Random(1)
@@ -174,6 +146,3 @@ try:
     check_reports(city)
     check_warnings(city)
     check_largest_register()
-finally:
-    server.terminate()
-    server.wait()
