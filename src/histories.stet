@@ -25,6 +25,9 @@ pub fn load_one(edit tx: Tx, learner_id: Int) -> History {
 // Load this many learners at a time, so that a city's attendance never has to fit in memory.
 pub const batch_size = 200
 
+// Fewer classes, tests and absences than this fit well within a request's memory and CPU time.
+const row_limit = 50_000
+
 // The ids of the learners with a class or a test in this span, each once.
 pub fn with_records_in(edit tx: Tx, span: Span) -> List<Int> {
   (first, last) = (Date.from_day_number(span.first), Date.from_day_number(span.last))
@@ -70,6 +73,12 @@ pub fn load(edit tx: Tx, learner_ids: [Int]) -> List<History> {
         and (any Tx.all<TestRow>(_, _) returned rows { rows == tests })
         and any Tx.all<AbsenceRow>(_, _) returned rows { rows == absences }
     }
+  }
+
+  // However many records others have, only one learner's own can make a batch large.
+  claim before gather(ids, visits, tests, absences) {
+    ids.size <= 1
+      or (visits.size < row_limit and tests.size < row_limit and absences.size < row_limit)
   }
 
   links = access.citywide_links().where("learner_id = any({learner_ids})")

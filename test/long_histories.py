@@ -18,7 +18,9 @@ def add_learners():
     # Checking each row would take most of this script's time.
     sql("""
         alter table attendance disable trigger user,
-          drop constraint attendance_class_id_fkey, drop constraint attendance_enrollment_id_fkey
+          drop constraint attendance_class_id_fkey, drop constraint attendance_enrollment_id_fkey;
+        alter table level_test disable trigger user, drop constraint level_test_enrollment_id_fkey;
+        alter table absence drop constraint absence_enrollment_id_fkey
         """)
     call(ADMIN, "POST", "/sites", {"name": "North"})
     call(ADMIN, "POST", "/sites/1/classes", {"name": "Evening"})
@@ -46,3 +48,12 @@ with running():
         insert into attendance select 1, date '{TODAY}' - 70, id, 60 from enrollment
         """)
     check(learners=180, hours=65_700, exits=180)
+
+    # Each also has as many tests, of which the year's last is a gain, and as many pending absences.
+    sql("""
+        insert into level_test
+        select enrollment_id, day, 1 + (day = '2026-06-30')::int from attendance;
+        insert into absence (enrollment_id, first_day, last_day, reason, status)
+        select enrollment_id, day, day + 30, 'work', 'pending' from attendance
+        """)
+    check(learners=180, hours=65_700, exits=180, levels_gained=180)
