@@ -16,6 +16,7 @@
 9. No saved enrollment moves to another learner unless a coordinator splits it, or joins its learner to another.
 10. After a join, all that either learner had belongs to one learner, and nobody else's enrollment has moved.
 11. No request adds a class or a test from before its enrollment's birth, or moves a birth past one.
+12. However reports and at-risk lists are worked out, they leave out no learner and no class.
 
 ## Other rules
 **Tokens**

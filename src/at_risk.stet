@@ -58,7 +58,7 @@ fn find_warnings(educator: Educator, edit tx: Tx, filter: Filter) -> Warnings {
 
   // A learner is judged by their records just as they were loaded, and only listed if at risk.
   claim before warning_for(learner, _, _, _) {
-    any histories.load(_, _) returned loaded { loaded.has(learner) }
+    any histories.load(_, _) returned some(loaded) { loaded.has(learner) }
   }
 
   claim if succeeds {
@@ -95,10 +95,10 @@ fn find_warnings(educator: Educator, edit tx: Tx, filter: Filter) -> Warnings {
 
   var items = List<Warning>()
   ids = enrolled.keys()
-  for batch in ids.chunks(histories.batch_size) {
+  var batches = histories.Batches(ids)
+  while not batches.ids_left.is_empty() {
     invariant every enrollment in own {
-      was_looked_at(enrollment)
-        or any later in _rest.remaining() { later.has(enrollment.learner_id) }
+      was_looked_at(enrollment) or batches.ids_left.has(enrollment.learner_id)
     }
 
     invariant every item in items { own.has(item.enrollment) and was_warned_of(item) }
@@ -106,12 +106,11 @@ fn find_warnings(educator: Educator, edit tx: Tx, filter: Filter) -> Warnings {
       if found is some(item) { items.has(item) }
     }
 
-    spec later_batches = _rest.remaining()
-    learners = histories.load(edit tx, batch)
+    learners = batches.load_next(edit tx)
     for at, learner in learners {
       invariant every enrollment in own {
         was_looked_at(enrollment)
-          or (any later in later_batches { later.has(enrollment.learner_id) })
+          or batches.ids_left.has(enrollment.learner_id)
           or any i in at..learners.size { learners[i].learner_id == enrollment.learner_id }
       }
 

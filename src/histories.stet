@@ -19,14 +19,9 @@ const day_zero: Sql = "date '1970-01-01'"
 pub fn load_one(edit tx: Tx, learner_id: Int) -> History {
   claim before load(_, ids) { ids == [learner_id] }
 
-  load(edit tx, [learner_id]).remove(0)
+  var loaded = load(edit tx, [learner_id]) else panic("one learner is always loaded")
+  loaded.remove(0)
 }
-
-// Load this many learners at a time, so that a city's attendance never has to fit in memory.
-pub const batch_size = 200
-
-// Fewer classes, tests and absences than this fit well within a request's memory and CPU time.
-const row_limit = 50_000
 
 // The ids of the learners with a class or a test in this span, each once.
 pub fn with_records_in(edit tx: Tx, span: Span) -> List<Int> {
@@ -57,17 +52,51 @@ pub fn seen_since(edit tx: Tx, day: Int) -> List<Int> {
     """)
 }
 
-pub fn load(edit tx: Tx, learner_ids: [Int]) -> List<History> {
+const max_batch_size = 200
+type BatchSize = Int where 1 <= it <= max_batch_size
+
+// Fewer classes, tests and absences than this fit well within a request's memory and CPU time.
+const row_limit = 50_000
+
+// Loads learners a few at a time, so that a city's records never have to fit in memory.
+pub type Batches { pub readonly ids_left: [Int], size: BatchSize = max_batch_size }
+
+pub fn Batches.new(learner_ids: [Int]) -> Batches { Batches { ids_left: learner_ids } }
+
+// A batch that has too many records is halved, and later ones grow back slowly. Counting the
+// records first would slow down an ordinary city, where every batch fits.
+pub fn Batches.load_next(edit self, edit tx: Tx) -> List<History> {
   claim if succeeds {
+    every id in old @ids_left {
+      @ids_left.has(id) or any learner in result { learner.learner_id == id }
+    }
+  }
+
+  loop {
+    ids = @ids_left.first_items(@size)
+    if load(edit tx, ids) is some(learners) {
+      @ids_left = @ids_left[ids.size..]
+      @size = min(@size + 1, max_batch_size)
+      return learners
+    }
+
+    @size = ids.size / 2
+  }
+}
+
+// Returns none if these learners have too many records to load together.
+fn load(edit tx: Tx, learner_ids: [Int]) -> List<History>? {
+  claim if succeeds and learner_ids.size <= 1 { result is not none }
+  claim if succeeds and result is some(learners) {
     every id in learner_ids {
-      any learner in result { learner.learner_id == id }
+      any learner in learners { learner.learner_id == id }
     }
   }
 
   // The result is all of the rows that the queries returned, as `gather` sorts them out.
-  claim if succeeds {
+  claim if succeeds and result is some(learners) {
     any gather(ids, visits, tests, absences) returned gathered {
-      gathered == result
+      gathered == learners
         and ids == learner_ids
         and (any Tx.all<VisitRow>(_, _) returned rows { rows == visits })
         and (any Tx.all<TestRow>(_, _) returned rows { rows == tests })
@@ -83,20 +112,31 @@ pub fn load(edit tx: Tx, learner_ids: [Int]) -> List<History> {
 
   links = access.citywide_links().where("learner_id = any({learner_ids})")
 
+  // A result that reaches the limit may have been cut short. One learner is never refused.
+  limit = if learner_ids.size > 1 { row_limit } else { Int.max_value() }
+
   // Someone who was enrolled twice may be in a register twice, but only sat through the class once.
   visits = tx.all<VisitRow>("""
     select link.learner_id, link.site_id, day - {day_zero} as day, max(minutes) as minutes
     from {links} link join {access.citywide_attendance()} on attendance.enrollment_id = link.id
     group by link.learner_id, link.site_id, attendance.class_id, attendance.day
+    limit {limit}
     """)
+  if visits.size >= limit { return none }
+
   tests = tx.all<TestRow>("""
     select link.learner_id, link.site_id, day - {day_zero} as day, level
     from {links} link join {access.citywide_tests()} on level_test.enrollment_id = link.id
+    limit {limit}
     """)
+  if tests.size >= limit { return none }
+
   absences = tx.all<AbsenceRow>("""
     select link.learner_id, first_day - {day_zero} as first, last_day - {day_zero} as last, status
     from {links} link join {access.citywide_absences()} on absence.enrollment_id = link.id
+    limit {limit}
     """)
+  if absences.size >= limit { return none }
 
   gather(learner_ids, visits, tests, absences)
 }

@@ -3,7 +3,11 @@
 import json
 import keys
 import random
+import server/db { Schema }
 import server/scenarios { Reply, move_clock }
+import server/test_db
+import ./database
+import ./main
 import ./rules/model { Length, SmallDay, SmallLevel, SmallLimit, SmallSite, today }
 import ./rules/tally { Figures }
 import ./scene { Enrolled, School, admin, with_server }
@@ -210,4 +214,69 @@ test "a report is for the year that was asked for, and a long at-risk list has e
       expect report.json_at("city.hours") == hours
     }
   })
+}
+
+// Each learner's classes, tests and approved absences. The first batch is cut short in each kind of
+// record in turn, and some learners reach the limit alone.
+const record_counts = [
+  (1, 1, 1),
+  (1, 0, row_limit + 1),
+  (1, row_limit + 1, 0),
+  (2, 1, 1),
+  (row_limit + 1, 0, 0),
+  (0, 0, 0),
+  (row_limit - 1, 0, 0),
+  (2, 2, 2),
+]
+
+fn inserts_for(id: Int, classes: Int, tests: Int, absences: Int) -> List<Sql> {
+  [
+    "insert into learner values ({id}, now())",
+    """
+      insert into enrollment (id, site_id, learner_id, name, name_key, born_on)
+      values ({id}, 1, {id}, 'Ana', 'ana', '1900-01-01')
+      """,
+    """
+      insert into attendance
+      select 1, date '1900-01-01' + n, {id}, 60 from generate_series(1, {classes}::int) n
+      """,
+    """
+      insert into level_test
+      select {id}, date '1900-01-01' + n, 1 from generate_series(1, {tests}::int) n
+      """,
+    """
+      insert into absence (enrollment_id, first_day, last_day, reason, status)
+      select {id}, '2000-01-01', '2000-01-01', 'work', 'approved' from generate_series(1, {absences})
+      """,
+  ]
+}
+
+test "batches have each learner once, with every record, however they have to be divided" {
+  set_time_limit(120s)
+  var inserts: List<Sql> = [
+    "insert into site (name) values ('North')",
+    "insert into class (site_id, name) values (1, 'Evening')",
+  ]
+  for id, (classes, tests, absences) in record_counts {
+    inserts.append(inserts_for(id, classes, tests, absences))
+  }
+
+  // The later steps check each row as it's added, which would be slow.
+  test_db.run(main.main, database.Migrations.steps[..16], inserts: inserts, () => {
+    with db.Pool = db.new_pool(), db.Db = test_db.of_scene() {
+      expect db.snapshot(tx => count_in_batches(edit tx)) == record_counts
+    }
+  })
+}
+
+fn count_in_batches(edit tx: Tx) -> List<(Int, Int, Int)> {
+  ids = List.filled_by(record_counts.size, id => Int(id))
+  var batches = Batches(ids), counts = List<(Int, Int, Int)>()
+  while not batches.ids_left.is_empty() {
+    for learner in batches.load_next(edit tx) {
+      counts.push((learner.visits.size, learner.tests.size, learner.absences.spans.size))
+    }
+  }
+
+  counts
 }

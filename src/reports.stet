@@ -102,7 +102,7 @@ fn count_year(edit tx: Tx, year: Span, limit: SilenceLimit, today: Day) -> Tally
 
   // A learner is added with their records just as they were loaded.
   claim before Tally.add(_, learner, _, _) {
-    any histories.load(_, _) returned loaded { loaded.has(learner) }
+    any histories.load(_, _) returned some(loaded) { loaded.has(learner) }
   }
 
   // Everyone who was found to have a class or a test in the year is added.
@@ -114,13 +114,12 @@ fn count_year(edit tx: Tx, year: Span, limit: SilenceLimit, today: Day) -> Tally
 
   var counts = Tally(year)
   ids = histories.with_records_in(edit tx, year)
-  for batch in ids.chunks(histories.batch_size) {
-    invariant every id in ids {
-      counts.added.has(id) or any later in _rest.remaining() { later.has(id) }
-    }
+  var batches = histories.Batches(ids)
+  while not batches.ids_left.is_empty() {
+    invariant every id in ids { counts.added.has(id) or batches.ids_left.has(id) }
 
     spec earlier = counts
-    learners = histories.load(edit tx, batch)
+    learners = batches.load_next(edit tx)
     for at, learner in learners {
       invariant every id in earlier.added { counts.added.has(id) }
       invariant every done in learners[..at] { counts.added.has(done.learner_id) }
