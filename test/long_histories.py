@@ -3,6 +3,7 @@
 request's memory could hold. Sending that many would take minutes, so psql adds them."""
 import os
 import subprocess
+import sys
 from datetime import date, datetime, timezone
 
 from server import ADMIN, call, running
@@ -30,6 +31,9 @@ def add_learners():
 
 
 def check(**figures):
+    # Postgres would do this by itself, long before teachers had entered so much.
+    sql("vacuum analyze enrollment, attendance, level_test, absence")
+
     city = call(ADMIN, "GET", "/reports/2025")["city"]
     assert {name: city[name] for name in figures} == figures, city
 
@@ -49,11 +53,16 @@ with running():
         """)
     check(learners=180, hours=65_700, exits=180)
 
-    # Each also has as many tests, of which the year's last is a gain, and as many pending absences.
-    sql("""
+    # Eight get as many tests, with a gain on the year's last day, and as many approved absences.
+    # With --everyone the rest do too, though their absences are pending.
+    count = 180 if "--everyone" in sys.argv else 8
+    sql(f"""
         insert into level_test
-        select enrollment_id, day, 1 + (day = '2026-06-30')::int from attendance;
+        select enrollment_id, day, 1 + (day = '2026-06-30')::int
+        from attendance where enrollment_id <= {count};
         insert into absence (enrollment_id, first_day, last_day, reason, status)
-        select enrollment_id, day, day + 30, 'work', 'pending' from attendance
+        select enrollment_id, day, day, 'work',
+          case when enrollment_id <= 8 then 'approved' else 'pending' end
+        from attendance where enrollment_id <= {count}
         """)
-    check(learners=180, hours=65_700, exits=180, levels_gained=180)
+    check(learners=180, hours=65_700, exits=180, levels_gained=count)
