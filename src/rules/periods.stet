@@ -64,7 +64,8 @@ pub fn derive(history: History, limit: SilenceLimit, today: Day) -> List<Period>
   first_visit = history.visits.first() else return periods
   var first = first_visit.day, last = first_visit.day
   for visit in history.visits {
-    if history.absences.silent_days(last, visit.day) >= limit {
+    // Counting goes through every absence, so it's only done for a gap that's long enough.
+    if visit.day - last > limit and history.absences.silent_days(last, visit.day) >= limit {
       periods.push(Period { span: Span { first, last }, exited_on: last })
       first = visit.day
     }
