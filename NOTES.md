@@ -1,8 +1,7 @@
 # Notes
 
 ## Open questions about the spec
-- **Should revoking a coordinator's token also end the tokens that they handed out?** Today it doesn't, and nothing stores who made one. So a coordinator who kept another account's token still has access until that's replaced too.
-- **Is the mark on й an accent?** Today й and и are different letters, as in Russian and Ukrainian, though ё is taken for е. If it's an accent, "Андрей" and "Андреи" become one name.
+None.
 
 ## Rules that must always hold
 1. Changing schools never counts as an exit. Only a silence as long as the coordinator's limit ends a period.
@@ -12,7 +11,7 @@
 5. Each learner counts once in a year's citywide total.
 6. Funders see no names.
 7. A teacher reaches only the learners of their own schools.
-8. Two names that differ only in case, accents, spaces, hyphens, apostrophes or full stops are the same name, whenever each was saved.
+8. Two names that differ only in case, accents, spaces, hyphens, apostrophes or full stops are the same name, whenever each was saved. [README.md](README.md#how-names-are-compared) gives this rule's limits, such as that й isn't и.
 9. No saved enrollment moves to another learner unless a coordinator splits it, or joins its learner to another.
 10. After a join, all that either learner had belongs to one learner, and nobody else's enrollment has moved.
 11. No request adds a class or a test from before its enrollment's birth, or moves a birth past one.

@@ -59,6 +59,15 @@ Send a token as `Authorization: Bearer …`. Teachers reach only their own sites
 
 `GET /healthz` needs no token. NOTES.md has the exact meaning of each figure. With 60,000 learners and 5 million attendance records, a report took about 4 seconds on four cores, and the server used under 100 MB. Reports and at-risk lists take turns, so that they can't hold up teachers: each copy runs four at once at most, and two for one caller. One that has waited four minutes gets 429.
 
+## When a coordinator leaves
+
+Revoking a coordinator's token doesn't end the tokens that they handed out, since that would lock out every teacher whom they set up. They may have kept any token that they saw, so:
+
+1. If they knew ADMIN_TOKEN, restart every copy of the server with a new one. No route revokes it.
+2. Revoke their own token, with `DELETE /accounts/:id/token`.
+3. Replace every other token that they made or saw, with `POST /accounts/:id/token`. Begin with coordinators' tokens, which can make more. The accounts don't say who made a token, so if in doubt, replace them all.
+4. Look through `GET /accounts`, and revoke the token of any account that shouldn't be there.
+
 ## Mistyped dates
 
 A register or a level test that's dated before an enrollment's date of birth gets 400 with the code `before_birth` and the enrollment's id, and nothing is saved. So does a correction that changes the date of birth to a day after one of that enrollment's classes or tests. The day of birth itself is allowed, and absences aren't compared with it. Such records that an older build saved still count until they're removed.

@@ -34,6 +34,16 @@ test "a token stops working when it's replaced or revoked" {
   })
 }
 
+test "a token that a coordinator handed out outlasts their own" {
+  with_server(() => {
+    (cora_id, cora) = scene.add_account("Cora", "coordinator")
+    id = cora.post("/accounts", `{"name":"Tess","role":"teacher"}`).int_at("id")
+    tess = scene.with_token("Tess", cora.post("/accounts/{id}/token", "").text_at("token"))
+    expect admin().delete("/accounts/{cora_id}/token").status() == 204
+    expect cora.get("/sites").status() == 401 and tess.get("/sites").status() == 200
+  })
+}
+
 test "a coordinator can't outlast their token by asking slowly for another" {
   with_server(() => {
     (id, cora) = scene.add_account("Cora", "coordinator")
