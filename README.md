@@ -11,7 +11,7 @@ Postgres 14 or later has to be installed.
 
 That builds it and serves http://127.0.0.1:8080 on a development database. `stet release` builds it for production, where DATABASE_URL names the database. HOST and PORT say where it listens, and HOSTS lists its public names. TIME_ZONE says when the city's day ends, and is UTC if it isn't set.
 
-It brings an older database up to date as it starts. Stop any older copies first, since they compare names by an older rule and may not be able to enroll, join or split. They won't start again afterward.
+It brings an older database up to date as it starts. Stop any older copies first, since their joins move only one enrollment. Those that compare names by an older rule may not be able to enroll, join or split, and won't start again afterward. Upgrading moves no enrollment, so where an earlier join left half of a learner behind, join that half too.
 
 ADMIN_TOKEN signs in as a coordinator. Here a learner stops at one school and returns at another:
 
@@ -59,6 +59,11 @@ Send a token as `Authorization: Bearer …`. Teachers reach only their own sites
 
 `GET /healthz` needs no token. NOTES.md has the exact meaning of each figure. With 60,000 learners and 5 million attendance records, a report took about 4 seconds on four cores, and the server used under 100 MB. Reports and at-risk lists take turns, so that they can't hold up teachers: each copy runs four at once at most, and two for one caller. One that has waited four minutes gets 429.
 
+No request is refused because a learner has many classes, and every learner may have 10,000. With 180 such learners a report took about 3 seconds, and with 1,000 about 20. Two limits remain, and past either a report or an at-risk list fails, and never leaves anyone out:
+
+- One learner's records are loaded together, so they have to fit in a request's 256 MiB and be worked through in 250 ms. Take 500,000 classes for one learner as the limit. A million still worked on the same four cores, and 1.5 million got 507.
+- A request has five minutes, including its wait for a turn. That's enough for about 150 million classes among the learners whom it covers.
+
 ## When a coordinator leaves
 
 Revoking a coordinator's token doesn't end the tokens that they handed out, since that would lock out every teacher whom they set up. They may have kept any token that they saw, so:
@@ -98,17 +103,17 @@ No proof sees what a SQL statement returns or changes, so each one stops at the 
 - A learner's events are exactly their transfers, exits, returns and gains, once each, at the day and site that NOTES.md gives.
 - Of the rows that Postgres returns, each learner gets all of their own classes and tests, just their approved absences, and nothing of anyone else's.
 
-**Reports (1, 4 and 5):**
+**Reports (1, 4, 5 and 12):**
 
 - Each learner adds exactly their classes and events in the year to the city's figures, and those at a site to that site's. The city's total counts each learner id that attended once.
 - No exit or return is counted, for the city or a site, unless the learner stayed away from every school for as long as the limit. No gain is counted across such a silence.
-- A report uses the year that was asked for, the policy that it read and today's date. It adds every learner whom its query found, with their records as they were loaded, and shows the resulting figures for the city and for each site that it lists.
+- A report uses the year that was asked for, the policy that it read and today's date. It adds every learner whom its query found, with their records as they were loaded, and shows the resulting figures for the city and for each site that it lists. The route's handler replies with that report, unchanged.
 - A learner with no class or test in the year would add nothing, so the query can leave them out. Each funding year begins on the first of the policy's month, the day after the last one ends, and a report shows those dates.
 
-**The at-risk list:**
+**The at-risk list (12):**
 
 - A learner is at risk just when their silence has reached the warning and not the limit. Whoever leaves by one more silent day was at risk on that day.
-- Whoever is at risk has had a class or an approved absence within the limit, and the list asks for learners that far back. It has each one found who's at risk, if their last class was at a site where the caller's query found their enrollment, and nobody who isn't at risk by the records that were loaded.
+- Whoever is at risk has had a class or an approved absence within the limit, and the list asks for learners that far back. It has each one found who's at risk, if their last class was at a site where the caller's query found their enrollment, and nobody who isn't at risk by the records that were loaded. The route's handler replies with that whole list, for the request's own caller and filter.
 
 **Who reaches what (6, 7 and 9).** These are about which code can run, and take the functions in src/access.stet as they are:
 
@@ -116,7 +121,7 @@ No proof sees what a SQL statement returns or changes, so each one stops at the 
 - On any route, records from every site are loaded only for a report, for the at-risk list, or for a learner whom the same request has found by the query for the caller's own enrollments. The at-risk list shows only enrollments that its query for the caller's own returned. That those queries keep to the caller's sites is tested.
 - Of the routes, only enrolling, correcting, joining and splitting can write to enrollments, and only the last two can reach the statement that moves one. A new route could still call the handler for a join or a split, which a test looks for.
 
-**Load.** The two queries that search the whole city's attendance only run in a long read, and the library gives those a quarter of the database's connections at most. That callers take turns is tested.
+**Load.** The two queries that search the whole city's attendance only run in a long read, and the library gives those a quarter of the database's connections at most. That callers take turns is tested. Several learners are only worked on together if they have fewer than 50,000 classes, and the same goes for tests and absences.
 
 ## What's checked as it runs
 
@@ -127,6 +132,7 @@ No proof sees what a SQL statement returns or changes, so each one stops at the 
 ## What's only tested
 
 - Which learners and rows the queries find. Drawn records, joins and splits go through the server, and the city's figures, each site's and each at-risk list are compared with a day-by-day model. test/city.py compares the built program's citywide figures with another.
+- That no class, test or absence is lost where a query stops at its limit (12) is tested on either side of that limit. test/long_histories.py gives the built program 180 learners with 10,000 classes each. slow/long_histories.sh, which is run by hand, gives them as many tests and absences too.
 - That funders learn nothing of names. One scene is played twice with different names and dates of birth, and every reply to a funder has to be the same, including refusals. Names do decide which records are one person, and so affect the counts in that way.
 - That teachers reach only their own learners. Every route is tried as another school's teacher and as one who has left, and a teacher's replies mustn't change with another school's records. That leaves out reports, which everyone shares, gaps in ids, and enrolling, which is meant to find a learner at any school. No test measures how long a reply takes.
 - That a revoked or replaced token can't finish a write is tried on every route that writes.
