@@ -59,7 +59,7 @@ Send a token as `Authorization: Bearer …`. Teachers reach only their own sites
 
 `GET /healthz` needs no token. NOTES.md has the exact meaning of each figure. With 60,000 learners and 5 million attendance records, a report took about 4 seconds on four cores, and the server used under 100 MB. Reports and at-risk lists take turns, so that they can't hold up teachers: each copy runs four at once at most, and two for one caller. One that has waited four minutes gets 429.
 
-No request is refused because a learner has many classes, and every learner may have 10,000. With 180 such learners a report took about 3 seconds, and with 1,000 about 20. Two limits remain, and past either a report or an at-risk list fails, and never leaves anyone out:
+Both work when every learner has 10,000 classes. With 180 such learners a report took about 3 seconds, and with 1,000 about 20. Two limits remain, and past either a report or an at-risk list fails, and never leaves anyone out:
 
 - One learner's records are loaded together, so they have to fit in a request's 256 MiB and be worked through in 250 ms. Take 500,000 classes for one learner as the limit. A million still worked on the same four cores, and 1.5 million got 507.
 - A request has five minutes, including its wait for a turn. That's enough for about 150 million classes among the learners whom it covers.

@@ -115,6 +115,8 @@ fn find_warnings(educator: Educator, edit tx: Tx, filter: Filter) -> Warnings {
       }
 
       invariant every item in items { own.has(item.enrollment) and was_warned_of(item) }
+
+      // No warning that's been found so far is left out.
       invariant every warning_for(_, _, _, _) returned found {
         if found is some(item) { items.has(item) }
       }
