@@ -16,6 +16,9 @@ None.
 10. After a join, all that either learner had belongs to one learner, and nobody else's enrollment has moved.
 11. No request adds a class or a test from before its enrollment's birth, or moves a birth past one.
 12. However reports and at-risk lists are worked out, they leave out no learner and no class.
+13. A filing and its shares never change, whatever happens to the records or the policy.
+14. No day falls in two funding years, or between two, even when requests arrive at once.
+15. A filing's shares add up to its figures, and the changes add up to exactly the draft's figures less the latest filing's, for the city and each site.
 
 ## Other rules
 **Tokens**
@@ -53,8 +56,20 @@ None.
 - A test after the last class of an open period counts once the learner attends again.
 - If a day has several sites, a return or a tied test goes to the one with the lowest id, and an exit or a warning to the highest.
 - Hours are the total minutes, rounded once to a hundredth of an hour.
-- One policy applies to all of history, so a new silence limit changes past years, and each report says which limit it used. Late registers, approvals and joins change past years too, so keep a copy of any report that's been sent.
+- `open_periods` counts the learners whose latest class of all is in the year, and who haven't exited. It's one number for the whole report, beside `city` and `sites`.
+- A new silence limit changes every unfiled year, and each report says which limit it used. Late registers, approvals and joins change unfiled years and drafts, so file a report before sending it.
 - Small counts aren't hidden from funders, so a report may show that a school had one learner. Funders see the names of schools, and of no person.
+
+**Filings**
+- A year can be filed from the day after its last. Filing again needs a reason, and a limit or a share that differs from the latest filing's. So a new site, or a change in `open_periods` alone, is `nothing_changed`.
+- A filed year keeps its dates for good. It keeps its latest filing's limit, except that an amendment for `new_limit` takes the policy's. Stories and the at-risk list always use the policy's.
+- An unfiled year begins the day after a filed one before it ends, and ends the day before a filed one after it begins. Otherwise it follows the policy's month.
+- Nothing checks that a reason fits. An amendment takes in every change to the records, whichever reason it gives.
+- A filing has the records as they were at one moment during its request. What's entered after that moment is a change, even if it was saved before the filing was.
+- A filing lists the sites that there were then. A first filing has no `reason`, and an unfiled year's list of filings is empty.
+- Someone with a gain in the year and no class has a share, in which `learners` is 0.
+- A change shows all of the enrollments that its learner had at the filing, even if they had no share in it.
+- Each page of changes is worked out when it's asked for, against the filing that's then the latest. So the pages only add up if nothing changed while they were read.
 
 **Close to dropping out**
 - A learner is listed at the site of their last class, with the fewest days left first. Someone who has never attended isn't listed.
