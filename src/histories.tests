@@ -112,6 +112,8 @@ fn expect_reports(entries: [Entry], limit: Int) {
   learners = by_learner(entries)
   for (year, span) in years {
     report = admin().get("/reports/{year}")
+    expect report.int_at("open_periods")
+      == learners.count(((_, records)) => model.model_is_open(records, limit, span))
     for (of, site) in [("city", none), ("sites.0", some(1)), ("sites.1", some(2))] {
       expect_figures(
         report,

@@ -26,6 +26,7 @@ data Report is Json {
   last_day: Date,
   as_of: Date,
   exit_after_days: Int,
+  open_periods: Int,  // Each may yet add an exit to this year.
   city: Totals,
   sites: List<SiteTotals>,
 }
@@ -84,6 +85,7 @@ fn make_report(edit tx: Tx, year: FundingYear) -> Report {
     last_day: Date.from_day_number(span.last),
     as_of: today,
     exit_after_days: rules.exit_after_days,
+    open_periods: counts.open_periods,
     city: totals(counts.city),
     sites: tx.all<Site>("select * from {access.all_sites()} order by id")
       .map(site => SiteTotals { site, totals: format.Flat(totals(counts.at_site(site.id.value))) }),
@@ -91,9 +93,11 @@ fn make_report(edit tx: Tx, year: FundingYear) -> Report {
 }
 
 spec fn shows(report: Report, counts: Tally) -> Bool {
-  report.city.figures.value == counts.city and every entry in report.sites {
-    entry.totals.value.figures.value == tally.figures_at(counts.sites, entry.site.id.value)
-  }
+  report.open_periods == counts.open_periods
+    and report.city.figures.value == counts.city
+    and every entry in report.sites {
+      entry.totals.value.figures.value == tally.figures_at(counts.sites, entry.site.id.value)
+    }
 }
 
 fn count_year(edit tx: Tx, year: Span, limit: SilenceLimit, today: Day) -> Tally {

@@ -96,6 +96,20 @@ test "a new silence limit changes a past year's report, which says what limit it
   })
 }
 
+test "an open period counts in the year of the learner's latest class, until they exit" {
+  with_server(() => {
+    north = scene.add_school("North")
+    (ana, bo) = (north.enroll("Ana"), north.enroll("Bo"))
+    north.teach(ana, ["2026-06-30"])
+    north.teach(bo, ["2026-06-29", "2027-02-01"])
+    absence = north.plan_absence(ana, "2026-07-01", "2030-12-31").int_at("id")
+    for (status, open) in [("approved", [1, 1]), ("declined", [0, 1])] {
+      _ = scene.set_status(absence, status)
+      expect [2025, 2026].map(year => admin().get("/reports/{year}").int_at("open_periods")) == open
+    }
+  })
+}
+
 test "a year with no records has zeros, and an impossible one isn't found" {
   with_server(() => {
     _ = scene.add_school("North")

@@ -75,6 +75,11 @@ pub fn model_figures(records: Records, limit: Int, year: Span, site: Int?) -> Fi
   figures
 }
 
+pub fn model_is_open(records: Records, limit: Int, year: Span) -> Bool {
+  (_, last, has_ended) = model_periods(records, limit).last() else return false
+  year.first <= last <= year.last and not has_ended
+}
+
 // The site of the learner's last class and their silent days since, unless they've left.
 pub fn model_silence(records: Records, limit: Int) -> (Int, Int)? {
   (last, site) = try records.classes.max()
@@ -105,6 +110,7 @@ test "a learner's figures agree with the model" (records: Records, limit: SmallL
   figures.add(records.history(), limit, today)
 
   expect figures.city == model_figures(records, limit, year, none)
+  expect figures.open_periods == Int(model_is_open(records, limit, year))
   for site in 1..=3 {
     expect (figures.sites.get(site) else Figures {}) == model_figures(records, limit, year, site)
   }

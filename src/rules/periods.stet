@@ -78,6 +78,16 @@ pub fn derive(history: History, limit: SilenceLimit, today: Day) -> List<Period>
   periods
 }
 
+// Whether the learner's latest class is in this span, and they haven't exited since.
+pub fn is_open_in(history: History, span: Span, limit: SilenceLimit, today: Day) -> Bool {
+  claim result == any period in derive(history, limit, today) {
+    period.exited_on is none and span.has(period.span.last)
+  }
+
+  latest = history.visits.last() else return false
+  span.has(latest.day) and history.absences.silent_days(latest.day, today) < limit
+}
+
 spec fn next_start(periods: [Period], at: Int, today: Int) -> Int {
   if periods.get(at + 1) is some(next) { next.span.first } else { today }
 }

@@ -60,6 +60,7 @@ pub type Tally {
   pub readonly year: Span,
   pub readonly city: Figures = Figures {},
   pub readonly sites: Map<Int, Figures> = Map(),
+  pub readonly open_periods: Int = 0,
   pub readonly added: Set<Int> = Set(),  // The ids of all the learners who've been looked at.
   counted: Set<Int> = Set(),             // The ids of the learners in the city's total.
 }
@@ -69,7 +70,7 @@ pub type Tally {
 
 pub fn Tally.new(year: Span) -> Tally {
   claim result.year == year and result.added.is_empty() and result.counted.is_empty()
-  claim result.city == Figures {} and result.sites.is_empty()
+  claim result.city == Figures {} and result.sites.is_empty() and result.open_periods == 0
 
   Tally { year }
 }
@@ -102,6 +103,7 @@ pub fn Tally.add(edit self, history: History, limit: SilenceLimit, today: Day) {
     == old @city.minutes
       + history.visits.filter(visit => @year.has(visit.day)).sum(visit => Int(visit.minutes))
   claim @year == old @year
+  claim @open_periods == old @open_periods + Int(periods.is_open_in(history, @year, limit, today))
 
   // The city gets all of the learner's classes and events in the year, and each site its own.
   spec classes = history.visits.filter(visit => (old @year).has(visit.day))
@@ -118,7 +120,9 @@ pub fn Tally.add(edit self, history: History, limit: SilenceLimit, today: Day) {
 
   // So a learner with no class and no test in the year needn't be looked at.
   claim if not has_records_in(history, @year) {
-    @city == old @city and every id: Int { figures_at(@sites, id) == figures_at(old @sites, id) }
+    @city == old @city
+      and @open_periods == old @open_periods
+      and every id: Int { figures_at(@sites, id) == figures_at(old @sites, id) }
   }
 
   // Changing schools is never reported as an exit or a return, and no gain spans an exit.
@@ -135,6 +139,7 @@ pub fn Tally.add(edit self, history: History, limit: SilenceLimit, today: Day) {
   prove if not has_records_in(history, year) { visits.size == 0 and happened.size == 0 }
 
   @added.add(history.learner_id)
+  @open_periods += Int(periods.is_open_in(history, year, limit, today))
   if not visits.is_empty() { @counted.add(history.learner_id) }
   @city.add(visits, happened)
   prove @city.learners == @counted.size
