@@ -1,7 +1,9 @@
 // Compares the figures with a slow model that lives through the calendar a day at a time. The model
 // is written from the spec's words, and calls none of the rules.
+import format
 import ./days { Span }
 import ./history { History, LevelTest, Visit }
+import ./shares { Ledger, Share, SiteShare }
 import ./tally { Figures, Tally }
 
 // Few values, so that records often meet on a day, at a site or at the limit.
@@ -75,6 +77,18 @@ pub fn model_figures(records: Records, limit: Int, year: Span, site: Int?) -> Fi
   figures
 }
 
+pub fn model_share(records: Records, limit: Int, year: Span) -> Share? {
+  var share = Share { city: model_figures(records, limit, year, none), sites: [] }
+  for site_id in 1..=3 {
+    figures = model_figures(records, limit, year, site_id)
+    if figures != Figures {} {
+      share.sites.push(SiteShare { site_id, figures: format.Flat(figures) })
+    }
+  }
+
+  if share.city == Figures {} { none } else { share }
+}
+
 pub fn model_is_open(records: Records, limit: Int, year: Span) -> Bool {
   (_, last, has_ended) = model_periods(records, limit).last() else return false
   year.first <= last <= year.last and not has_ended
@@ -114,4 +128,11 @@ test "a learner's figures agree with the model" (records: Records, limit: SmallL
   for site in 1..=3 {
     expect (figures.sites.get(site) else Figures {}) == model_figures(records, limit, year, site)
   }
+}
+
+test "a learner's share agrees with the model" (records: Records, limit: SmallLimit) {
+  year = Span { first: 6, last: 18 }
+  var ledger = Ledger(year, keeps_shares: true)
+  ledger.add(records.history(), limit, today)
+  expect ledger.shares.first()?.share == model_share(records, limit, year)
 }
