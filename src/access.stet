@@ -9,6 +9,7 @@ import time { Date }
 import server/auth
 import server/db { Tx }
 import server/http
+import server/repeats
 import server/row_ids
 import server/tables
 import server/verbs
@@ -65,7 +66,7 @@ fn check_token(edit tx: Tx, bearer: Bearer) {
   }
 }
 
-pub check Coordinator {}
+pub check Coordinator { bearer: Bearer }
 
 pub Coordinator is verbs.Caller<Bearer> {
   checks = ["coordinator", "token"]
@@ -73,8 +74,17 @@ pub Coordinator is verbs.Caller<Bearer> {
 
   fn admit(take by: http.SignedIn<Bearer>, _given: (), edit tx: Tx) -> Coordinator {
     check_token(edit tx, by.id)
-    Coordinator {}
+    Coordinator { bearer: by.id }
   }
+}
+
+// These two are for a handler that begins its own transaction.
+pub fn Coordinator.check_again(self, edit tx: Tx) { check_token(edit tx, @bearer) }
+
+pub fn Coordinator.repeat_key<T: Json>(self, request: http.Request, body: T) -> repeats.Key? {
+  sent = try request.header("idempotency-key")
+  repeats.require_key(request)  // It refuses a malformed one.
+  repeats.key(request, whose: @bearer.account_id(), text: sent, compared: body)
 }
 
 // A teacher or a coordinator, and never a funder.
@@ -260,6 +270,15 @@ pub fn absences_to_plan(educator: Educator) -> sql.Writable<Absences, sql.Everyo
 pub fn absences_to_decide(_: Coordinator) -> sql.Writable<Absences, sql.Everyone> {
   Absences.rows()
 }
+
+// ## Filings
+
+pub type Filings {}
+Filings is tables.Shared { name = "filing" }
+
+pub fn filings() -> sql.Rows<Filings> { Filings.rows().read_only() }
+
+pub fn filings_to_add(_: Coordinator) -> sql.Writable<Filings, sql.Everyone> { Filings.rows() }
 
 // ## The whole city, without names
 // Periods are derived from every site's records, whoever asks. package.stet lets only

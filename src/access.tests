@@ -26,6 +26,9 @@ fn set_up_school(name: Str) -> Customer {
   (_, funder) = scene.add_account("{name} funder", "funder")
   _ = funder.get("/reports/2026")
   _ = scene.set_policy(90, 60)
+  year = 2026 - school.id  // Each set-up needs a year that's over, and isn't filed.
+  _ = scene.file_year(year)
+  for path in ["filings", "filings/1"] { _ = funder.get("/reports/{year}/{path}") }
   _ = school.teacher.post("/sites/{school.id}/classes", scene.named("{name} morning class"))
   for list in ["/absences", "/enrollments", "/sites/{school.id}/classes"] {
     _ = school.teacher.get("{list}?after={school.teacher.get("{list}?limit=1").text_at("next")}")
@@ -35,6 +38,7 @@ fn set_up_school(name: Str) -> Customer {
   teaching = "/sites/{school.id}/teachers/{leaver_id}"
   _ = admin().put(teaching, "")
 
+  filings = "/reports/:year/filings /reports/:year/filings/:number"
   Customer {
     people: [school.teacher, funder],
     staff: [admin()],
@@ -43,12 +47,13 @@ fn set_up_school(name: Str) -> Customer {
       "/sites/:site_id/teachers/*",
       "POST /sites",
       "PUT /policy",
+      "POST /reports/:year/filings",
       "PUT /absences/:id/status",
       "PUT /enrollments/:id",
       "POST /enrollments/:id/join",
       "POST /enrollments/:id/split",
     ],
-    refused: [(funder, "/* except /sites /policy /reports/:year /healthz")],
+    refused: [(funder, "/* except /sites /policy /reports/:year {filings} /healthz")],
     never_sees: [([funder], "select name from enrollment union select name from account")],
     never_changes: [([school.teacher], "select * from absence where status <> 'pending'")],
     leavers: [(leaver, admin().new_request("DELETE", teaching, ""))],
@@ -64,8 +69,11 @@ test "no route shows a funder a name, or a teacher another school's learners" {
     [
       :shared_reply("GET /sites"),
       :shared_reply("GET /reports/:year"),
+      :shared_reply("GET /reports/:year/filings"),
+      :shared_reply("GET /reports/:year/filings/:number"),
 
       // A date isn't any one school's.
+      :shared_input("/reports/:year/filings/*", "year"),
       :shared_input("/classes/:class_id/registers/:day", "day"),
       :shared_input("/enrollments/:id/tests/:day", "day"),
     ],

@@ -1,4 +1,4 @@
-// The tables. They hold only what people record, and nothing that's derived from it.
+// The tables. They hold what people record, and nothing that's derived from it but filings.
 import sql { Sql }
 import server/db
 import server/db_rules
@@ -171,6 +171,37 @@ pub Migrations is db.Schema {
       """
         new.born_on = old.born_on
         or not exists (select 1 from level_test where enrollment_id = new.id and day < new.born_on)
+        """,
+    ),
+    // An older build would work out a filed year's report afresh, and by the policy's dates.
+    db.step(
+      "create_filing",
+      """
+        create table filing (
+          year bigint not null,
+          number bigint not null check (number >= 1),
+          first_day date not null check (extract(year from first_day) = year),
+          last_day date not null check (extract(year from last_day + 1) = year + 1),
+          as_of date not null check (as_of > last_day),
+          exit_after_days bigint not null,
+          open_periods bigint not null,
+          city jsonb not null,
+          sites jsonb not null,
+          primary key (year, number))
+        """,
+    ).block_rollback(),
+    db_rules.on_update("filing_is_never_changed", "filing", "false"),
+    db_rules.on_delete("filing_is_never_deleted", "filing", "false"),
+    db_rules.on_insert(
+      "filed_years_fit_together",
+      "filing",
+      """
+        not exists (
+          select 1 from filing other
+          where (other.year = new.year
+              and (other.first_day <> new.first_day or other.last_day <> new.last_day))
+            or (other.year = new.year - 1 and other.last_day + 1 <> new.first_day)
+            or (other.year = new.year + 1 and other.first_day <> new.last_day + 1))
         """,
     ),
   ]

@@ -19,6 +19,7 @@ import ./classes
 import ./corrections
 import ./database
 import ./enrollments
+import ./filings
 import ./histories
 import ./learners
 import ./level_tests
@@ -31,6 +32,7 @@ import ./sites
 // for a learner whom the same request has found at one of the caller's own sites.
 claim never uses histories.load except [
   reports.show_report,
+  filings.file,
   at_risk.list_at_risk,
   histories.load_one,
 ]
@@ -56,6 +58,9 @@ claim never uses access.enrollments_to_correct except [
   corrections.split,
 ]
 
+// Only filing writes to the filings.
+claim never uses access.filings_to_add except [filings.file]
+
 fn add_routes(edit router: http.Router<Bearer>) {
   claim never uses access.enrollments_to_rekey
 
@@ -73,6 +78,7 @@ fn add_routes(edit router: http.Router<Bearer>) {
   // These go through a whole city's attendance, which can take more than a usual request's limits.
   router.with(long_reads.options, group => {
     reports.add_routes(edit group)
+    filings.add_routes(edit group)
     at_risk.add_routes(edit group)
   })
 

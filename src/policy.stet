@@ -1,4 +1,4 @@
-// The coordinator's choices. They apply to all of history, since periods are never stored.
+// The coordinator's choices. They apply to all of history, apart from the years that are filed.
 import error
 import json { Json }
 import sql { Row }

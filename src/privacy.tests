@@ -41,7 +41,13 @@ test "nothing that a funder is sent depends on anyone's name or date of birth" {
     )
     policy = `{"exit_after_days":30,"warn_after_days":20,"year_starts_in_month":7}`
     expect funder.put("/policy", policy).status() == 403
-    worlds.also_get(["/reports/2025", "/reports/2026", "/sites?limit=1"])
+    worlds.also_get([
+      "/reports/2025",
+      "/reports/2026",
+      "/reports/2025/filings",
+      "/reports/2025/filings/1",
+      "/sites?limit=1",
+    ])
   })
 }
 
@@ -54,6 +60,8 @@ fn fill_city(north: School, south: School, names: [Str], born_on: Str) -> Reply 
   south.teach(south.enroll(names[0]), ["2027-01-15"])
   second = south.enroll(names[1])
   south.add_story(second)
+  south.teach(second, ["2025-09-08"])
+  expect scene.file_year(2025).status() == 201
   correct(second, names[2], born_on)
 }
 

@@ -1,35 +1,45 @@
 // The report on a funding year. Funders read it, so it has totals and nothing about any one person.
+import error
 import format
 import json { Json }
-import sql
+import sql { Row }
 import time { Date }
-import server/db { Tx }
+import server/db { Page, Tx }
 import server/http { SignedIn }
+import server/row
 import server/verbs { Verbs }
 import ./access { Bearer }
 import ./calendar { Hours }
+import ./fields { Paging }
 import ./histories
 import ./long_reads
-import ./policy
 import ./rules/days { Day, FundingYear, Span }
 import ./rules/periods { SilenceLimit }
 import ./rules/tally { Figures, Tally }
 import ./sites { Site }
+import ./terms { Terms }
 
 pub fn add_routes(edit router: http.Router<Bearer>) {
   router.read("GET /reports/:year", show_report)
+  router.read("GET /reports/:year/filings", list_filings)
+  router.query("GET /reports/:year/filings/:number", show_filing)
 }
 
-data Report is Json {
+// A filing is a report that's been saved, with a number.
+pub data Report {
   year: Int,
+  number: Int? = none,
   first_day: Date,
   last_day: Date,
   as_of: Date,
   exit_after_days: Int,
   open_periods: Int,  // Each may yet add an exit to this year.
-  city: Totals,
-  sites: List<SiteTotals>,
+  city: json.AsText<Totals>,
+  sites: json.AsText<List<SiteTotals>>,
 }
+
+pub Report is Json { number as "filing" }
+pub Report is Row
 
 data Totals is Json { hours: Hours, figures: format.Flat<Figures> }
 data SiteTotals is Json { site: Site, totals: format.Flat<Totals> }
@@ -43,59 +53,91 @@ fn show_report(_: SignedIn<Bearer>, year: FundingYear) -> Report {
   claim never uses sql.any_owned except [
     access.policy,
     access.all_sites,
+    access.filings,
     access.citywide_links,
     access.citywide_attendance,
     access.citywide_tests,
     access.citywide_absences,
   ]
 
-  // The reply is the report that was made for this year, unchanged.
+  // The reply is this year's latest filing, or else the report that was made for it, unchanged.
   claim if succeeds {
-    any make_report(_, asked) returned made { asked == year and made == result }
+    (any latest_filing(_, asked) returned found { asked == year and found == result })
+      or any terms.current(_, asked) returned now {
+        asked == year
+          and now.latest_filing is none
+          and any make_report(_, used) returned made { used == now and made == result }
+      }
   }
 
-  long_reads.run(tx => make_report(edit tx, year))
+  // A filed year needn't wait for a turn, but a year may be filed during that wait.
+  db.snapshot(tx => latest_filing(edit tx, year)) else long_reads.run(tx => {
+    now = terms.current(edit tx, year)
+    if now.latest_filing is none { return make_report(edit tx, now) }
+    row.required(latest_filing(edit tx, year))
+  })
 }
 
-fn make_report(edit tx: Tx, year: FundingYear) -> Report {
-  // The figures are those of the year that was asked for, under the policy and as of today.
+fn list_filings(_: SignedIn<Bearer>, year: FundingYear, paging: Paging) -> Page<Report> {
+  claim never uses sql.any_owned except [access.filings]
+
+  db.page<Report>(access.filings().where("year = {year}"), "number", paging.page())
+}
+
+fn show_filing(_: SignedIn<Bearer>, edit tx: Tx, year: FundingYear, number: Int) -> Report {
+  claim never uses sql.any_owned except [access.filings]
+
+  error.found(find_filing(edit tx, year, number))
+}
+
+pub fn find_filing(edit tx: Tx, year: FundingYear, number: Int) -> Report? {
+  tx.one<Report>("select * from {access.filings()} where year = {year} and number = {number}")
+}
+
+fn latest_filing(edit tx: Tx, year: FundingYear) -> Report? {
+  tx.one<Report>(
+    "select * from {access.filings()} where year = {year} order by number desc limit 1"
+  )
+}
+
+// The report from today's records.
+pub fn make_report(edit tx: Tx, by: Terms) -> Report {
+  // The figures are those of the terms' year, under their limit and as of their day.
   claim if succeeds {
-    any policy.current(_) returned rules {
-      any count_year(_, span, limit, today) returned counts {
-        span == days.funding_year(year, rules.year_starts_in_month)
-          and result.year == year
-          and result.first_day.day_number() == span.first
-          and result.last_day.day_number() == span.last
-          and limit == rules.exit_after_days
-          and calendar.today returned result.as_of
-          and today == result.as_of.day_number()
-          and result.exit_after_days == limit
-          and shows(result, counts)
-      }
+    any count_year(_, span, limit, today) returned counts {
+      span == by.span
+        and result.year == by.year
+        and result.number is none
+        and result.first_day.day_number() == span.first
+        and result.last_day.day_number() == span.last
+        and limit == by.limit
+        and result.as_of == by.today
+        and today == result.as_of.day_number()
+        and result.exit_after_days == limit
+        and shows(result, counts)
     }
   }
 
-  (rules, today) = (policy.current(edit tx), calendar.today())
-  span = days.funding_year(year, rules.year_starts_in_month)
-  counts = count_year(edit tx, span, rules.exit_after_days, today.day_number())
+  counts = count_year(edit tx, by.span, by.limit, by.today.day_number())
+  sites = tx.all<Site>("select * from {access.all_sites()} order by id")
+    .map(site => SiteTotals { site, totals: format.Flat(totals(counts.at_site(site.id.value))) })
 
   Report {
-    year,
-    first_day: Date.from_day_number(span.first),
-    last_day: Date.from_day_number(span.last),
-    as_of: today,
-    exit_after_days: rules.exit_after_days,
+    year: by.year,
+    first_day: Date.from_day_number(by.span.first),
+    last_day: Date.from_day_number(by.span.last),
+    as_of: by.today,
+    exit_after_days: by.limit,
     open_periods: counts.open_periods,
-    city: totals(counts.city),
-    sites: tx.all<Site>("select * from {access.all_sites()} order by id")
-      .map(site => SiteTotals { site, totals: format.Flat(totals(counts.at_site(site.id.value))) }),
+    city: json.AsText(totals(counts.city)),
+    sites: json.AsText(sites),
   }
 }
 
 spec fn shows(report: Report, counts: Tally) -> Bool {
   report.open_periods == counts.open_periods
-    and report.city.figures.value == counts.city
-    and every entry in report.sites {
+    and report.city.value.figures.value == counts.city
+    and every entry in report.sites.value {
       entry.totals.value.figures.value == tally.figures_at(counts.sites, entry.site.id.value)
     }
 }

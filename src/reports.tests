@@ -1,9 +1,7 @@
 import keys
 import tasks
-import server/db
 import server/scenarios { Reply, anonymous, wait }
-import server/test_db
-import ./scene { admin, set_policy, with_server }
+import ./scene { admin, set_policy, while_reports_are_slow, with_server }
 
 with scenarios
 with Keys, KeyChecks = scene.fake_keys()
@@ -119,18 +117,6 @@ test "a year with no records has zeros, and an impossible one isn't found" {
 
     for year in ["1899", "9999", "soon"] { expect admin().get("/reports/{year}").status() == 404 }
   })
-}
-
-// A statement takes none of a test's time, so this makes reports slow by locking a table they read.
-fn while_reports_are_slow(scene: concurrent fn()) {
-  var database = test_db.of_scene()
-  database.idle_transaction_timeout = 10m
-  with db.Pool = db.new_pool(), db.Db = database {
-    db.transaction_no_retry(tx => {
-      _ = tx.execute_and_count("lock table level_test")
-      scene()
-    })
-  }
 }
 
 // Each funder asks for this many reports at once, and gets them all after `meanwhile` has run.

@@ -103,3 +103,17 @@ pub fn set_policy(exit_after_days: Int, warn_after_days: Int, month: Int = 7) ->
 pub fn School.teach(self, learner: Enrolled, days: [Str]) {
   for day in days { expect @send_register(day, [learner.id]).status() == 204 }
 }
+
+pub fn file_year(year: Int) -> Reply { admin().post("/reports/{year}/filings", "\{}") }
+
+// A statement takes none of a test's time, so this makes reports slow by locking a table they read.
+pub fn while_reports_are_slow(scene: concurrent fn()) {
+  var connection = test_db.of_scene()
+  connection.idle_transaction_timeout = 10m
+  with db.Pool = db.new_pool(), db.Db = connection {
+    db.transaction_no_retry(tx => {
+      _ = tx.execute_and_count("lock table level_test")
+      scene()
+    })
+  }
+}

@@ -1,0 +1,65 @@
+// What a year's report goes by, which is the policy unless a filing says otherwise.
+import sql { Row }
+import time { Date }
+import server/db { Tx }
+import ./access
+import ./calendar
+import ./policy
+import ./rules/days { FundingYear, Span }
+import ./rules/periods { SilenceLimit }
+import ./rules/years
+
+pub data Terms {
+  year: FundingYear,
+  span: Span,
+  limit: SilenceLimit,
+  today: Date,
+  latest_filing: Int?,  // Its number.
+}
+
+data Filed is Row {
+  year: Int,
+  number: Int,
+  first_day: Date,
+  last_day: Date,
+  exit_after_days: SilenceLimit,
+}
+
+pub fn current(edit tx: Tx, year: FundingYear) -> Terms {
+  claim if succeeds { result.year == year and calendar.today returned result.today }
+  claim if succeeds {
+    any policy.current(_) returned rules {
+      any latest_filings_around(_, asked) returned filed {
+        asked == year
+          and result.span == years.dates_of(year, rules.year_starts_in_month, spans_of(filed))
+          and result.latest_filing == filed.get(year)?.number
+          and result.limit == (filed.get(year)?.exit_after_days else rules.exit_after_days)
+      }
+    }
+  }
+
+  (rules, filed) = (policy.current(edit tx), latest_filings_around(edit tx, year))
+  latest = filed.get(year)
+  Terms {
+    year,
+    span: years.dates_of(year, rules.year_starts_in_month, spans_of(filed)),
+    limit: latest?.exit_after_days else rules.exit_after_days,
+    today: calendar.today(),
+    latest_filing: latest?.number,
+  }
+}
+
+fn latest_filings_around(edit tx: Tx, year: FundingYear) -> Map<Int, Filed> {
+  rows = tx.all<Filed>("""
+    select distinct on (year) year, number, first_day, last_day, exit_after_days
+    from {access.filings()} where year between {year - 1} and {year + 1}
+    order by year, number desc
+    """)
+  Map.of(rows, filed => (filed.year, filed))
+}
+
+fn spans_of(filed: Map<Int, Filed>) -> Map<Int, Span> {
+  Map.of_pairs(filed.map((year, filing) => {
+    (year, Span { first: filing.first_day.day_number(), last: filing.last_day.day_number() })
+  }))
+}
