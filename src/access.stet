@@ -280,6 +280,15 @@ pub fn filings() -> sql.Rows<Filings> { Filings.rows().read_only() }
 
 pub fn filings_to_add(_: Coordinator) -> sql.Writable<Filings, sql.Everyone> { Filings.rows() }
 
+pub type FiledShares {}
+FiledShares is tables.Shared { name = "filed_share" }
+
+pub fn filed_shares(_: Coordinator) -> sql.Rows<FiledShares> { FiledShares.rows().read_only() }
+
+pub fn filed_shares_to_add(_: Coordinator) -> sql.Writable<FiledShares, sql.Everyone> {
+  FiledShares.rows()
+}
+
 // ## The whole city, without names
 // Periods are derived from every site's records, whoever asks. package.stet lets only
 // histories.stet call these.

@@ -48,6 +48,8 @@ fn set_up_school(name: Str) -> Customer {
       "POST /sites",
       "PUT /policy",
       "POST /reports/:year/filings",
+      "GET /reports/:year/filings/:number/learners",
+      "GET /reports/:year/draft",
       "PUT /absences/:id/status",
       "PUT /enrollments/:id",
       "POST /enrollments/:id/join",

@@ -204,5 +204,20 @@ pub Migrations is db.Schema {
             or (other.year = new.year + 1 and other.first_day <> new.last_day + 1))
         """,
     ),
+    // A foreign key to the learner would have a filing lock every learner's row.
+    db.step(
+      "create_filed_share",
+      """
+        create table filed_share (
+          year bigint not null,
+          number bigint not null,
+          learner_id bigint not null,
+          share jsonb not null,
+          primary key (year, number, learner_id),
+          foreign key (year, number) references filing)
+        """,
+    ),
+    db_rules.on_update("filed_share_is_never_changed", "filed_share", "false"),
+    db_rules.on_delete("filed_share_is_never_deleted", "filed_share", "false"),
   ]
 }

@@ -7,19 +7,31 @@ import server/repeats
 import server/row
 import server/verbs { Verbs }
 import ./access { Bearer, Coordinator }
+import ./filed_shares { FilingId }
 import ./long_reads
-import ./reports { Report }
+import ./reports { Draft, Report }
 import ./rules/days { FundingYear }
-import ./terms { Terms }
+import ./terms
 
 pub fn add_routes(edit router: http.Router<Bearer>) {
   router.write("POST /reports/:year/filings", file)
+  router.read("GET /reports/:year/draft", show_draft)
+}
+
+fn show_draft(_: Coordinator, year: FundingYear) -> Report {
+  // The reply is the report that was made by this year's own terms, unchanged.
+  claim if succeeds {
+    any terms.current(_, asked) returned now {
+      asked == year and any reports.make_draft(_, used, _) returned made {
+        used == now and made.report == result
+      }
+    }
+  }
+
+  long_reads.run(tx => reports.make_draft(edit tx, terms.current(edit tx, year)).report)
 }
 
 data NewFiling is Json {}
-
-// What a filing would save. All of it was read at one moment.
-data Draft { based_on: Terms, report: Report }
 
 // There's no draft yet, or the policy, a filing or the date has changed since it was made.
 type NeedsDraft {}
@@ -39,18 +51,15 @@ fn file(
       filed = db.transaction(
         tx => save_once(coordinator, edit tx, key, year, draft)
       ) catch NeedsDraft(_) {
-        draft = long_reads.run(tx => make_draft(edit tx, year))
+        draft = long_reads.run(
+          tx => reports.make_draft(edit tx, terms.current(edit tx, year), with_shares: true)
+        )
         continue
       }
 
       return Created(filed)
     }
   })
-}
-
-fn make_draft(edit tx: Tx, year: FundingYear) -> Draft {
-  based_on = terms.current(edit tx, year)
-  Draft { based_on, report: reports.make_report(edit tx, based_on) }
 }
 
 // This does what `router.change` does for other routes.
@@ -84,5 +93,6 @@ fn save(coordinator: Coordinator, edit tx: Tx, year: FundingYear, draft: Draft?)
   if made.based_on != now { fail NeedsDraft {} }
 
   tx.insert(access.filings_to_add(coordinator), Report { ..made.report, number: 1 })
+  filed_shares.save(coordinator, edit tx, FilingId { year, number: 1 }, made.shares)
   1
 }

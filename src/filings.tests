@@ -1,7 +1,10 @@
+import format
 import keys
 import tasks
 import server/scenarios { Reply, anonymous, move_clock, wait }
 import server/test_db
+import ./rules/shares { LearnerShare, Share, SiteShare }
+import ./rules/tally { Figures }
 import ./scene { Enrolled, School, admin, file_year, set_policy, with_server }
 
 with scenarios
@@ -73,6 +76,101 @@ test "everyone gets the report that was filed, whatever happens afterward" {
     for path in ["2025/filings/2", "2025/filings/0", "2024/filings/1"] {
       expect funder.get("/reports/{path}").status() == 404
     }
+  })
+}
+
+// A share that's all at one site.
+fn share_at(site_id: Int, added: Figures) -> Share {
+  Share { city: added, sites: [SiteShare { site_id, figures: format.Flat(added) }] }
+}
+
+const one_class = Figures { learners: 1, minutes: 120 }
+
+fn filed_shares_of_city() -> List<Share> {
+  [
+    share_at(1, Figures {
+      learners: 1,
+      minutes: 240,
+      learners_with_gain: 1,
+      levels_gained: 1,
+      exits: 1,
+    }),
+    share_at(2, Figures { ..one_class, exits: 1 }),
+    share_at(2, one_class),
+  ]
+}
+
+test "a filing's learners stay as they were, while the draft follows the records" {
+  with_server(() => {
+    city = add_city()
+    expect admin().get("/reports/2025/draft").body == admin().get("/reports/2025").body
+    _ = file_year(2025)
+
+    listed = admin().get("/reports/2025/filings/1/learners")
+    expect json.decode<List<LearnerShare>>(listed.json_at("items"))
+        .map(item => (item.learner_id, item.share.value))
+      == List.filled_by(3, at => (at + 1, filed_shares_of_city()[at]))
+    bo = `"learners":1,"minutes":120,"learners_with_gain":0,"levels_gained":0,"transfers":0,`
+      + `"exits":0,"returns":0,"learners_who_returned":0`
+    expect listed.json_at("items.2.share")
+      == "\{\"city\":\{{bo}},\"sites\":[\{\"site_id\":2,{bo}}]}"
+    expect admin().get("/reports/2025/filings/2/learners").status() == 404
+
+    city.correct()
+    _ = set_policy(60, 30, month: 10)
+    expect admin().get("/reports/2025/filings/1/learners").body == listed.body
+    expect admin().get("/learners/{city.ana.learner_id}").int_at("periods.size") == 2
+
+    draft = admin().get("/reports/2025/draft")
+    expect figures(draft) == [2, 600, 1, 1, 1, 0] and draft.int_at("exit_after_days") == 90
+    expect dates_at("/reports/2025/draft") == "2025-07-01 to 2026-06-30"
+    expect not draft.contains("filing")
+  })
+}
+
+test "only a coordinator files, or sees who is behind the figures" {
+  with_server(() => {
+    _ = add_city()
+    _ = file_year(2025)
+    (_, client) = scene.add_account("Other", each("teacher", "funder"))
+    expect client.post("/reports/2024/filings", "\{}").status() == 403
+    for path in ["filings/1/learners", "draft"] {
+      expect client.get("/reports/2025/{path}").status() == 403
+    }
+  })
+}
+
+// Each item of a list, as JSON.
+fn read_pages(path: Str, limit: Int) -> List<Text> {
+  var items = List<Text>(), after = ""
+  loop {
+    page = json.parse(admin().get("{path}?limit={limit}&after={after}").body)
+    found = page.at("items").items().map(item => "{item.json()}")
+    items.extend(found)
+    after = page.at("next").opt_text() else return items
+    expect found.size == limit
+  }
+}
+
+fn learner_ids(items: [Text]) -> List<Int> {
+  items.map(item => json.parse(item).at("learner_id").int())
+}
+
+test "of two coordinators who file at once, one succeeds, and each learner is listed once" {
+  with_server(() => {
+    north = scene.add_school("North")
+    ids = List.filled_by(600, number => north.enroll("Learner {number}").id)
+    _ = north.send_register("2025-09-08", ids, 120)
+    coordinators = ["Cora", "Carl"].map(name => scene.add_account(name, "coordinator").1)
+
+    replies = tasks
+      .map_index(2, i => coordinators[i].post("/reports/2025/filings", "\{}"))
+      .sorted_by(reply => reply.status())
+    expect replies[0].status() == 201 and replies[0].int_at("city.learners") == 600
+    expect replies[0].json_at("city.hours") == "1200.00"
+    expect_refused(replies[1], "already_filed")
+    expect read_pages("/reports/2025/filings", 1) == [replies[0].body]
+    expect learner_ids(read_pages("/reports/2025/filings/1/learners", 200)) == ids
   })
 }
 
@@ -188,15 +286,20 @@ fn copy_filing(year: Int, number: Int, first_day: Str, last_day: Str) -> Int {
 test "the database refuses to change a filing, or to add one whose dates don't fit" {
   with_server(() => {
     _ = add_city()
+    _ = scene.set_policy(90, 60, month: 12)
     _ = file_year(2024)
     with db.Pool = db.new_pool(), db.Db = test_db.of_scene() {
       expect db.execute("update filing set open_periods = 7") fails _
-      expect db.execute("delete from filing") fails _
+      expect db.execute("update filed_share set share = '\{}'") fails _
+      expect db.execute("delete from filed_share") fails _
 
-      expect copy_filing(2023, 1, "2023-07-01", each("2024-06-29", "2024-07-01")) fails _
-      expect copy_filing(2025, 1, each("2025-06-30", "2025-07-02"), "2026-06-30") fails _
-      expect copy_filing(2024, 2, "2024-07-01", "2025-07-31") fails _
-      expect copy_filing(2025, 1, "2025-07-01", "2026-01-31") succeeds
+      expect copy_filing(2023, 1, "2023-12-01", each("2024-11-29", "2024-12-01")) fails _
+      expect copy_filing(2025, 1, each("2025-11-30", "2025-12-02"), "2026-06-30") fails _
+      expect copy_filing(2024, 2, "2024-12-01", "2025-07-31") fails _
+
+      // This one has no shares to keep it from being deleted.
+      expect copy_filing(2025, 1, "2025-12-01", "2026-01-31") succeeds
+      expect db.execute("delete from filing where year = 2025") fails _
     }
   })
 }

@@ -19,6 +19,7 @@ import ./classes
 import ./corrections
 import ./database
 import ./enrollments
+import ./filed_shares
 import ./filings
 import ./histories
 import ./learners
@@ -33,6 +34,7 @@ import ./sites
 claim never uses histories.load except [
   reports.show_report,
   filings.file,
+  filings.show_draft,
   at_risk.list_at_risk,
   histories.load_one,
 ]
@@ -60,6 +62,7 @@ claim never uses access.enrollments_to_correct except [
 
 // Only filing writes to the filings.
 claim never uses access.filings_to_add except [filings.file]
+claim never uses access.filed_shares_to_add except [filings.file]
 
 fn add_routes(edit router: http.Router<Bearer>) {
   claim never uses access.enrollments_to_rekey
@@ -74,6 +77,7 @@ fn add_routes(edit router: http.Router<Bearer>) {
   policy.add_routes(edit router)
   learners.add_routes(edit router)
   corrections.add_routes(edit router)
+  filed_shares.add_routes(edit router)
 
   // These go through a whole city's attendance, which can take more than a usual request's limits.
   router.with(long_reads.options, group => {

@@ -15,6 +15,7 @@ import ./histories
 import ./long_reads
 import ./rules/days { Day, FundingYear, Span }
 import ./rules/periods { SilenceLimit }
+import ./rules/shares { LearnerShare, Ledger }
 import ./rules/tally { Figures, Tally }
 import ./sites { Site }
 import ./terms { Terms }
@@ -66,14 +67,14 @@ fn show_report(_: SignedIn<Bearer>, year: FundingYear) -> Report {
       or any terms.current(_, asked) returned now {
         asked == year
           and now.latest_filing is none
-          and any make_report(_, used) returned made { used == now and made == result }
+          and any make_draft(_, used, _) returned made { used == now and made.report == result }
       }
   }
 
   // A filed year needn't wait for a turn, but a year may be filed during that wait.
   db.snapshot(tx => latest_filing(edit tx, year)) else long_reads.run(tx => {
     now = terms.current(edit tx, year)
-    if now.latest_filing is none { return make_report(edit tx, now) }
+    if now.latest_filing is none { return make_draft(edit tx, now).report }
     row.required(latest_filing(edit tx, year))
   })
 }
@@ -100,29 +101,36 @@ fn latest_filing(edit tx: Tx, year: FundingYear) -> Report? {
   )
 }
 
-// The report from today's records.
-pub fn make_report(edit tx: Tx, by: Terms) -> Report {
+// The report from one moment's records. `shares` is empty unless they were asked for.
+pub data Draft { based_on: Terms, report: Report, shares: List<LearnerShare> }
+
+pub fn make_draft(edit tx: Tx, by: Terms, with_shares: Bool = false) -> Draft {
   // The figures are those of the terms' year, under their limit and as of their day.
   claim if succeeds {
-    any count_year(_, span, limit, today) returned counts {
-      span == by.span
-        and result.year == by.year
-        and result.number is none
-        and result.first_day.day_number() == span.first
-        and result.last_day.day_number() == span.last
+    report = result.report
+    any count_year(_, span, limit, today, _) returned counts {
+      result.based_on == by
+        and span == by.span
+        and report.year == by.year
+        and report.number is none
+        and report.first_day.day_number() == span.first
+        and report.last_day.day_number() == span.last
         and limit == by.limit
-        and result.as_of == by.today
-        and today == result.as_of.day_number()
-        and result.exit_after_days == limit
-        and shows(result, counts)
+        and report.as_of == by.today
+        and today == report.as_of.day_number()
+        and report.exit_after_days == limit
+        and shows(report, counts.tally)
     }
   }
 
-  counts = count_year(edit tx, by.span, by.limit, by.today.day_number())
+  claim if succeeds and with_shares { adds_up(result) }
+
+  ledger = count_year(edit tx, by.span, by.limit, by.today.day_number(), with_shares)
+  counts = ledger.tally
   sites = tx.all<Site>("select * from {access.all_sites()} order by id")
     .map(site => SiteTotals { site, totals: format.Flat(totals(counts.at_site(site.id.value))) })
 
-  Report {
+  report = Report {
     year: by.year,
     first_day: Date.from_day_number(by.span.first),
     last_day: Date.from_day_number(by.span.last),
@@ -132,6 +140,16 @@ pub fn make_report(edit tx: Tx, by: Terms) -> Report {
     city: json.AsText(totals(counts.city)),
     sites: json.AsText(sites),
   }
+
+  Draft { based_on: by, report, shares: ledger.shares }
+}
+
+// The shares add up to the figures that the report shows, for the city and each site.
+pub spec fn adds_up(draft: Draft) -> Bool {
+  shares.add_up_in_city(draft.shares, draft.report.city.value.figures.value)
+    and every entry in draft.report.sites.value {
+      shares.add_up_at(draft.shares, entry.site.id.value, entry.totals.value.figures.value)
+    }
 }
 
 spec fn shows(report: Report, counts: Tally) -> Bool {
@@ -142,8 +160,17 @@ spec fn shows(report: Report, counts: Tally) -> Bool {
     }
 }
 
-fn count_year(edit tx: Tx, year: Span, limit: SilenceLimit, today: Day) -> Tally {
-  claim if succeeds { result.year == year }
+fn count_year(
+  edit tx: Tx,
+  year: Span,
+  limit: SilenceLimit,
+  today: Day,
+  with_shares: Bool,
+) -> Ledger {
+  claim if succeeds {
+    result.tally.year == year and result.keeps_shares == with_shares
+  }
+
   claim before Tally.add(_, _, used_limit, used_day) { used_limit == limit and used_day == today }
 
   // A learner is added with their records just as they were loaded.
@@ -154,21 +181,21 @@ fn count_year(edit tx: Tx, year: Span, limit: SilenceLimit, today: Day) -> Tally
   // Everyone who was found to have a class or a test in the year is added.
   claim if succeeds {
     any histories.with_records_in(_, span) returned ids {
-      span == year and every id in ids { result.added.has(id) }
+      span == year and every id in ids { result.tally.added.has(id) }
     }
   }
 
-  var counts = Tally(year)
+  var counts = Ledger(year, with_shares)
   ids = histories.with_records_in(edit tx, year)
   var batches = histories.Batches(ids)
   while not batches.ids_left.is_empty() {
-    invariant every id in ids { counts.added.has(id) or batches.ids_left.has(id) }
+    invariant every id in ids { counts.tally.added.has(id) or batches.ids_left.has(id) }
 
-    spec earlier = counts
+    spec earlier = counts.tally
     learners = batches.load_next(edit tx)
     for at, learner in learners {
-      invariant every id in earlier.added { counts.added.has(id) }
-      invariant every done in learners[..at] { counts.added.has(done.learner_id) }
+      invariant every id in earlier.added { counts.tally.added.has(id) }
+      invariant every done in learners[..at] { counts.tally.added.has(done.learner_id) }
 
       counts.add(learner, limit, today)
     }

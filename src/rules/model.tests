@@ -134,5 +134,5 @@ test "a learner's share agrees with the model" (records: Records, limit: SmallLi
   year = Span { first: 6, last: 18 }
   var ledger = Ledger(year, keeps_shares: true)
   ledger.add(records.history(), limit, today)
-  expect ledger.shares.first()?.share == model_share(records, limit, year)
+  expect ledger.shares.first()?.share.value == model_share(records, limit, year)
 }

@@ -1,6 +1,7 @@
 // A learner's share is what they add to a year's report.
 import format
 import json { Json }
+import sql { Row }
 import ./days { Day, Span }
 import ./events
 import ./history { History }
@@ -66,7 +67,7 @@ fn list_sites(sites: Map<Int, Figures>) -> List<SiteShare> {
     .map(site_id => SiteShare { site_id, figures: format.Flat(sites[site_id]) })
 }
 
-pub data LearnerShare { learner_id: Int, share: Share }
+pub data LearnerShare is Json, Row { learner_id: Int, share: json.AsText<Share> }
 
 // A year's figures, and who is behind them. Only a filing needs the shares, so an ordinary report
 // doesn't spend time on them.
@@ -90,27 +91,28 @@ pub fn Ledger.new(year: Span, keeps_shares: Bool) -> Ledger {
 pub fn Ledger.add(edit self, history: History, limit: SilenceLimit, today: Day) {
   // A share is kept under its own learner's id.
   claim if @keeps_shares and share_of(history, @tally.year, limit, today) is some(share) {
-    @shares == old @shares + [LearnerShare { learner_id: history.learner_id, share }]
+    @shares
+      == old @shares + [LearnerShare { learner_id: history.learner_id, share: json.AsText(share) }]
   } else {
     @shares == old @shares
   }
 
   @tally.add(history, limit, today)
   if @keeps_shares and share_of(history, @tally.year, limit, today) is some(share) {
-    @shares.push(LearnerShare { learner_id: history.learner_id, share })
+    @shares.push(LearnerShare { learner_id: history.learner_id, share: json.AsText(share) })
   }
 }
 
 pub spec fn add_up_in_city(shares: [LearnerShare], total: Figures) -> Bool {
   every figure: Figure {
-    amount(total, figure) == shares.sum(each => amount(each.share.city, figure))
+    amount(total, figure) == shares.sum(each => amount(each.share.value.city, figure))
   }
 }
 
 pub spec fn add_up_at(shares: [LearnerShare], site_id: Int, total: Figures) -> Bool {
   every figure: Figure {
     amount(total, figure)
-      == shares.sum(each => amount(listed_at(each.share.sites, site_id), figure))
+      == shares.sum(each => amount(listed_at(each.share.value.sites, site_id), figure))
   }
 }
 

@@ -1,0 +1,48 @@
+// Who was behind a filing's figures, for an audit.
+import error
+import sql { Row }
+import server/db { Page, Tx }
+import server/http
+import server/verbs { Verbs }
+import ./access { Bearer, Coordinator }
+import ./fields { Paging }
+import ./reports
+import ./rules/days { FundingYear }
+import ./rules/shares { LearnerShare }
+
+pub fn add_routes(edit router: http.Router<Bearer>) {
+  router.query("GET /reports/:year/filings/:number/learners", list_shares)
+}
+
+pub data FilingId is Row { year: Int, number: Int }
+
+data NewShare is Row { filing: FilingId, filed: LearnerShare }
+
+// This many rows take a small part of the CPU time that a request gets between waits.
+const rows_at_once = 2_000
+
+pub fn save(coordinator: Coordinator, edit tx: Tx, filing: FilingId, shares: [LearnerShare]) {
+  for chunk in shares.chunks(rows_at_once) {
+    rows = chunk.map(filed => NewShare { filing, filed })
+    _ = tx.insert_all(access.filed_shares_to_add(coordinator), rows)
+  }
+}
+
+fn rows_of(coordinator: Coordinator, filing: FilingId) -> sql.Rows<access.FiledShares> {
+  access.filed_shares(coordinator).where("year = {filing.year} and number = {filing.number}")
+}
+
+fn list_shares(
+  coordinator: Coordinator,
+  edit tx: Tx,
+  year: FundingYear,
+  number: Int,
+  paging: Paging,
+) -> Page<LearnerShare> {
+  _ = error.found(reports.find_filing(edit tx, year, number))
+  tx.page<LearnerShare>(
+    rows_of(coordinator, FilingId { year, number }),
+    "learner_id",
+    paging.page(),
+  )
+}
