@@ -219,5 +219,9 @@ pub Migrations is db.Schema {
     ),
     db_rules.on_update("filed_share_is_never_changed", "filed_share", "false"),
     db_rules.on_delete("filed_share_is_never_deleted", "filed_share", "false"),
+    db.step(
+      "give_amendments_a_reason",
+      "alter table filing add column reason text check ((reason is null) = (number = 1))",
+    ),
   ]
 }

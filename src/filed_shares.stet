@@ -8,7 +8,7 @@ import ./access { Bearer, Coordinator }
 import ./fields { Paging }
 import ./reports
 import ./rules/days { FundingYear }
-import ./rules/shares { LearnerShare }
+import ./rules/shares { LearnerShare, Share }
 
 pub fn add_routes(edit router: http.Router<Bearer>) {
   router.query("GET /reports/:year/filings/:number/learners", list_shares)
@@ -26,6 +26,35 @@ pub fn save(coordinator: Coordinator, edit tx: Tx, filing: FilingId, shares: [Le
     rows = chunk.map(filed => NewShare { filing, filed })
     _ = tx.insert_all(access.filed_shares_to_add(coordinator), rows)
   }
+}
+
+// Whether the filing has these shares and no others. They're of different learners.
+pub fn are_exactly(
+  coordinator: Coordinator,
+  edit tx: Tx,
+  filing: FilingId,
+  shares: [LearnerShare],
+) -> Bool {
+  if tx.one<Int>("select count(*) from {rows_of(coordinator, filing)}") != shares.size {
+    return false
+  }
+
+  shares.chunks(rows_at_once).all(chunk => {
+    filed = of_learners(coordinator, edit tx, filing, chunk.map(each => each.learner_id))
+    chunk.all(each => filed.get(each.learner_id) == each.share.value)
+  })
+}
+
+pub fn of_learners(
+  coordinator: Coordinator,
+  edit tx: Tx,
+  filing: FilingId,
+  learner_ids: [Int],
+) -> Map<Int, Share> {
+  found = tx.all<LearnerShare>(
+    "select learner_id, share from {rows_of(coordinator, filing)} where learner_id = any({learner_ids})"
+  )
+  Map.of(found, each => (each.learner_id, each.share.value))
 }
 
 fn rows_of(coordinator: Coordinator, filing: FilingId) -> sql.Rows<access.FiledShares> {

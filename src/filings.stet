@@ -9,9 +9,9 @@ import server/verbs { Verbs }
 import ./access { Bearer, Coordinator }
 import ./filed_shares { FilingId }
 import ./long_reads
-import ./reports { Draft, Report }
+import ./reports { Draft, Reason, Report }
 import ./rules/days { FundingYear }
-import ./terms
+import ./terms { Terms }
 
 pub fn add_routes(edit router: http.Router<Bearer>) {
   router.write("POST /reports/:year/filings", file)
@@ -21,8 +21,8 @@ pub fn add_routes(edit router: http.Router<Bearer>) {
 fn show_draft(_: Coordinator, year: FundingYear) -> Report {
   // The reply is the report that was made by this year's own terms, unchanged.
   claim if succeeds {
-    any terms.current(_, asked) returned now {
-      asked == year and any reports.make_draft(_, used, _) returned made {
+    any terms.current(_, asked, takes_new_limit) returned now {
+      asked == year and not takes_new_limit and any reports.make_draft(_, used, _) returned made {
         used == now and made.report == result
       }
     }
@@ -31,7 +31,7 @@ fn show_draft(_: Coordinator, year: FundingYear) -> Report {
   long_reads.run(tx => reports.make_draft(edit tx, terms.current(edit tx, year)).report)
 }
 
-data NewFiling is Json {}
+data NewFiling is Json { reason: Reason? = none }
 
 // There's no draft yet, or the policy, a filing or the date has changed since it was made.
 type NeedsDraft {}
@@ -49,10 +49,10 @@ fn file(
     var draft: Draft? = none
     loop {
       filed = db.transaction(
-        tx => save_once(coordinator, edit tx, key, year, draft)
+        tx => save_once(coordinator, edit tx, key, year, new.reason, draft)
       ) catch NeedsDraft(_) {
         draft = long_reads.run(
-          tx => reports.make_draft(edit tx, terms.current(edit tx, year), with_shares: true)
+          tx => reports.make_draft(edit tx, terms_for(edit tx, year, new.reason), with_shares: true)
         )
         continue
       }
@@ -62,16 +62,21 @@ fn file(
   })
 }
 
+fn terms_for(edit tx: Tx, year: FundingYear, reason: Reason?) -> Terms {
+  terms.current(edit tx, year, takes_new_limit: reason == :new_limit)
+}
+
 // This does what `router.change` does for other routes.
 fn save_once(
   coordinator: Coordinator,
   edit tx: Tx,
   key: repeats.Key?,
   year: FundingYear,
+  reason: Reason?,
   draft: Draft?,
 ) -> Report {
   coordinator.check_again(edit tx)
-  match tx.once(key, same => save(coordinator, edit same, year, draft)) {
+  match tx.once(key, same => save(coordinator, edit same, year, reason, draft)) {
     :first(number) | :repeat(number) => row.required(reports.find_filing(edit tx, year, number))
     :different => fail error.conflict("That key was for another request.", code: "key_reused")
     :running => fail repeats.still_running()
@@ -79,20 +84,51 @@ fn save_once(
 }
 
 // Returns the filing's number.
-fn save(coordinator: Coordinator, edit tx: Tx, year: FundingYear, draft: Draft?) -> Int {
-  now = terms.current(edit tx, year)
+fn save(
+  coordinator: Coordinator,
+  edit tx: Tx,
+  year: FundingYear,
+  reason: Reason?,
+  draft: Draft?,
+) -> Int {
+  now = terms_for(edit tx, year, reason)
+  check_request(now, reason)
+
+  made = draft else fail NeedsDraft {}
+  if made.based_on != now { fail NeedsDraft {} }
+  if now.latest_filing is some(latest) and is_as_filed(coordinator, edit tx, made, latest) {
+    fail error.conflict(
+      "The limit and every share are as they were filed.",
+      code: "nothing_changed",
+    )
+  }
+
+  number = (now.latest_filing else 0) + 1
+  tx.insert(access.filings_to_add(coordinator), Report { ..made.report, number, reason })
+  filed_shares.save(coordinator, edit tx, FilingId { year, number }, made.shares)
+  number
+}
+
+fn check_request(now: Terms, reason: Reason?) {
+  claim succeeds
+    == (now.today.day_number() > now.span.last and (reason is none) == (now.latest_filing is none))
+
   if now.today.day_number() <= now.span.last {
     fail error.conflict("That year's last day hasn't passed.", code: "year_not_over")
   }
 
-  if now.latest_filing is not none {
-    fail error.conflict("That year has been filed.", code: "already_filed")
+  if reason is not none {
+    _ = now.require_filing()
+  } else if now.latest_filing is not none {
+    fail error.conflict(
+      "That year has been filed. To amend it, send a reason.",
+      code: "already_filed",
+    )
   }
+}
 
-  made = draft else fail NeedsDraft {}
-  if made.based_on != now { fail NeedsDraft {} }
-
-  tx.insert(access.filings_to_add(coordinator), Report { ..made.report, number: 1 })
-  filed_shares.save(coordinator, edit tx, FilingId { year, number: 1 }, made.shares)
-  1
+fn is_as_filed(coordinator: Coordinator, edit tx: Tx, draft: Draft, number: Int) -> Bool {
+  year = draft.based_on.year
+  row.required(reports.find_filing(edit tx, year, number)).exit_after_days == draft.based_on.limit
+    and filed_shares.are_exactly(coordinator, edit tx, FilingId { year, number }, draft.shares)
 }

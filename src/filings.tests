@@ -1,11 +1,11 @@
 import format
 import keys
 import tasks
-import server/scenarios { Reply, anonymous, move_clock, wait }
+import server/scenarios { Reply, anonymous, kill, move_clock, start, wait }
 import server/test_db
 import ./rules/shares { LearnerShare, Share, SiteShare }
 import ./rules/tally { Figures }
-import ./scene { Enrolled, School, admin, file_year, set_policy, with_server }
+import ./scene { Enrolled, School, admin, amend, file_year, set_policy, with_server }
 
 with scenarios
 with Keys, KeyChecks = scene.fake_keys()
@@ -125,6 +125,79 @@ test "a filing's learners stay as they were, while the draft follows the records
     expect figures(draft) == [2, 600, 1, 1, 1, 0] and draft.int_at("exit_after_days") == 90
     expect dates_at("/reports/2025/draft") == "2025-07-01 to 2026-06-30"
     expect not draft.contains("filing")
+  })
+}
+
+test "an amendment needs a year that's over and filed, a known reason and a change" {
+  with_server(() => {
+    _ = add_city()
+    _ = file_year(2025)
+    expect_refused(amend(2025, "correction"), "nothing_changed")
+    expect amend(2025, "oops").status() == 400
+    expect_refused(amend(2026, "correction"), "year_not_over")
+    expect_refused(amend(2024, "correction"), "not_filed")
+
+    // None of these is a change of a share, or of the year's own limit.
+    third = scene.add_school("School 3")
+    third.teach(third.enroll("Bo Vo"), ["2027-02-01"])
+    _ = set_policy(60, 30, month: 1)
+    expect admin().get("/reports/2025/draft").int_at("open_periods") == 0
+    expect_refused(amend(2025, "late_records"), "nothing_changed")
+  })
+}
+
+test "an amendment keeps the year's limit unless it's for a new one, and earlier filings stay" {
+  with_server(() => {
+    city = add_city()
+    (_, funder) = scene.add_account("Fund", "funder")
+    first = file_year(2025)
+    city.correct()
+    _ = set_policy(60, 30)
+
+    second = amend(2025, "late_records")
+    expect second.status() == 201 and second.int_at("filing") == 2
+    expect second.text_at("reason") == "late_records" and second.int_at("exit_after_days") == 90
+    expect figures(second) == [2, 600, 1, 1, 1, 0]
+    expect funder.get("/reports/2025").body == second.body
+    expect funder.get("/reports/2025/filings/1").body == first.body
+
+    third = amend(2025, "new_limit")
+    expect third.int_at("filing") == 3 and third.int_at("exit_after_days") == 60
+    expect figures(third) == [2, 600, 0, 1, 2, 1]
+    expect_refused(amend(2025, "new_limit"), "nothing_changed")
+
+    _ = set_policy(90, 60)
+    expect admin().get("/reports/2025/draft").int_at("exit_after_days") == 60
+
+    kill()
+    start([])
+    made = [first, second, third].map(reply => reply.body)
+    expect funder.get("/reports/2025/filings").json_at("items") == "[{made.join(",")}]"
+    expect read_pages("/reports/2025/filings", 2) == made
+  })
+}
+
+test "a new limit is a change by itself, and so is a share that's gone" {
+  with_server(() => {
+    city = add_city()
+    _ = file_year(2025)
+    _ = set_policy(91, 60)
+    expect amend(2025, "new_limit").json_at("city")
+      == admin().get("/reports/2025/filings/1").json_at("city")
+
+    _ = city.second.send_register("2026-06-15", [])
+    expect amend(2025, "correction").int_at("city.learners") == 2
+  })
+}
+
+test "of two amendments that are sent at once, the second finds nothing changed" {
+  with_server(() => {
+    city = add_city()
+    _ = file_year(2025)
+    city.correct()
+    replies = tasks.map_index(2, _ => amend(2025, "correction")).sorted_by(reply => reply.status())
+    expect replies[0].int_at("filing") == 2
+    expect_refused(replies[1], "nothing_changed")
   })
 }
 
@@ -277,8 +350,9 @@ test "a filed year's report doesn't wait for those that are being worked out" {
 fn copy_filing(year: Int, number: Int, first_day: Str, last_day: Str) -> Int {
   db.execute("""
     insert into filing
-      (year, number, first_day, last_day, as_of, exit_after_days, open_periods, city, sites)
-    select {year}, {number}, {first_day}::text::date, {last_day}::text::date, as_of, 90, 0, city, sites
+      (year, number, first_day, last_day, as_of, exit_after_days, open_periods, city, sites, reason)
+    select {year}, {number}, {first_day}::text::date, {last_day}::text::date, as_of, 90, 0, city, sites,
+      case when {number} > 1 then 'correction' end
     from filing limit 1
     """)
 }

@@ -26,10 +26,16 @@ pub fn add_routes(edit router: http.Router<Bearer>) {
   router.query("GET /reports/:year/filings/:number", show_filing)
 }
 
+// Why a year was filed again.
+pub type Reason = late_records | correction | new_limit
+pub Reason is Json
+pub Reason is Row
+
 // A filing is a report that's been saved, with a number.
 pub data Report {
   year: Int,
   number: Int? = none,
+  reason: Reason? = none,
   first_day: Date,
   last_day: Date,
   as_of: Date,
@@ -64,8 +70,9 @@ fn show_report(_: SignedIn<Bearer>, year: FundingYear) -> Report {
   // The reply is this year's latest filing, or else the report that was made for it, unchanged.
   claim if succeeds {
     (any latest_filing(_, asked) returned found { asked == year and found == result })
-      or any terms.current(_, asked) returned now {
+      or any terms.current(_, asked, takes_new_limit) returned now {
         asked == year
+          and not takes_new_limit
           and now.latest_filing is none
           and any make_draft(_, used, _) returned made { used == now and made.report == result }
       }
@@ -113,6 +120,7 @@ pub fn make_draft(edit tx: Tx, by: Terms, with_shares: Bool = false) -> Draft {
         and span == by.span
         and report.year == by.year
         and report.number is none
+        and report.reason is none
         and report.first_day.day_number() == span.first
         and report.last_day.day_number() == span.last
         and limit == by.limit

@@ -106,6 +106,10 @@ pub fn School.teach(self, learner: Enrolled, days: [Str]) {
 
 pub fn file_year(year: Int) -> Reply { admin().post("/reports/{year}/filings", "\{}") }
 
+pub fn amend(year: Int, reason: Str) -> Reply {
+  admin().post("/reports/{year}/filings", json.object().put("reason", reason).finish())
+}
+
 // A statement takes none of a test's time, so this makes reports slow by locking a table they read.
 pub fn while_reports_are_slow(scene: concurrent fn()) {
   var connection = test_db.of_scene()

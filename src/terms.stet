@@ -1,4 +1,5 @@
 // What a year's report goes by, which is the policy unless a filing says otherwise.
+import error
 import sql { Row }
 import time { Date }
 import server/db { Tx }
@@ -17,6 +18,11 @@ pub data Terms {
   latest_filing: Int?,  // Its number.
 }
 
+// Returns the latest filing's number.
+pub fn Terms.require_filing(self) -> Int {
+  @latest_filing else fail error.conflict("That year hasn't been filed.", code: "not_filed")
+}
+
 data Filed is Row {
   year: Int,
   number: Int,
@@ -25,7 +31,8 @@ data Filed is Row {
   exit_after_days: SilenceLimit,
 }
 
-pub fn current(edit tx: Tx, year: FundingYear) -> Terms {
+// A filed year keeps its latest filing's limit, unless it's being amended to take the policy's.
+pub fn current(edit tx: Tx, year: FundingYear, takes_new_limit: Bool = false) -> Terms {
   claim if succeeds { result.year == year and calendar.today returned result.today }
   claim if succeeds {
     any policy.current(_) returned rules {
@@ -33,17 +40,22 @@ pub fn current(edit tx: Tx, year: FundingYear) -> Terms {
         asked == year
           and result.span == years.dates_of(year, rules.year_starts_in_month, spans_of(filed))
           and result.latest_filing == filed.get(year)?.number
-          and result.limit == (filed.get(year)?.exit_after_days else rules.exit_after_days)
+          and if filed.get(year) is some(latest) and not takes_new_limit {
+            result.limit == latest.exit_after_days
+          } else {
+            result.limit == rules.exit_after_days
+          }
       }
     }
   }
 
   (rules, filed) = (policy.current(edit tx), latest_filings_around(edit tx, year))
   latest = filed.get(year)
+  kept_limit = if takes_new_limit { none } else { latest?.exit_after_days }
   Terms {
     year,
     span: years.dates_of(year, rules.year_starts_in_month, spans_of(filed)),
-    limit: latest?.exit_after_days else rules.exit_after_days,
+    limit: kept_limit else rules.exit_after_days,
     today: calendar.today(),
     latest_filing: latest?.number,
   }
