@@ -205,6 +205,8 @@ fn own_enrollments(educator: Educator) -> sql.Writable<Enrollments, sql.Everyone
   Enrollments.rows().restrict_to("site_id in (select site.id from {own_sites(educator)})")
 }
 
+pub fn all_enrollments(_: Coordinator) -> sql.Rows<Enrollments> { Enrollments.rows().read_only() }
+
 pub fn enrollments_to_correct(_: Coordinator) -> sql.Writable<Enrollments, sql.Everyone> {
   Enrollments.rows()
 }
@@ -287,6 +289,17 @@ pub fn filed_shares(_: Coordinator) -> sql.Rows<FiledShares> { FiledShares.rows(
 
 pub fn filed_shares_to_add(_: Coordinator) -> sql.Writable<FiledShares, sql.Everyone> {
   FiledShares.rows()
+}
+
+pub type FiledEnrollments {}
+FiledEnrollments is tables.Shared { name = "filed_enrollment" }
+
+pub fn filed_enrollments(_: Coordinator) -> sql.Rows<FiledEnrollments> {
+  FiledEnrollments.rows().read_only()
+}
+
+pub fn filed_enrollments_to_add(_: Coordinator) -> sql.Writable<FiledEnrollments, sql.Everyone> {
+  FiledEnrollments.rows()
 }
 
 // ## The whole city, without names

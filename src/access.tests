@@ -11,7 +11,8 @@ with Keys, KeyChecks = scene.fake_keys()
 // A school with two learners who are close to dropping out, a funder, and a teacher who will leave.
 fn set_up_school(name: Str) -> Customer {
   school = scene.add_school(name)
-  for learner in ["Ana {name} Lima", "Bo {name} Chen"].map(person => school.enroll(person)) {
+  learners = ["Ana {name} Lima", "Bo {name} Chen"].map(person => school.enroll(person))
+  for learner in learners {
     school.teach(learner, ["2026-12-10"])
     for day in ["2026-12-09", "2026-12-10"] { _ = school.send_test(learner, day, 2) }
     results = "/enrollments/{learner.id}/tests"
@@ -27,7 +28,13 @@ fn set_up_school(name: Str) -> Customer {
   _ = funder.get("/reports/2026")
   _ = scene.set_policy(90, 60)
   year = 2026 - school.id  // Each set-up needs a year that's over, and isn't filed.
+  school.teach(learners[0], ["{year}-09-08"])
   _ = scene.file_year(year)
+  school.teach(learners[1], ["{year}-09-09"])
+  for path in ["filings/1/learners", "draft", "changes"] {
+    _ = admin().get("/reports/{year}/{path}")
+  }
+
   for path in ["filings", "filings/1"] { _ = funder.get("/reports/{year}/{path}") }
   _ = school.teacher.post("/sites/{school.id}/classes", scene.named("{name} morning class"))
   for list in ["/absences", "/enrollments", "/sites/{school.id}/classes"] {
@@ -50,6 +57,7 @@ fn set_up_school(name: Str) -> Customer {
       "POST /reports/:year/filings",
       "GET /reports/:year/filings/:number/learners",
       "GET /reports/:year/draft",
+      "GET /reports/:year/changes",
       "PUT /absences/:id/status",
       "PUT /enrollments/:id",
       "POST /enrollments/:id/join",

@@ -223,5 +223,19 @@ pub Migrations is db.Schema {
       "give_amendments_a_reason",
       "alter table filing add column reason text check ((reason is null) = (number = 1))",
     ),
+    db.step(
+      "create_filed_enrollment",
+      """
+        create table filed_enrollment (
+          year bigint not null,
+          number bigint not null,
+          learner_id bigint not null,
+          enrollment_id bigint not null,
+          primary key (year, number, learner_id, enrollment_id),
+          foreign key (year, number) references filing)
+        """,
+    ),
+    db_rules.on_update("filed_enrollment_is_never_changed", "filed_enrollment", "false"),
+    db_rules.on_delete("filed_enrollment_is_never_deleted", "filed_enrollment", "false"),
   ]
 }

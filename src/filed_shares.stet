@@ -19,7 +19,7 @@ pub data FilingId is Row { year: Int, number: Int }
 data NewShare is Row { filing: FilingId, filed: LearnerShare }
 
 // This many rows take a small part of the CPU time that a request gets between waits.
-const rows_at_once = 2_000
+pub const rows_at_once = 2_000
 
 pub fn save(coordinator: Coordinator, edit tx: Tx, filing: FilingId, shares: [LearnerShare]) {
   for chunk in shares.chunks(rows_at_once) {

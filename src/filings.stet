@@ -7,6 +7,7 @@ import server/repeats
 import server/row
 import server/verbs { Verbs }
 import ./access { Bearer, Coordinator }
+import ./filed_enrollments { Held }
 import ./filed_shares { FilingId }
 import ./long_reads
 import ./reports { Draft, Reason, Report }
@@ -33,11 +34,14 @@ fn show_draft(_: Coordinator, year: FundingYear) -> Report {
 
 data NewFiling is Json { reason: Reason? = none }
 
-// There's no draft yet, or the policy, a filing or the date has changed since it was made.
-type NeedsDraft {}
+// All that a filing saves. It was read at one moment.
+data Prepared { draft: Draft, enrollments: List<Held> }
 
-// A transaction that read the whole city would keep conflicting with teachers' writes. So the draft
-// is made in a long read, and saved only if its terms still stand.
+// Nothing is prepared yet, or the policy, a filing or the date has changed since it was.
+type NeedsPreparing {}
+
+// A transaction that read the whole city would keep conflicting with teachers' writes. So a filing
+// is prepared in a long read, and saved only if its terms still stand.
 fn file(
   coordinator: Coordinator,
   request: http.Request,
@@ -46,20 +50,23 @@ fn file(
 ) -> Created<Report> {
   key = coordinator.repeat_key(request, new)
   long_reads.one_filing_at_a_time(() => {
-    var draft: Draft? = none
+    var prepared: Prepared? = none
     loop {
-      filed = db.transaction(
-        tx => save_once(coordinator, edit tx, key, year, new.reason, draft)
-      ) catch NeedsDraft(_) {
-        draft = long_reads.run(
-          tx => reports.make_draft(edit tx, terms_for(edit tx, year, new.reason), with_shares: true)
-        )
+      return db.transaction(
+        tx => save_once(coordinator, edit tx, key, year, new.reason, prepared)
+      ) catch NeedsPreparing(_) {
+        prepared = long_reads.run(tx => prepare(coordinator, edit tx, year, new.reason))
         continue
       }
-
-      return Created(filed)
     }
   })
+}
+
+fn prepare(coordinator: Coordinator, edit tx: Tx, year: FundingYear, reason: Reason?) -> Prepared {
+  Prepared {
+    draft: reports.make_draft(edit tx, terms_for(edit tx, year, reason), with_shares: true),
+    enrollments: filed_enrollments.current(coordinator, edit tx),
+  }
 }
 
 fn terms_for(edit tx: Tx, year: FundingYear, reason: Reason?) -> Terms {
@@ -73,11 +80,12 @@ fn save_once(
   key: repeats.Key?,
   year: FundingYear,
   reason: Reason?,
-  draft: Draft?,
-) -> Report {
+  prepared: Prepared?,
+) -> Created<Report> {
   coordinator.check_again(edit tx)
-  match tx.once(key, same => save(coordinator, edit same, year, reason, draft)) {
-    :first(number) | :repeat(number) => row.required(reports.find_filing(edit tx, year, number))
+  match tx.once(key, same => save(coordinator, edit same, year, reason, prepared)) {
+    :first(number) | :repeat(number) =>
+      Created(row.required(reports.find_filing(edit tx, year, number)))
     :different => fail error.conflict("That key was for another request.", code: "key_reused")
     :running => fail repeats.still_running()
   }
@@ -89,14 +97,14 @@ fn save(
   edit tx: Tx,
   year: FundingYear,
   reason: Reason?,
-  draft: Draft?,
+  prepared: Prepared?,
 ) -> Int {
   now = terms_for(edit tx, year, reason)
   check_request(now, reason)
 
-  made = draft else fail NeedsDraft {}
-  if made.based_on != now { fail NeedsDraft {} }
-  if now.latest_filing is some(latest) and is_as_filed(coordinator, edit tx, made, latest) {
+  made = prepared else fail NeedsPreparing {}
+  if made.draft.based_on != now { fail NeedsPreparing {} }
+  if now.latest_filing is some(latest) and is_as_filed(coordinator, edit tx, made.draft, latest) {
     fail error.conflict(
       "The limit and every share are as they were filed.",
       code: "nothing_changed",
@@ -104,8 +112,9 @@ fn save(
   }
 
   number = (now.latest_filing else 0) + 1
-  tx.insert(access.filings_to_add(coordinator), Report { ..made.report, number, reason })
-  filed_shares.save(coordinator, edit tx, FilingId { year, number }, made.shares)
+  tx.insert(access.filings_to_add(coordinator), Report { ..made.draft.report, number, reason })
+  filed_shares.save(coordinator, edit tx, FilingId { year, number }, made.draft.shares)
+  filed_enrollments.save(coordinator, edit tx, FilingId { year, number }, made.enrollments)
   number
 }
 

@@ -128,6 +128,76 @@ test "a filing's learners stay as they were, while the draft follows the records
   })
 }
 
+data Change is Json { learner_id: Int, filed: Share?, now: Share?, enrollments: List<Named> }
+data Named is Json { id: Int, learner_id: Int, name: Text }
+
+fn changes_in(year: Int) -> List<Change> {
+  read_pages("/reports/{year}/changes", 2).map(item => json.decode<Change>(item))
+}
+
+test "the changes show who explains a difference, with the enrollments that they had or have" {
+  with_server(() => {
+    city = add_city()
+    expect_refused(admin().get("/reports/2025/changes"), "not_filed")
+    _ = file_year(2025)
+    expect changes_in(2025) == []
+
+    city.correct()
+    [ana_filed, anna_filed, bo_filed] = filed_shares_of_city() else panic("there are three")
+    ana = Named { id: 1, learner_id: 1, name: "Ana Lima" }
+    anna = Named { id: 2, learner_id: 1, name: "Anna Lima" }
+    at_second = Figures { ..one_class, transfers: 1, exits: 1 }
+    ana_now = Share {
+      city: Figures { ..ana_filed.city, minutes: 360, transfers: 1 },
+      sites: share_at(1, Figures { ..ana_filed.city, exits: 0 }).sites
+        + share_at(2, at_second).sites,
+    }
+
+    expect changes_in(2025) == [
+      Change { learner_id: 1, filed: ana_filed, now: ana_now, enrollments: [ana, anna] },
+      Change { learner_id: 2, filed: anna_filed, now: none, enrollments: [anna] },
+      Change {
+        learner_id: 3,
+        filed: bo_filed,
+        now: share_at(2, Figures { learners: 1, minutes: 240 }),
+        enrollments: [Named { id: 3, learner_id: 3, name: "Bo Vo" }],
+      },
+    ]
+    expect admin().get("/reports/2025/changes").json_at("items.1.now") == "null"
+    expect admin().get("/reports/2025/changes?after=nonsense").status() == 400
+  })
+}
+
+test "a class that moves to another site is a change, though the city's figures are the same" {
+  with_server(() => {
+    (north, south) = (scene.add_school("North"), scene.add_school("South"))
+    north.teach(north.enroll("Ana"), ["2025-09-08"])
+    _ = file_year(2025)
+    _ = north.send_register("2025-09-08", [])
+    south.teach(south.enroll("Ana"), ["2025-09-08"])
+
+    added = Figures { learners: 1, minutes: 90, exits: 1 }
+    expect changes_in(2025).map(change => (change.filed, change.now))
+      == [(some(share_at(1, added)), some(share_at(2, added)))]
+    expect amend(2025, "correction").status() == 201
+  })
+}
+
+test "a learner who had no share at the filing is shown with the enrollments that they had then" {
+  with_server(() => {
+    (north, south) = (scene.add_school("North"), scene.add_school("South"))
+    (ana_north, ana_south) = (north.enroll("Ana"), south.enroll("Ana"))
+    _ = file_year(2025)
+    _ = admin().post("/enrollments/{ana_south.id}/split", "")
+    north.teach(ana_north, ["2025-09-08"])
+
+    expect changes_in(2025)
+        .map(change => change.enrollments.map(named => (named.id, named.learner_id)))
+      == [[(1, 1), (2, 2)]]
+    expect admin().get("/reports/2025/changes").json_at("items.0.filed") == "null"
+  })
+}
+
 test "an amendment needs a year that's over and filed, a known reason and a change" {
   with_server(() => {
     _ = add_city()
@@ -160,6 +230,7 @@ test "an amendment keeps the year's limit unless it's for a new one, and earlier
     expect figures(second) == [2, 600, 1, 1, 1, 0]
     expect funder.get("/reports/2025").body == second.body
     expect funder.get("/reports/2025/filings/1").body == first.body
+    expect admin().get("/reports/2025/changes").int_at("items.size") == 0
 
     third = amend(2025, "new_limit")
     expect third.int_at("filing") == 3 and third.int_at("exit_after_days") == 60
@@ -207,7 +278,7 @@ test "only a coordinator files, or sees who is behind the figures" {
     _ = file_year(2025)
     (_, client) = scene.add_account("Other", each("teacher", "funder"))
     expect client.post("/reports/2024/filings", "\{}").status() == 403
-    for path in ["filings/1/learners", "draft"] {
+    for path in ["filings/1/learners", "draft", "changes"] {
       expect client.get("/reports/2025/{path}").status() == 403
     }
   })
@@ -219,6 +290,7 @@ fn read_pages(path: Str, limit: Int) -> List<Text> {
   loop {
     page = json.parse(admin().get("{path}?limit={limit}&after={after}").body)
     found = page.at("items").items().map(item => "{item.json()}")
+    expect items.is_empty() or not found.is_empty()
     items.extend(found)
     after = page.at("next").opt_text() else return items
     expect found.size == limit
@@ -229,7 +301,7 @@ fn learner_ids(items: [Text]) -> List<Int> {
   items.map(item => json.parse(item).at("learner_id").int())
 }
 
-test "of two coordinators who file at once, one succeeds, and each learner is listed once" {
+test "of two coordinators who file at once, one succeeds, and the pages list each learner once" {
   with_server(() => {
     north = scene.add_school("North")
     ids = List.filled_by(600, number => north.enroll("Learner {number}").id)
@@ -244,6 +316,23 @@ test "of two coordinators who file at once, one succeeds, and each learner is li
     expect_refused(replies[1], "already_filed")
     expect read_pages("/reports/2025/filings", 1) == [replies[0].body]
     expect learner_ids(read_pages("/reports/2025/filings/1/learners", 200)) == ids
+
+    // Every third learner's class is corrected to 90 minutes.
+    present = ids.map(
+      id => json.object()
+        .put("enrollment_id", id)
+        .put("minutes", if id % 3 == 0 { 90 } else { 120 })
+        .finish()
+    )
+    register = "\{\"present\":[{present.join(",")}]}"
+    expect north.teacher.put("/classes/{north.class_id}/registers/2025-09-08", register).status()
+      == 204
+    expect admin().get("/reports/2025").json_at("city.hours") == "1200.00"
+    expect admin().get("/reports/2025/draft").json_at("city.hours") == "1100.00"
+    for limit in [30, 66, 200] {
+      expect learner_ids(read_pages("/reports/2025/changes", limit))
+        == ids.filter(id => id % 3 == 0)
+    }
   })
 }
 
@@ -366,6 +455,8 @@ test "the database refuses to change a filing, or to add one whose dates don't f
       expect db.execute("update filing set open_periods = 7") fails _
       expect db.execute("update filed_share set share = '\{}'") fails _
       expect db.execute("delete from filed_share") fails _
+      expect db.execute("update filed_enrollment set learner_id = 1") fails _
+      expect db.execute("delete from filed_enrollment") fails _
 
       expect copy_filing(2023, 1, "2023-12-01", each("2024-11-29", "2024-12-01")) fails _
       expect copy_filing(2025, 1, each("2025-11-30", "2025-12-02"), "2026-06-30") fails _

@@ -15,6 +15,7 @@ import ./accounts
 import ./at_risk
 import ./attendance
 import ./calendar
+import ./changes
 import ./classes
 import ./corrections
 import ./database
@@ -29,12 +30,14 @@ import ./policy
 import ./reports
 import ./sites
 
-// Records from every site are only loaded for a report, which has totals, for the at-risk list, and
-// for a learner whom the same request has found at one of the caller's own sites.
+// Records from every site are only loaded for a report, which has totals, for a coordinator's
+// filing, draft and changes, for the at-risk list, and for a learner whom the same request has
+// found at one of the caller's own sites.
 claim never uses histories.load except [
   reports.show_report,
   filings.file,
   filings.show_draft,
+  changes.list_changes,
   at_risk.list_at_risk,
   histories.load_one,
 ]
@@ -63,6 +66,7 @@ claim never uses access.enrollments_to_correct except [
 // Only filing writes to the filings.
 claim never uses access.filings_to_add except [filings.file]
 claim never uses access.filed_shares_to_add except [filings.file]
+claim never uses access.filed_enrollments_to_add except [filings.file]
 
 fn add_routes(edit router: http.Router<Bearer>) {
   claim never uses access.enrollments_to_rekey
@@ -83,6 +87,7 @@ fn add_routes(edit router: http.Router<Bearer>) {
   router.with(long_reads.options, group => {
     reports.add_routes(edit group)
     filings.add_routes(edit group)
+    changes.add_routes(edit group)
     at_risk.add_routes(edit group)
   })
 

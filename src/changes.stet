@@ -1,0 +1,88 @@
+// The learners who explain the difference between a year's draft and its latest filing.
+import json { Json }
+import sql { Row }
+import server/db { Page, PageRequest, Tx }
+import server/http
+import server/verbs { Verbs }
+import ./access { Bearer, Coordinator }
+import ./enrollments { Enrollment }
+import ./fields { Paging }
+import ./filed_enrollments
+import ./filed_shares { FilingId }
+import ./histories
+import ./long_reads
+import ./rules/days { FundingYear }
+import ./rules/shares { Share }
+import ./terms { Terms }
+
+pub fn add_routes(edit router: http.Router<Bearer>) {
+  router.read("GET /reports/:year/changes", list_changes)
+}
+
+data Change { learner_id: Int, filed: Share?, now: Share?, enrollments: List<Enrollment> = [] }
+Change is Json { writes_null = true }
+
+data Learner is Row { id: Int }
+
+fn list_changes(coordinator: Coordinator, year: FundingYear, paging: Paging) -> Page<Change> {
+  long_reads.run(tx => find_page(coordinator, edit tx, year, paging.page()))
+}
+
+// It goes through the learners in order, from the last page's end, and stops when it knows whether
+// there's another page. So all of the pages together take about as long as a report.
+fn find_page(
+  coordinator: Coordinator,
+  edit tx: Tx,
+  year: FundingYear,
+  wanted: PageRequest,
+) -> Page<Change> {
+  by = terms.current(edit tx, year)
+  filing = FilingId { year, number: by.require_filing() }
+
+  // A learner's row stays when a join takes their enrollments, so this finds those who are gone.
+  everyone = access.learners().read_only()
+  var found = List<Change>(), after = wanted.after
+  while found.size <= wanted.limit {
+    learners = tx.page<Learner>(everyone, "id", PageRequest { after, limit: 200 })
+    ids = learners.items.map(learner => learner.id)
+    found.append(
+      compare(edit tx, by, ids, filed_shares.of_learners(coordinator, edit tx, filing, ids))
+    )
+    after = learners.next else break
+  }
+
+  // Only the library can make a cursor, so it's given these learners to page.
+  changed = everyone.where("id = any({found.map(change => change.learner_id)})")
+  next = tx.page<Learner>(changed, "id", wanted).next
+
+  found.sort_by(change => change.learner_id)
+  found.truncate(wanted.limit)
+  held = filed_enrollments.then_or_now(
+    coordinator,
+    edit tx,
+    filing,
+    found.map(change => change.learner_id),
+  )
+  Page {
+    items: found.map(change => Change { ..change, enrollments: held[change.learner_id] }),
+    next,
+  }
+}
+
+// Returns a change for each of these learners whose share isn't the one that was filed.
+fn compare(edit tx: Tx, by: Terms, learner_ids: [Int], filed: Map<Int, Share>) -> List<Change> {
+  var found = List<Change>(), batches = histories.Batches(learner_ids)
+  while not batches.ids_left.is_empty() {
+    for learner in batches.load_next(edit tx) {
+      change = Change {
+        learner_id: learner.learner_id,
+        filed: filed.get(learner.learner_id),
+        now: shares.share_of(learner, by.span, by.limit, by.today.day_number()),
+      }
+
+      if change.filed != change.now { found.push(change) }
+    }
+  }
+
+  found
+}

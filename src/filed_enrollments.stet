@@ -1,0 +1,54 @@
+// Whose each enrollment was when a year was filed. Every one is kept, since a learner who had no
+// share then may have one later.
+import sql { Row }
+import server/db { Tx }
+import ./access { Coordinator }
+import ./enrollments { Enrollment }
+import ./filed_shares { FilingId, rows_at_once }
+
+pub data Held is Row { learner_id: Int, enrollment_id: Int }
+data NewHeld is Row { filing: FilingId, held: Held }
+
+pub fn current(coordinator: Coordinator, edit tx: Tx) -> List<Held> {
+  var all = List<Held>()
+  loop {
+    found = tx.all<Held>("""
+      select learner_id, id as enrollment_id from {access.all_enrollments(coordinator)}
+      where id > {all.last()?.enrollment_id else 0} order by id limit {rows_at_once}
+      """)
+    if found.is_empty() { return all }
+    all.append(found)
+  }
+}
+
+pub fn save(coordinator: Coordinator, edit tx: Tx, filing: FilingId, all: [Held]) {
+  for chunk in all.chunks(rows_at_once) {
+    rows = chunk.map(held => NewHeld { filing, held })
+    _ = tx.insert_all(access.filed_enrollments_to_add(coordinator), rows)
+  }
+}
+
+data HeldEnrollment is Row { held_by: Int, enrollment: Enrollment }
+
+// The enrollments that each of these learners had at the filing or has now, as they stand, by id.
+pub fn then_or_now(
+  coordinator: Coordinator,
+  edit tx: Tx,
+  filing: FilingId,
+  learner_ids: [Int],
+) -> Map<Int, List<Enrollment>> {
+  rows = access.all_enrollments(coordinator)
+  found = tx.all<HeldEnrollment>("""
+    select held.learner_id as held_by, enrollment.* from (
+      select learner_id, enrollment_id from {access.filed_enrollments(coordinator)}
+      where year = {filing.year} and number = {filing.number} and learner_id = any({learner_ids})
+      union
+      select learner_id, id from {rows} where learner_id = any({learner_ids})
+    ) held join {rows} on enrollment.id = held.enrollment_id
+    order by enrollment.id
+    """)
+
+  var by_learner = Map.of(learner_ids, id => (id, List<Enrollment>()))
+  for row in found { by_learner[row.held_by].push(row.enrollment) }
+  by_learner
+}
