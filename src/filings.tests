@@ -1,11 +1,13 @@
 import format
 import keys
 import tasks
+import time { Date }
 import server/scenarios { Reply, anonymous, kill, move_clock, start, wait }
 import server/test_db
+import ./rules/days { Month }
 import ./rules/shares { LearnerShare, Share, SiteShare }
 import ./rules/tally { Figures }
-import ./scene { Enrolled, School, admin, amend, file_year, set_policy, with_server }
+import ./scene { Enrolled, School, admin, amend, file_year, read_pages, set_policy, with_server }
 
 with scenarios
 with Keys, KeyChecks = scene.fake_keys()
@@ -284,19 +286,6 @@ test "only a coordinator files, or sees who is behind the figures" {
   })
 }
 
-// Each item of a list, as JSON.
-fn read_pages(path: Str, limit: Int) -> List<Text> {
-  var items = List<Text>(), after = ""
-  loop {
-    page = json.parse(admin().get("{path}?limit={limit}&after={after}").body)
-    found = page.at("items").items().map(item => "{item.json()}")
-    expect items.is_empty() or not found.is_empty()
-    items.extend(found)
-    after = page.at("next").opt_text() else return items
-    expect found.size == limit
-  }
-}
-
 fn learner_ids(items: [Text]) -> List<Int> {
   items.map(item => json.parse(item).at("learner_id").int())
 }
@@ -377,6 +366,50 @@ test "a filing that's repeated with the same key is made once" {
     filed = admin().get("/reports/2025/filings/1").body
     expect replies.all(reply => reply.status() == 201 and reply.body == filed)
     expect_refused(keyed.post("/reports/2024/filings", "\{}"), "key_reused")
+  })
+}
+
+fn count_filed_rows() -> List<Text> {
+  test_db.rows("""
+    select (select count(*) from filing), (select count(*) from filed_share),
+      (select count(*) from filed_enrollment)
+    """)[0]
+    .map(cell => cell else panic("a count isn't null"))
+}
+
+test "whatever fails, a filing is saved whole or not at all, and a retry makes just one" {
+  set_time_limit(120s)
+  with_server(() => {
+    _ = add_city()
+    keyed = admin().with_header("idempotency-key", "filing-2025-first-try")
+    reply = simulate(() => keyed.post("/reports/2025/filings", "\{}"))
+    saved = count_filed_rows()
+    expect saved == ["1", "3", "3"] or (saved == ["0", "0", "0"] and reply.end is not :status(201))
+
+    expect keyed.post("/reports/2025/filings", "\{}").int_at("filing") == 1
+    expect count_filed_rows() == ["1", "3", "3"]
+  })
+}
+
+test "the years still meet when filings and changes of month arrive at once" (months: [Month; 4]) {
+  with_server(() => {
+    years = [2022, 2024, 2023, 2021]
+    statuses = tasks.map_index(8, max_tasks: 8, i => {
+      if i % 2 == 0 {
+        file_year(years[i / 2]).status()
+      } else {
+        set_policy(90, 60, months[i / 2]).status()
+      }
+    })
+
+    expect statuses == [201, 200, 201, 200, 201, 200, 201, 200]
+
+    for year in 2020..=2025 {
+      last =
+        Date.parse(admin().get("/reports/{year}").text_at("last_day")) else panic("it's a date")
+      expect admin().get("/reports/{year + 1}").text_at("first_day")
+        == "{Date.from_day_number(last.day_number() + 1)}"
+    }
   })
 }
 

@@ -9,6 +9,7 @@ import server/test_db
 import ./database
 import ./main
 import ./rules/model { Length, SmallDay, SmallLevel, SmallLimit, SmallSite, today }
+import ./rules/shares { LearnerShare, Share }
 import ./rules/tally { Figures }
 import ./scene { Enrolled, School, admin, with_server }
 
@@ -157,6 +158,111 @@ test "reports and each school's at-risk list agree with the model, under every l
       for school in schools { expect_warnings(school, entries, limit, warn_after) }
       move_one(edit entries, edit rng)
     }
+  })
+}
+
+// What a filing of 2026 should keep.
+data Filed { report: Text, limit: Int, shares: Map<Int, Share>, enrolled: List<Enrolled> }
+
+fn model_shares(entries: [Entry], limit: Int) -> Map<Int, Share> {
+  Map.of_pairs(by_learner(entries).filter_map(((id, records)) => {
+    some((id, try model.model_share(records, limit, years[0].1)))
+  }))
+}
+
+fn figures_of(share: Share?, site_id: Int?) -> Figures {
+  found = share else return Figures {}
+  if site_id is none { return found.city }
+  found.sites.first_where(site => site_id == site.site_id)?.figures.value else Figures {}
+}
+
+fn expect_to_add_up(report: Reply, each_learner: [Share]) {
+  for (of, site) in [("city", none), ("sites.0", some(1)), ("sites.1", some(2))] {
+    expect_figures(report, of, each_learner.map(share => figures_of(share, site)))
+  }
+}
+
+fn expect_filing(number: Int, filed: Filed) {
+  report = admin().get("/reports/2026/filings/{number}")
+  expect report.body == filed.report and report.int_at("exit_after_days") == filed.limit
+
+  listed = scene.read_pages("/reports/2026/filings/{number}/learners", 3)
+    .map(item => json.decode<LearnerShare>(item))
+  expect listed.map(item => (item.learner_id, item.share.value))
+    == filed.shares.keys().sorted().map(id => (id, filed.shares[id]))
+  expect_to_add_up(report, listed.map(item => item.share.value))
+}
+
+data Change is json.Json {
+  learner_id: Int,
+  filed: Share?,
+  now: Share?,
+  enrollments: List<Enrolled>,
+}
+
+fn expect_changes(entries: [Entry], latest: Filed) {
+  now = model_shares(entries, latest.limit)
+  expected = Set.of(latest.shares.keys() + now.keys())
+    .keys()
+    .sorted()
+    .filter(id => latest.shares.get(id) != now.get(id))
+    .map(id => Change {
+      learner_id: id,
+      filed: latest.shares.get(id),
+      now: now.get(id),
+      enrollments: entries.map(entry => entry.enrolled).filter(enrolled => {
+        enrolled.learner_id == id
+          or latest.enrolled.has(Enrolled { id: enrolled.id, learner_id: id })
+      }),
+    })
+
+  expect scene.read_pages("/reports/2026/changes", 2).map(item => json.decode<Change>(item))
+    == expected
+
+  // So the filing's shares, with those changes made, add up to the draft.
+  expect_to_add_up(admin().get("/reports/2026/draft"), now.values())
+}
+
+test "filings, their shares and the changes agree with the model, as records and limits change" (
+  seed: Int,
+) {
+  set_time_limit(120s)
+  with_server(() => {
+    move_clock(24h * 12)
+    var rng = random.new(seed), entries = List<Entry>(), filings = List<Filed>()
+    schools = [scene.add_school("North"), scene.add_school("South")]
+    for round in 0..6 {
+      school = schools[rng.below(2)]
+      entries.push(add_entry(school, "Learner {round}", edit rng))
+      send_registers(school, entries)
+
+      for _ in 0..2 {
+        if rng.below(3) > 0 { move_one(edit entries, edit rng) }
+        policy_limit = 2 + rng.below(3)
+        expect scene.set_policy(policy_limit, 0, month: 3).status() == 200
+
+        latest = filings.last()
+        if latest is some(filed) { expect_changes(entries, filed) }
+        if rng.below(2) == 0 { continue }
+
+        reason = if rng.below(2) == 0 { "correction" } else { "new_limit" }
+        reply = if latest is none { scene.file_year(2026) } else { scene.amend(2026, reason) }
+        limit = if reason == "new_limit" { policy_limit } else { latest?.limit else policy_limit }
+        now = model_shares(entries, limit)
+        if latest is some(filed) and filed.limit == limit and filed.shares == now {
+          expect reply.text_at("code") == "nothing_changed"
+        } else {
+          filings.push(Filed {
+            report: reply.body,
+            limit,
+            shares: now,
+            enrolled: entries.map(entry => entry.enrolled),
+          })
+        }
+      }
+    }
+
+    for at, filed in filings { expect_filing(at + 1, filed) }
   })
 }
 

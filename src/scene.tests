@@ -62,7 +62,7 @@ pub fn add_school(name: Str) -> School {
   School { id, teacher_id, teacher, class_id }
 }
 
-pub data Enrolled { id: Int, learner_id: Int }
+pub data Enrolled is json.Json { id: Int, learner_id: Int }
 
 // By default everyone has the same date of birth, so a name is one learner at every school.
 pub fn School.enroll(self, name: Str, born_on: Str = "1990-05-17") -> Enrolled {
@@ -108,6 +108,19 @@ pub fn file_year(year: Int) -> Reply { admin().post("/reports/{year}/filings", "
 
 pub fn amend(year: Int, reason: Str) -> Reply {
   admin().post("/reports/{year}/filings", json.object().put("reason", reason).finish())
+}
+
+// Each item of a list, as JSON.
+pub fn read_pages(path: Str, limit: Int) -> List<Text> {
+  var items = List<Text>(), after = ""
+  loop {
+    page = json.parse(admin().get("{path}?limit={limit}&after={after}").body)
+    found = page.at("items").items().map(item => "{item.json()}")
+    expect items.is_empty() or not found.is_empty()
+    items.extend(found)
+    after = page.at("next").opt_text() else return items
+    expect found.size == limit
+  }
 }
 
 // A statement takes none of a test's time, so this makes reports slow by locking a table they read.
