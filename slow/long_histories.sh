@@ -1,6 +1,6 @@
 #!/bin/sh
-# Runs test/long_histories.py with 10,000 tests and absences for every learner, as well as classes.
-# Run it from the project's top, after `stet build`.
+# Runs test/long_histories.py with 10,000 tests and absences for every learner, as well as classes,
+# and files their year. Run it from the project's top, after `stet build`.
 set -eu
 top=$PWD
 scratch=$(mktemp -d)

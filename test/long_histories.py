@@ -1,18 +1,12 @@
 #!/usr/bin/env python3
 """Asks the built program for a report and an at-risk list when learners have more records than one
 request's memory could hold. Sending that many would take minutes, so psql adds them."""
-import os
-import subprocess
 import sys
 from datetime import date, datetime, timezone
 
-from server import ADMIN, call, running
+from server import ADMIN, call, running, sql
 
 TODAY = datetime.now(timezone.utc).date()
-
-
-def sql(statements):
-    subprocess.run(["psql", "-qX", os.environ["DATABASE_URL"], "-c", statements], check=True)
 
 
 def add_learners():
@@ -66,3 +60,9 @@ with running():
         from attendance where enrollment_id <= {count}
         """)
     check(learners=180, hours=65_700, exits=180, levels_gained=count)
+
+    # This would take the gate's run past a minute.
+    if "--everyone" in sys.argv:
+        filed = call(ADMIN, "POST", "/reports/2025/filings", {})
+        assert filed["city"]["hours"] == 65_700, filed
+        assert call(ADMIN, "GET", "/reports/2025/changes")["items"] == []
