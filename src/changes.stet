@@ -71,9 +71,35 @@ fn find_page(
 
 // Returns a change for each of these learners whose share isn't the one that was filed.
 fn compare(edit tx: Tx, by: Terms, learner_ids: [Int], filed: Map<Int, Share>) -> List<Change> {
+  claim if succeeds {
+    every change in result {
+      change.filed == filed.get(change.learner_id) and change.filed != change.now
+    }
+  }
+
+  claim if succeeds {
+    every id in learner_ids { is_accounted_for(id, result, by, filed) }
+  }
+
+  claim before shares.share_of(learner, _, _, _) {
+    any histories.load(_, _) returned some(loaded) { loaded.has(learner) }
+  }
+
   var found = List<Change>(), batches = histories.Batches(learner_ids)
   while not batches.ids_left.is_empty() {
-    for learner in batches.load_next(edit tx) {
+    invariant every id in learner_ids {
+      is_accounted_for(id, found, by, filed) or batches.ids_left.has(id)
+    }
+
+    spec left_before = batches.ids_left
+    learners = batches.load_next(edit tx)
+    for at, learner in learners {
+      invariant every id in learner_ids {
+        is_accounted_for(id, found, by, filed) or left_before.has(id)
+      }
+
+      invariant every done in learners[..at] { is_accounted_for(done.learner_id, found, by, filed) }
+
       change = Change {
         learner_id: learner.learner_id,
         filed: filed.get(learner.learner_id),
@@ -85,4 +111,14 @@ fn compare(edit tx: Tx, by: Terms, learner_ids: [Int], filed: Map<Int, Share>) -
   }
 
   found
+}
+
+// The share that the learner's loaded records give is the one that was filed, or else it's listed.
+spec fn is_accounted_for(id: Int, changes: [Change], by: Terms, filed: Map<Int, Share>) -> Bool {
+  any shares.share_of(learner, span, limit, today) returned now {
+    learner.learner_id == id
+      and (span, limit, today) == (by.span, by.limit, by.today.day_number())
+      and (now == filed.get(id)
+        or any change in changes { change.learner_id == id and change.now == now })
+  }
 }

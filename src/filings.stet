@@ -1,6 +1,7 @@
 // A coordinator files a year's report, which saves it for good.
 import error
 import json { Json }
+import sql
 import server/db { Tx }
 import server/http { Created }
 import server/repeats
@@ -35,7 +36,8 @@ fn show_draft(_: Coordinator, year: FundingYear) -> Report {
 data NewFiling is Json { reason: Reason? = none }
 
 // All that a filing saves. It was read at one moment.
-data Prepared { draft: Draft, enrollments: List<Held> }
+type Prepared { draft: Draft, enrollments: List<Held> }
+  claim reports.adds_up(@draft)
 
 // Nothing is prepared yet, or the policy, a filing or the date has changed since it was.
 type NeedsPreparing {}
@@ -99,6 +101,20 @@ fn save(
   reason: Reason?,
   prepared: Prepared?,
 ) -> Int {
+  // The report that's saved is the prepared one, and this transaction has found the same terms.
+  claim before Tx.insert<access.Filings, sql.Everyone, Report>(_, _, report) {
+    prepared is some(ready)
+      and terms_for(_, year, reason) returned ready.draft.based_on
+      and report == Report { ..ready.draft.report, number: report.number, reason }
+  }
+
+  // All of its shares are saved under its number.
+  claim if succeeds {
+    any filed_shares.save(_, _, filing, shares) returned _ {
+      filing == FilingId { year, number: result } and prepared?.draft.shares == shares
+    }
+  }
+
   now = terms_for(edit tx, year, reason)
   check_request(now, reason)
 
