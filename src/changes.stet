@@ -87,6 +87,7 @@ fn compare(edit tx: Tx, by: Terms, learner_ids: [Int], filed: Map<Int, Share>) -
 
   var found = List<Change>(), batches = histories.Batches(learner_ids)
   while not batches.ids_left.is_empty() {
+    // However the batches are cut, each learner is in one of them.
     invariant every id in learner_ids {
       is_accounted_for(id, found, by, filed) or batches.ids_left.has(id)
     }
