@@ -71,6 +71,12 @@ fn latest_filings_around(edit tx: Tx, year: FundingYear) -> Map<Int, Filed> {
 }
 
 fn spans_of(filed: Map<Int, Filed>) -> Map<Int, Span> {
+  claim every year: Int { result.has(year) == filed.has(year) }
+  claim every year, span in result {
+    span.first == filed[year].first_day.day_number()
+      and span.last == filed[year].last_day.day_number()
+  }
+
   Map.of_pairs(filed.map((year, filing) => {
     (year, Span { first: filing.first_day.day_number(), last: filing.last_day.day_number() })
   }))
