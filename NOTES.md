@@ -15,7 +15,7 @@ None.
 9. No saved enrollment moves to another learner unless a coordinator splits it, or joins its learner to another.
 10. After a join, all that either learner had belongs to one learner, and nobody else's enrollment has moved.
 11. No request adds a class or a test from before its enrollment's birth, or moves a birth past one.
-12. However reports and at-risk lists are worked out, they leave out no learner and no class.
+12. However reports, filings, changes and at-risk lists are worked out, they leave out no learner and no class.
 13. A filing and its shares never change, whatever happens to the records or the policy.
 14. No day falls in two funding years, or between two, even when requests arrive at once.
 15. A filing's shares add up to its figures, and the changes add up to exactly the draft's figures less the latest filing's, for the city and each site.

@@ -1,6 +1,6 @@
 # Learners who leave and return
 
-An HTTP service on Postgres for a city's adult English classes. Teachers record attendance, level tests and planned absences. The service joins each learner's records across sites, derives their periods of participation, and reports hours, level gains and returns by funding year, plus who is close to dropping out. Nothing derived is stored, so a late register or a correction shows at once.
+An HTTP service on Postgres for a city's adult English classes. Teachers record attendance, level tests and planned absences. The service joins each learner's records across sites, derives their periods of participation, and reports hours, level gains and returns by funding year, plus who is close to dropping out. A late register or a correction shows at once, except in a report that's been [filed](#filing-a-report).
 
 ## Running it
 
@@ -11,7 +11,7 @@ Postgres 14 or later has to be installed.
 
 That builds it and serves http://127.0.0.1:8080 on a development database. `stet release` builds it for production, where DATABASE_URL names the database. HOST and PORT say where it listens, and HOSTS lists its public names. TIME_ZONE says when the city's day ends, and is UTC if it isn't set.
 
-It brings an older database up to date as it starts. Stop any older copies first, since their joins move only one enrollment. Those that compare names by an older rule may not be able to enroll, join or split, and won't start again afterward. Upgrading moves no enrollment, so where an earlier join left half of a learner behind, join that half too.
+It brings an older database up to date as it starts. Stop any older copies first, since they ignore filings, and their joins may move only one enrollment. Those that compare names by an older rule may not be able to enroll, join or split, and won't start again afterward. Upgrading moves no enrollment, so where an earlier join left half of a learner behind, join that half too. A build from before filings won't start on an upgraded database.
 
 ADMIN_TOKEN signs in as a coordinator. Here a learner stops at one school and returns at another:
 
@@ -34,7 +34,8 @@ Send a token as `Authorization: Bearer …`. Teachers reach only their own sites
 
 | Who | Route | Body or query |
 |-|-|-|
-| Anyone signed in, including funders | `GET /reports/:year` | A funding year is known by the year in which it starts |
+| Anyone signed in, including funders | `GET /reports/:year` | A funding year is known by the year in which it starts. A filed year gives its latest filing |
+| | `GET /reports/:year/filings`, `GET /reports/:year/filings/:number` | The list has the oldest first |
 | | `GET /sites`, `GET /policy` | |
 | Teachers | `GET`, `POST /sites/:id/classes` | `name` |
 | | `POST /sites/:id/enrollments` | `name`, `born_on`, and optionally `is_namesake` |
@@ -47,6 +48,10 @@ Send a token as `Authorization: Bearer …`. Teachers reach only their own sites
 | | `GET /learners/:id` | Their periods, transfers, exits, returns, gains and tests, at all sites |
 | | `GET /at-risk` | `?site_id`. It isn't paged |
 | Coordinators | `PUT /policy` | `exit_after_days` (90 at first), `warn_after_days` (60), `year_starts_in_month` (7) |
+| | `POST /reports/:year/filings` | `{}`, or to amend, a `reason` of late_records, correction or new_limit |
+| | `GET /reports/:year/filings/:number/learners` | Each `learner_id`, with their `share` as it was filed |
+| | `GET /reports/:year/draft` | The report from today's records, by the year's own dates and limit |
+| | `GET /reports/:year/changes` | Each `learner_id` whose share `now` isn't the one `filed`, with their `enrollments` |
 | | `PUT /absences/:id/status` | A `status` of pending, approved or declined |
 | | `PUT /enrollments/:id` | A corrected `name` and `born_on` |
 | | `POST /enrollments/:id/join` | The `learner_id` whose record this really is. Every enrollment of this one's learner moves there. Joining to its own learner changes nothing |
@@ -57,12 +62,38 @@ Send a token as `Authorization: Bearer …`. Teachers reach only their own sites
 | | `GET /sites/:id/teachers` | |
 | | `PUT`, `DELETE /sites/:id/teachers/:account_id` | |
 
-`GET /healthz` needs no token. NOTES.md has the exact meaning of each figure. With 60,000 learners and 5 million attendance records, a report took about 4 seconds on four cores, and the server used under 100 MB. Reports and at-risk lists take turns, so that they can't hold up teachers: each copy runs four at once at most, and two for one caller. One that has waited four minutes gets 429.
+`GET /healthz` needs no token. NOTES.md has the exact meaning of each figure. With 60,000 learners and 5 million attendance records, a report took about 4 seconds on four cores, and the server used under 100 MB. Unfiled reports, drafts, new filings, pages of changes and at-risk lists take turns, so that they can't hold up teachers: each copy runs four at once at most, and two for one caller. One that has waited four minutes gets 429.
 
-Both work when every learner has 10,000 classes. With 180 such learners a report took about 3 seconds, and with 1,000 about 20. Two limits remain, and past either a report or an at-risk list fails, and never leaves anyone out:
+They work when every learner has 10,000 classes. With 180 such learners a report took about 3 seconds, and with 1,000 about 20. Two limits remain, and past either the request fails, and never leaves anyone out:
 
 - One learner's records are loaded together, so they have to fit in a request's 256 MiB and be worked through in 250 ms. Take 500,000 classes for one learner as the limit. A million still worked on the same four cores, and 1.5 million got 507.
 - A request has five minutes, including its wait for a turn. That's enough for about 150 million classes among the learners whom it covers.
+
+## Filing a report
+
+File a year once its last day has passed, and before you send its report to a funder. That saves the report for good, along with each learner's share of it, which is what they add to the figures of the `city` and its `sites`. The report's `open_periods` says how many learners may yet add an exit to the year.
+
+```sh
+api POST /reports/2025/filings '{}'   # filing 1, with 3.50 hours
+api PUT /classes/2/registers/2026-02-09 '{"present": [{"enrollment_id": 2, "minutes": 90}]}'
+api GET /reports/2025                 # still filing 1
+api GET /reports/2025/draft           # 5.00 hours
+api GET /reports/2025/changes         # learner 1, from 210 minutes to 300
+api POST /reports/2025/filings '{"reason": "late_records"}'   # filing 2
+```
+
+Filing gets 409 with one of these codes, and the changes of an unfiled year get `not_filed` too:
+
+| Code | Why |
+|-|-|
+| `year_not_over` | The year's last day hasn't passed. This comes ahead of the other three |
+| `already_filed` | The year is filed, and there's no `reason` |
+| `not_filed` | There's a `reason`, and the year isn't filed |
+| `nothing_changed` | The limit and every share would be as in the latest filing |
+
+A filed year keeps its dates, and the unfiled years beside it give way, so a change of month can make a short or a long year. **Check the policy's month before a year's first filing,** since no amendment changes its dates. It keeps its silence limit too, until an amendment for `new_limit` takes the policy's.
+
+With 60,000 learners and 5 million attendance records, a filing took 2 to 3 seconds longer than a report, and every teacher's register was saved within a second. A page of changes stops once it's full, so the fewer there are, the closer it comes to taking as long as a report.
 
 ## When a coordinator leaves
 
@@ -107,8 +138,17 @@ No proof sees what a SQL statement returns or changes, so each one stops at the 
 
 - Each learner adds exactly their classes and events in the year to the city's figures, and those at a site to that site's. The city's total counts each learner id that attended once.
 - No exit or return is counted, for the city or a site, unless the learner stayed away from every school for as long as the limit. No gain is counted across such a silence.
-- A report uses the year that was asked for, the policy that it read and today's date. It adds every learner whom its query found, with their records as they were loaded, and shows the resulting figures for the city and for each site that it lists. The route's handler replies with that report, unchanged.
-- A learner with no class or test in the year would add nothing, so the query can leave them out. Each funding year begins on the first of the policy's month, the day after the last one ends, and a report shows those dates.
+- A draft, or an unfiled year's report, uses the year that was asked for and today's date. Its limit is that of the latest filing that it read for the year, or else the policy's. It adds every learner whom its query found, with their records as they were loaded, and shows the resulting figures for the city and for each site that it lists. The route's handler replies with that report, or for a filed year's report with the filing that it read, unchanged.
+- A learner adds one to `open_periods` just when they have a period with no exit whose last class is in the year.
+- A learner with no class or test in the year would add nothing, so the query can leave them out.
+
+**Filings (13 to 15):**
+
+- A filed year has the dates that were read from its filing. An unfiled one follows the policy's month at each end that has no filed year beside it. Each year begins the day after the last one ends, given that the filed years fit together, which the database checks. A report shows those dates.
+- A share is exactly what its learner adds, for the city and for each site where they add anything, by id. Someone who adds nothing has none.
+- The shares that are worked out for a filing add up to each of its figures but `hours`, for the city and each site that it lists. That report and those shares are the ones passed on to be saved, and only by a transaction that finds the same dates, limit, latest filing and day. Writing their rows is only tested.
+- Of the learners whom a page of changes compares, each one whose loaded records give another share than the filed one is found to have changed. Choosing those learners, reading their filed shares and cutting the page are only tested.
+- Of the routes, only filing can write to the tables of filings.
 
 **The at-risk list (12):**
 
@@ -117,8 +157,8 @@ No proof sees what a SQL statement returns or changes, so each one stops at the 
 
 **Who reaches what (6, 7 and 9).** These are about which code can run, and take the functions in src/access.stet as they are:
 
-- Only the modules for sites, the policy and reports can use a kind of caller that lets a funder in. That `Educator` and `Coordinator` refuse one is tested on every route, which would also catch a new kind that did not. The three handlers that do let one in can read only the sites, the policy, attendance, tests, absences and a view of enrollments. That the view has no names is tested, and a new handler in those modules needs a claim of its own.
-- On any route, records from every site are loaded only for a report, for the at-risk list, or for a learner whom the same request has found by the query for the caller's own enrollments. The at-risk list shows only enrollments that its query for the caller's own returned. That those queries keep to the caller's sites is tested.
+- Only the modules for sites, the policy and reports can use a kind of caller that lets a funder in. That `Educator` and `Coordinator` refuse one is tested on every route, which would also catch a new kind that did not. The five handlers that do let one in can read only the sites, the policy, filings without their shares, attendance, tests, absences and a view of enrollments. That the view has no names is tested, and a new handler in those modules needs a claim of its own.
+- On any route, records from every site are loaded only for a report, a filing, a draft or its changes, for the at-risk list, or for a learner whom the same request has found by the query for the caller's own enrollments. The at-risk list shows only enrollments that its query for the caller's own returned. That those queries keep to the caller's sites is tested.
 - Of the routes, only enrolling, correcting, joining and splitting can write to enrollments, and only the last two can reach the statement that moves one. A new route could still call the handler for a join or a split, which a test looks for.
 
 **Load.** The two queries that search the whole city's attendance only run in a long read, and the library gives those a quarter of the database's connections at most. That callers take turns is tested. Several learners are only worked on together if they have fewer than 50,000 classes, and the same goes for tests and absences.
@@ -127,12 +167,15 @@ No proof sees what a SQL statement returns or changes, so each one stops at the 
 
 - The database refuses to change an enrollment's learner unless the statement also adds one to its `times_moved`, as only a join's or a split's does. That covers migrations and SQL run by hand too.
 - The database refuses any write that would add a class or a test before its enrollment's birth, or move a birth past one (11). That just those requests get `before_birth` is tested on drawn requests, and on two that are sent at once.
+- The database refuses to update or delete a filing, its shares or its record of whose each enrollment was (13). It also refuses a filing whose dates differ from the year's earlier ones, or don't meet those of a filed year beside it (14).
 - That no learner is added to a report twice is checked on every call.
 
 ## What's only tested
 
 - Which learners and rows the queries find. Drawn records, joins and splits go through the server, and the city's figures, each site's and each at-risk list are compared with a day-by-day model. test/city.py compares the built program's citywide figures with another.
-- That no class, test or absence is lost where a query stops at its limit (12) is tested on either side of that limit. test/long_histories.py gives the built program 180 learners with 10,000 classes each. slow/long_histories.sh, which is run by hand, gives them as many tests and absences too.
+- That saved shares add up to their filing, that the changes add up to the draft less the filing (15), which limit an amendment takes, and when it gets `nothing_changed`. Drawn records, joins, splits, limits and amendments go through the server, and are compared with the same model. test/large_filing.py adds them up for 60,000 learners, filed through two copies of the built program while teachers save registers. slow/large_filing.sh, which is run by hand, gives them 5 million classes.
+- That a filing is saved whole or not at all is tested under simulated faults. That it has one moment's records, and that years still meet when filings and changes of month arrive at once (14), are tested with requests that overlap.
+- That no class, test or absence is lost where a query stops at its limit (12) is tested on either side of that limit. test/long_histories.py gives the built program 180 learners with 10,000 classes each. slow/long_histories.sh, which is run by hand, gives them as many tests and absences too, and files their year.
 - That funders learn nothing of names. One scene is played twice with different names and dates of birth, and every reply to a funder has to be the same, including refusals. Names do decide which records are one person, and so affect the counts in that way.
 - That teachers reach only their own learners. Every route is tried as another school's teacher and as one who has left, and a teacher's replies mustn't change with another school's records. That leaves out reports, which everyone shares, gaps in ids, and enrolling, which is meant to find a learner at any school. No test measures how long a reply takes.
 - That a revoked or replaced token can't finish a write is tried on every route that writes.
