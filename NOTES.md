@@ -1,7 +1,7 @@
 # Notes
 
 ## Open questions about the spec
-None.
+- **May a funder see the name of the coordinator who filed?** The ticket "Say who made each filing" puts it in every filing that's read, and funders read filings. But SPEC.md says that funders see no names (rule 6), and the ticket doesn't mention them. So the rule is kept: a funder gets `filed_by` with its `account_id`, and a `name` of null. An auditor who has a funder's token has to ask a coordinator whose account that is.
 
 ## Rules that must always hold
 1. Changing schools never counts as an exit. Only a silence as long as the coordinator's limit ends a period.
@@ -19,6 +19,8 @@ None.
 13. A filing and its shares never change, whatever happens to the records or the policy.
 14. No day falls in two funding years, or between two, even when requests arrive at once.
 15. A filing's shares add up to its figures, and the changes add up to exactly the draft's figures less the latest filing's, for the city and each site.
+16. A filing is never put down to anyone but the caller whose request made it, even when requests arrive at once.
+17. Who made a filing is saved with it, and never changes.
 
 ## Other rules
 **Tokens**
@@ -67,6 +69,8 @@ None.
 - Nothing checks that a reason fits. An amendment takes in every change to the records, whichever reason it gives.
 - A filing has the records as they were at one moment during its request. What's entered after that moment is a change, even if it was saved before the filing was.
 - A filing lists the sites that there were then. A first filing has no `reason`, and an unfiled year's list of filings is empty.
+- A filing's `filed_by` has its coordinator's `account_id`, and the name as it was typed for that account. ADMIN_TOKEN's has null and "Administrator", which funders see too, since it's no person's name.
+- A draft, an unfiled year's report and a filing from before filers were recorded have no `filed_by`. A different coordinator isn't a change, so it doesn't lift `nothing_changed`.
 - Someone with a gain in the year and no class has a share, in which `learners` is 0.
 - A change shows all of the enrollments that its learner had at the filing, even if they had no share in it.
 - Each page of changes is worked out when it's asked for, against the filing that's then the latest. So the pages only add up if nothing changed while they were read.
