@@ -10,6 +10,7 @@ import server/auth
 import server/db { Tx }
 import server/http
 import server/repeats
+import server/row
 import server/row_ids
 import server/tables
 import server/verbs
@@ -275,6 +276,23 @@ pub fn absences_to_decide(_: Coordinator) -> sql.Writable<Absences, sql.Everyone
 
 // ## Filings
 
+// Who made a filing. ADMIN_TOKEN has no account, and `name` is only none if it's been withheld.
+pub data Filer { account_id: Int?, name: Text? }
+pub Filer is Json { writes_null = true }
+
+pub fn Coordinator.as_filer(self, edit tx: Tx) -> Filer {
+  :account(id, _) = @bearer else return Filer { account_id: none, name: "Administrator" }
+  name = row.required(tx.one<Text>("select name from {Accounts.rows()} where id = {id}"))
+  Filer { account_id: id, name }
+}
+
+// Funders see no person's name.
+pub fn Filer.shown_to(self, caller: http.SignedIn<Bearer>) -> Filer {
+  if caller.role >= Int(Role.teacher) or @account_id is none { return self }
+  Filer { ..self, name: none }
+}
+
+// A row has its filer's name, so a funder's reply has to go through `Filer.shown_to`.
 pub type Filings {}
 Filings is tables.Shared { name = "filing" }
 

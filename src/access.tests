@@ -29,7 +29,11 @@ fn set_up_school(name: Str) -> Customer {
   _ = scene.set_policy(90, 60)
   year = 2026 - school.id  // Each set-up needs a year that's over, and isn't filed.
   school.teach(learners[0], ["{year}-09-08"])
-  _ = scene.file_year(year)
+
+  // The test only takes a client for staff if it has the same name in each school's set-up.
+  (_, filer) = scene.add_account("Rosa Diaz", "coordinator")
+  _ = filer.post("/reports/{year}/filings", "\{}")
+
   school.teach(learners[1], ["{year}-09-09"])
   for path in ["filings/1/learners", "draft", "changes"] {
     _ = admin().get("/reports/{year}/{path}")
@@ -48,7 +52,7 @@ fn set_up_school(name: Str) -> Customer {
   filings = "/reports/:year/filings /reports/:year/filings/:number"
   Customer {
     people: [school.teacher, funder],
-    staff: [admin()],
+    staff: [admin(), filer],
     staff_only: [
       "/accounts/*",
       "/sites/:site_id/teachers/*",

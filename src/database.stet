@@ -237,5 +237,7 @@ pub Migrations is db.Schema {
     ),
     db_rules.on_update("filed_enrollment_is_never_changed", "filed_enrollment", "false"),
     db_rules.on_delete("filed_enrollment_is_never_deleted", "filed_enrollment", "false"),
+    // It's null in the filings that were made before this.
+    db.step("say_who_filed", "alter table filing add column filed_by jsonb"),
   ]
 }

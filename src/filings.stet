@@ -105,7 +105,8 @@ fn save(
   claim before Tx.insert<access.Filings, sql.Everyone, Report>(_, _, report) {
     prepared is some(ready)
       and terms_for(_, year, reason) returned ready.draft.based_on
-      and report == Report { ..ready.draft.report, number: report.number, reason }
+      and report
+        == Report { ..ready.draft.report, number: report.number, reason, filed_by: report.filed_by }
   }
 
   // All of its shares are saved under its number.
@@ -128,7 +129,9 @@ fn save(
   }
 
   number = (now.latest_filing else 0) + 1
-  tx.insert(access.filings_to_add(coordinator), Report { ..made.draft.report, number, reason })
+  filed_by = json.AsText(coordinator.as_filer(edit tx))
+  filed = Report { ..made.draft.report, number, reason, filed_by }
+  tx.insert(access.filings_to_add(coordinator), filed)
   filed_shares.save(coordinator, edit tx, FilingId { year, number }, made.draft.shares)
   filed_enrollments.save(coordinator, edit tx, FilingId { year, number }, made.enrollments)
   number

@@ -2,7 +2,7 @@ import format
 import keys
 import tasks
 import time { Date }
-import server/scenarios { Reply, anonymous, kill, move_clock, start, wait }
+import server/scenarios { Reply, TestClient, anonymous, kill, move_clock, start, wait }
 import server/test_db
 import ./rules/days { Month }
 import ./rules/shares { LearnerShare, Share, SiteShare }
@@ -27,6 +27,8 @@ fn figures(report: Reply) -> List<Int> {
     name => report.int_at("city.{name}")
   )
 }
+
+const by_admin: Str = `{"account_id":null,"name":"Administrator"}`
 
 data City { second: School, ana: Enrolled, anna: Enrolled, bo: Enrolled }
 
@@ -60,7 +62,8 @@ test "everyone gets the report that was filed, whatever happens afterward" {
     expect funder.get("/reports/2025/filings").int_at("items.size") == 0
 
     filed = file_year(2025)
-    expect filed.status() == 201 and filed.body.replace(`"filing":1,`, "") == unfiled
+    expect filed.status() == 201
+    expect filed.body.replace("\"filing\":1,\"filed_by\":{by_admin},", "") == unfiled
     expect filed.int_at("filing") == 1 and filed.text_at("as_of") == "2027-03-01"
     expect figures(filed) == [3, 480, 1, 0, 2, 0] and filed.json_at("city.hours") == "8.00"
     expect filed.int_at("open_periods") == 1
@@ -414,7 +417,7 @@ test "the years still meet when filings and changes of month arrive at once" (mo
 }
 
 // Holds a filing up after its long read has begun, until `meanwhile` has run.
-fn file_slowly(client: scenarios.TestClient, year: Int, meanwhile: concurrent fn()) -> Reply {
+fn file_slowly(client: TestClient, year: Int, meanwhile: concurrent fn()) -> Reply {
   replies = tasks.map_index(2, i => {
     if i == 0 {
       wait(1s)
@@ -499,5 +502,103 @@ test "the database refuses to change a filing, or to add one whose dates don't f
       expect copy_filing(2025, 1, "2025-12-01", "2026-01-31") succeeds
       expect db.execute("delete from filing where year = 2025") fails _
     }
+  })
+}
+
+// ## Who filed
+
+// A coordinator, and the `filed_by` that their filings should have.
+data Person { id: Int, client: TestClient, filed_by: Text }
+
+fn add_coordinator(name: Str) -> Person {
+  (id, client) = scene.add_account(name, "coordinator")
+  Person { id, client, filed_by: json.object().put("account_id", id).put("name", name).finish() }
+}
+
+fn Person.file(self, year: Int) -> Reply { @client.post("/reports/{year}/filings", "\{}") }
+
+fn Person.amend(self, year: Int, reason: Str) -> Reply {
+  @client.post("/reports/{year}/filings", json.object().put("reason", reason).finish())
+}
+
+test "each filing says who made it, whatever becomes of their token" {
+  with_server(() => {
+    (rosa, omar) = (add_coordinator("Rosa Diaz"), add_coordinator("Omar Haddad"))
+    school = scene.add_school("School 1")
+    ana = school.enroll("Ana Lima")
+
+    // The ticket's case 1: another coordinator isn't a change.
+    _ = school.send_register("2025-09-08", [ana.id], 120)
+    first = rosa.file(2025)
+    expect first.status() == 201 and first.int_at("filing") == 1
+    expect first.int_at("city.learners") == 1 and first.json_at("city.hours") == "2.00"
+    expect first.json_at("filed_by") == rosa.filed_by
+    for path in ["/reports/2025", "/reports/2025/filings/1"] {
+      expect omar.client.get(path).body == first.body
+    }
+
+    expect_refused(omar.amend(2025, "correction"), "nothing_changed")
+    expect read_pages("/reports/2025/filings", 1) == [first.body]
+
+    // Case 2: an amendment has its own filer, and a teacher sees both.
+    _ = school.send_register("2025-09-15", [ana.id], 120)
+    second = omar.amend(2025, "late_records")
+    expect second.int_at("filing") == 2 and second.json_at("city.hours") == "4.00"
+    expect second.json_at("filed_by") == omar.filed_by
+    expect school.teacher.get("/reports/2025").body == second.body
+    expect school.teacher.get("/reports/2025/filings/1").body == first.body
+    page = school.teacher.get("/reports/2025/filings?limit=1")
+    expect page.json_at("items") == "[{first.body}]"
+    next_page = school.teacher.get("/reports/2025/filings?limit=1&after={page.text_at("next")}")
+    expect next_page.json_at("items") == "[{second.body}]"
+    expect school.teacher.get("/accounts").status() == 403
+
+    // Case 3: only a filing has a filer, and a request can't choose one.
+    draft = rosa.client.get("/reports/2025/draft")
+    expect draft.json_at("city.hours") == "4.00" and not draft.contains("filed_by")
+    unfiled = rosa.client.get("/reports/2024")
+    expect unfiled.status() == 200 and not unfiled.contains("filed_by")
+    for filer in [omar.filed_by, "null"] {
+      expect rosa.client.post("/reports/2024/filings", "\{\"filed_by\":{filer}}").status() == 400
+    }
+
+    expect read_pages("/reports/2024/filings", 1) == []
+
+    // Case 4: ADMIN_TOKEN has no account, and a namesake has their own.
+    third = file_year(2024)
+    expect third.json_at("filed_by") == by_admin
+    namesake = add_coordinator("Rosa Diaz")
+    fourth = namesake.file(2023)
+    expect namesake.id != rosa.id and fourth.json_at("filed_by") == namesake.filed_by
+
+    // Case 5.
+    expect admin().delete("/accounts/{rosa.id}/token").status() == 204
+    token = admin().post("/accounts/{omar.id}/token", "").text_at("token")
+    kill()
+    start([])
+    for made in [first, second, third, fourth] {
+      path = "/reports/{made.int_at("year")}/filings/{made.int_at("filing")}"
+      expect scene.with_token("Omar", token).get(path).body == made.body
+    }
+  })
+}
+
+test "a filer's name is kept as it was typed, and a funder gets all of the filing but that" {
+  with_server(() => {
+    _ = add_city()
+    name: Str = each("Rosa Diaz", " zoë  \"Z\" O’Neil\\李 ", "Administrator")
+    body = json.object().put("name", name).put("role", "coordinator").finish()
+    id = admin().post("/accounts", body).int_at("id")
+    filer = scene.with_token("filer", admin().post("/accounts/{id}/token", "").text_at("token"))
+    (_, funder) = scene.add_account("Fund", "funder")
+
+    filed = filer.post("/reports/2025/filings", "\{}")
+    expect filed.text_at("filed_by.name") == name
+    nameless = filed.body.replace(filed.json_at("filed_by"), "\{\"account_id\":{id},\"name\":null}")
+    for path in ["/reports/2025", "/reports/2025/filings/1"] {
+      expect funder.get(path).body == nameless
+    }
+
+    expect funder.get("/reports/2025/filings").json_at("items") == "[{nameless}]"
   })
 }

@@ -61,7 +61,8 @@ fn fill_city(north: School, south: School, names: [Str], born_on: Str) -> Reply 
   second = south.enroll(names[1])
   south.add_story(second)
   south.teach(second, ["2025-09-08"])
-  expect scene.file_year(2025).status() == 201
+  (_, coordinator) = scene.add_account("Coordinator {names[0]}", "coordinator")
+  expect coordinator.post("/reports/2025/filings", "\{}").status() == 201
   correct(second, names[2], born_on)
 }
 

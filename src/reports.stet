@@ -1,4 +1,5 @@
-// The report on a funding year. Funders read it, so it has totals and nothing about any one person.
+// The report on a funding year. Funders read it, so it has totals and nothing about any one
+// learner.
 import error
 import format
 import json { Json }
@@ -8,7 +9,7 @@ import server/db { Page, Tx }
 import server/http { SignedIn }
 import server/row
 import server/verbs { Verbs }
-import ./access { Bearer }
+import ./access { Bearer, Filer }
 import ./calendar { Hours }
 import ./fields { Paging }
 import ./histories
@@ -36,6 +37,7 @@ pub data Report {
   year: Int,
   number: Int? = none,
   reason: Reason? = none,
+  filed_by: json.AsText<Filer>? = none,
   first_day: Date,
   last_day: Date,
   as_of: Date,
@@ -55,8 +57,12 @@ fn totals(figures: Figures) -> Totals {
   Totals { hours: calendar.hours(figures.minutes), figures: format.Flat(figures) }
 }
 
-fn show_report(_: SignedIn<Bearer>, year: FundingYear) -> Report {
-  // None of these has a person's name in it.
+fn Report.shown_to(self, caller: SignedIn<Bearer>) -> Report {
+  Report { ..self, filed_by: @filed_by.map(filer => json.AsText(filer.value.shown_to(caller))) }
+}
+
+fn show_report(caller: SignedIn<Bearer>, year: FundingYear) -> Report {
+  // None of these has a person's name in it, apart from a filing's `filed_by`.
   claim never uses sql.any_owned except [
     access.policy,
     access.all_sites,
@@ -67,9 +73,12 @@ fn show_report(_: SignedIn<Bearer>, year: FundingYear) -> Report {
     access.citywide_absences,
   ]
 
-  // The reply is this year's latest filing, or else the report that was made for it, unchanged.
+  // The reply is this year's latest filing as the caller may see it, or else the report that was
+  // made for it, unchanged.
   claim if succeeds {
-    (any latest_filing(_, asked) returned found { asked == year and found == result })
+    (any latest_filing(_, asked) returned some(found) {
+      asked == year and found.shown_to(caller) == result
+    })
       or any terms.current(_, asked, takes_new_limit) returned now {
         asked == year
           and not takes_new_limit
@@ -79,23 +88,26 @@ fn show_report(_: SignedIn<Bearer>, year: FundingYear) -> Report {
   }
 
   // A filed year needn't wait for a turn, but a year may be filed during that wait.
-  db.snapshot(tx => latest_filing(edit tx, year)) else long_reads.run(tx => {
+  report = db.snapshot(tx => latest_filing(edit tx, year)) else long_reads.run(tx => {
     now = terms.current(edit tx, year)
     if now.latest_filing is none { return make_draft(edit tx, now).report }
     row.required(latest_filing(edit tx, year))
   })
+
+  report.shown_to(caller)
 }
 
-fn list_filings(_: SignedIn<Bearer>, year: FundingYear, paging: Paging) -> Page<Report> {
+fn list_filings(caller: SignedIn<Bearer>, year: FundingYear, paging: Paging) -> Page<Report> {
   claim never uses sql.any_owned except [access.filings]
 
-  db.page<Report>(access.filings().where("year = {year}"), "number", paging.page())
+  page = db.page<Report>(access.filings().where("year = {year}"), "number", paging.page())
+  Page { items: page.items.map(filing => filing.shown_to(caller)), next: page.next }
 }
 
-fn show_filing(_: SignedIn<Bearer>, edit tx: Tx, year: FundingYear, number: Int) -> Report {
+fn show_filing(caller: SignedIn<Bearer>, edit tx: Tx, year: FundingYear, number: Int) -> Report {
   claim never uses sql.any_owned except [access.filings]
 
-  error.found(find_filing(edit tx, year, number))
+  error.found(find_filing(edit tx, year, number)).shown_to(caller)
 }
 
 pub fn find_filing(edit tx: Tx, year: FundingYear, number: Int) -> Report? {
