@@ -4,6 +4,8 @@ import tasks
 import time { Date }
 import server/scenarios { Reply, TestClient, anonymous, kill, move_clock, start, wait }
 import server/test_db
+import ./database
+import ./main
 import ./rules/days { Month }
 import ./rules/shares { LearnerShare, Share, SiteShare }
 import ./rules/tally { Figures }
@@ -391,6 +393,7 @@ test "whatever fails, a filing is saved whole or not at all, and a retry makes j
 
     expect keyed.post("/reports/2025/filings", "\{}").int_at("filing") == 1
     expect count_filed_rows() == ["1", "3", "3"]
+    expect admin().get("/reports/2025").json_at("filed_by") == by_admin
   })
 }
 
@@ -489,6 +492,7 @@ test "the database refuses to change a filing, or to add one whose dates don't f
     _ = file_year(2024)
     with db.Pool = db.new_pool(), db.Db = test_db.of_scene() {
       expect db.execute("update filing set open_periods = 7") fails _
+      expect db.execute("update filing set filed_by = null") fails _
       expect db.execute("update filed_share set share = '\{}'") fails _
       expect db.execute("delete from filed_share") fails _
       expect db.execute("update filed_enrollment set learner_id = 1") fails _
@@ -600,5 +604,82 @@ test "a filer's name is kept as it was typed, and a funder gets all of the filin
     }
 
     expect funder.get("/reports/2025/filings").json_at("items") == "[{nameless}]"
+  })
+}
+
+fn Person.with_key(self, key: Str) -> Person {
+  Person { ..self, client: @client.with_header("idempotency-key", key) }
+}
+
+// The ticket's case 6. A key is its sender's own, so it makes no difference if they choose the
+// same.
+test "of two coordinators who file at once, the filing is by the one who got it" {
+  with_server(() => {
+    people = [
+      add_coordinator("Rosa Diaz").with_key("filing-2025-first-try"),
+      add_coordinator("Omar Haddad").with_key(each("filing-2025-first-try", "filing-2025-by-omar")),
+    ]
+    replies = tasks.map_index(2, i => people[i].file(2025))
+    (won, lost) = if replies[0].status() == 201 { (0, 1) } else { (1, 0) }
+    filed = replies[won]
+
+    expect filed.status() == 201 and filed.json_at("filed_by") == people[won].filed_by
+    expect_refused(replies[lost], "already_filed")
+    expect people[won].file(2025).body == filed.body
+    expect_refused(people[lost].file(2025), "already_filed")
+    expect read_pages("/reports/2025/filings", 1) == [filed.body]
+  })
+}
+
+test "filings of different years that arrive at once are each by their own caller" {
+  with_server(() => {
+    _ = add_city()
+    people = ["Rosa Diaz", "Omar Haddad", "Rosa Diaz"].map(name => add_coordinator(name))
+      + [Person { id: 0, client: admin(), filed_by: by_admin }]
+    replies = tasks.map_index(4, i => people[i].file(2022 + i))
+    for i, person in people {
+      expect replies[i].json_at("filed_by") == person.filed_by
+      expect read_pages("/reports/{2022 + i}/filings", 1) == [replies[i].body]
+    }
+  })
+}
+
+// The ticket's case 7. These are the rows that the build before `filed_by` saved.
+test "a filing from before filers were saved has none, and can be amended" {
+  added = `"learners":1,"minutes":120,"learners_with_gain":0,"levels_gained":0,"transfers":0,`
+    + `"exits":1,"returns":0,"learners_who_returned":0`
+  as_filed = `{"year":2025,"filing":1,"first_day":"2025-07-01","last_day":"2026-06-30",`
+    + `"as_of":"2027-01-07","exit_after_days":90,"open_periods":0,`
+    + "\"city\":\{\"hours\":2.00,{added}},"
+    + "\"sites\":[\{\"site\":\{\"id\":1,\"name\":\"School 1\"},\"hours\":2.00,{added}}]}"
+  share = "\{\"city\":\{{added}},\"sites\":[\{\"site_id\":1,{added}}]}"
+  inserts: List<Sql> = [
+    """
+      insert into site (name) values ('School 1');
+      insert into class (site_id, name) values (1, 'Evening');
+      insert into learner (created_at) values (now());
+      insert into enrollment (site_id, learner_id, name, name_key, born_on)
+      values (1, 1, 'Ana Lima', 'analima', '1990-05-17');
+      insert into attendance values (1, '2025-09-08', 1, 120)
+      """,
+    """
+      insert into filing values (2025, 1, '2025-07-01', '2026-06-30', '2027-01-07', 90, 0,
+        {as_filed}::text::jsonb -> 'city', {as_filed}::text::jsonb -> 'sites')
+      """,
+    "insert into filed_share values (2025, 1, 1, {share}::text::jsonb)",
+    "insert into filed_enrollment values (2025, 1, 1, 1)",
+  ]
+  test_db.run(main.main, database.Migrations.steps[..33], inserts: inserts, () => {
+    (rosa, omar) = (add_coordinator("Rosa Diaz"), add_coordinator("Omar Haddad"))
+    (_, funder) = scene.add_account("Fund", "funder")
+    for client in [rosa.client, funder] { expect client.get("/reports/2025").body == as_filed }
+    expect_refused(omar.amend(2025, "correction"), "nothing_changed")
+
+    school = School { id: 1, teacher_id: 0, teacher: admin(), class_id: 1 }
+    _ = school.send_register("2025-09-15", [1], 120)
+    second = omar.amend(2025, "late_records")
+    expect second.int_at("filing") == 2 and second.json_at("filed_by") == omar.filed_by
+    expect rosa.client.get("/reports/2025/filings/1").body == as_filed
+    expect read_pages("/reports/2025/filings", 1) == [as_filed, second.body]
   })
 }

@@ -72,12 +72,20 @@ def added_up(shares):
     return totals
 
 
+def file_as(name, body, port):
+    """Files as a new coordinator. Returns the status, the reply and who sent it."""
+    id = call(ADMIN, "POST", "/accounts", {"name": name, "role": "coordinator"})["id"]
+    token = call(ADMIN, "POST", f"/accounts/{id}/token")["token"]
+    return *send(token, "POST", "/reports/2024/filings", body, port), {"account_id": id, "name": name}
+
+
 def file_at_once(other_port, body, refusal):
-    """Sends one filing to each copy, and returns the one that's made."""
+    """Has a different coordinator send a filing to each copy, and returns the one that's made."""
     with ThreadPoolExecutor(2) as pool:
-        sent = pool.map(lambda at: send(ADMIN, "POST", "/reports/2024/filings", body, at), [None, other_port])
+        sent = pool.map(file_as, ["Rosa Diaz", "Omar Haddad"], [body, body], [None, other_port])
         made, refused = sorted(sent, key=lambda reply: reply[0])
     assert (made[0], refused[0], refused[1].get("code")) == (201, 409, refusal), (made[0], refused)
+    assert made[1]["filed_by"] == made[2], (made[1]["filed_by"], made[2])
     return made[1]
 
 
