@@ -281,6 +281,13 @@ pub data Filer { account_id: Int?, name: Text? }
 pub Filer is Json { writes_null = true }
 
 pub fn Coordinator.as_filer(self, edit tx: Tx) -> Filer {
+  claim if succeeds {
+    match @bearer {
+      :admin => result == Filer { account_id: none, name: "Administrator" }
+      :account(own_id, _) => result.account_id == own_id and result.name is not none
+    }
+  }
+
   :account(id, _) = @bearer else return Filer { account_id: none, name: "Administrator" }
   name = row.required(tx.one<Text>("select name from {Accounts.rows()} where id = {id}"))
   Filer { account_id: id, name }
@@ -288,9 +295,16 @@ pub fn Coordinator.as_filer(self, edit tx: Tx) -> Filer {
 
 // Funders see no person's name.
 pub fn Filer.shown_to(self, caller: http.SignedIn<Bearer>) -> Filer {
+  claim result.account_id == @account_id
+  claim if caller.role == Int(Role.teacher) or caller.role == Int(Role.coordinator) {
+    result == self
+  }
+
   if caller.role >= Int(Role.teacher) or @account_id is none { return self }
   Filer { ..self, name: none }
 }
+
+pub spec fn is_funder(caller: http.SignedIn<Bearer>) -> Bool { caller.role == Int(Role.funder) }
 
 // A row has its filer's name, so a funder's reply has to go through `Filer.shown_to`.
 pub type Filings {}

@@ -50,6 +50,11 @@ fn file(
   year: FundingYear,
   new: NewFiling,
 ) -> Created<Report> {
+  // Whatever filing this request saves is put down to its own caller.
+  claim before Tx.insert<access.Filings, sql.Everyone, Report>(_, _, report) {
+    report.filed_by is some(filer) and Coordinator.as_filer(coordinator, _) returned filer.value
+  }
+
   key = coordinator.repeat_key(request, new)
   long_reads.one_filing_at_a_time(() => {
     var prepared: Prepared? = none
@@ -101,12 +106,19 @@ fn save(
   reason: Reason?,
   prepared: Prepared?,
 ) -> Int {
-  // The report that's saved is the prepared one, and this transaction has found the same terms.
+  // The report that's saved is the prepared one, with the filer that this transaction looked up. It
+  // has found the same terms too.
   claim before Tx.insert<access.Filings, sql.Everyone, Report>(_, _, report) {
     prepared is some(ready)
       and terms_for(_, year, reason) returned ready.draft.based_on
-      and report
-        == Report { ..ready.draft.report, number: report.number, reason, filed_by: report.filed_by }
+      and any Coordinator.as_filer(_, _) returned filer {
+        report == Report {
+          ..ready.draft.report,
+          number: report.number,
+          reason,
+          filed_by: json.AsText(filer),
+        }
+      }
   }
 
   // All of its shares are saved under its number.

@@ -58,7 +58,15 @@ fn totals(figures: Figures) -> Totals {
 }
 
 fn Report.shown_to(self, caller: SignedIn<Bearer>) -> Report {
+  claim result == Report { ..self, filed_by: result.filed_by }
+  claim (result.filed_by is none) == (@filed_by is none)
+
   Report { ..self, filed_by: @filed_by.map(filer => json.AsText(filer.value.shown_to(caller))) }
+}
+
+// A filer who has no account isn't a person.
+spec fn names_nobody(report: Report) -> Bool {
+  if report.filed_by is some(filer) { filer.value.name is none or filer.value.account_id is none }
 }
 
 fn show_report(caller: SignedIn<Bearer>, year: FundingYear) -> Report {
@@ -72,6 +80,8 @@ fn show_report(caller: SignedIn<Bearer>, year: FundingYear) -> Report {
     access.citywide_tests,
     access.citywide_absences,
   ]
+
+  claim if succeeds and access.is_funder(caller) { names_nobody(result) }
 
   // The reply is this year's latest filing as the caller may see it, or else the report that was
   // made for it, unchanged.
@@ -99,6 +109,9 @@ fn show_report(caller: SignedIn<Bearer>, year: FundingYear) -> Report {
 
 fn list_filings(caller: SignedIn<Bearer>, year: FundingYear, paging: Paging) -> Page<Report> {
   claim never uses sql.any_owned except [access.filings]
+  claim if succeeds and access.is_funder(caller) {
+    every filing in result.items { names_nobody(filing) }
+  }
 
   page = db.page<Report>(access.filings().where("year = {year}"), "number", paging.page())
   Page { items: page.items.map(filing => filing.shown_to(caller)), next: page.next }
@@ -106,6 +119,7 @@ fn list_filings(caller: SignedIn<Bearer>, year: FundingYear, paging: Paging) -> 
 
 fn show_filing(caller: SignedIn<Bearer>, edit tx: Tx, year: FundingYear, number: Int) -> Report {
   claim never uses sql.any_owned except [access.filings]
+  claim if succeeds and access.is_funder(caller) { names_nobody(result) }
 
   error.found(find_filing(edit tx, year, number)).shown_to(caller)
 }
@@ -133,6 +147,7 @@ pub fn make_draft(edit tx: Tx, by: Terms, with_shares: Bool = false) -> Draft {
         and report.year == by.year
         and report.number is none
         and report.reason is none
+        and report.filed_by is none
         and report.first_day.day_number() == span.first
         and report.last_day.day_number() == span.last
         and limit == by.limit
