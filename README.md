@@ -11,7 +11,7 @@ Postgres 14 or later has to be installed.
 
 That builds it and serves http://127.0.0.1:8080 on a development database. `stet release` builds it for production, where DATABASE_URL names the database. HOST and PORT say where it listens, and HOSTS lists its public names. TIME_ZONE says when the city's day ends, and is UTC if it isn't set.
 
-It brings an older database up to date as it starts. Stop any older copies first, since they ignore filings, and their joins may move only one enrollment. Those that compare names by an older rule may not be able to enroll, join or split, and won't start again afterward. Upgrading moves no enrollment, so where an earlier join left half of a learner behind, join that half too. A build from before filings won't start on an upgraded database.
+It brings an older database up to date as it starts. Stop any older copies first, since they ignore filings, and their joins may move only one enrollment. Those that compare names by an older rule may not be able to enroll, join or split, and won't start again afterward. Upgrading moves no enrollment, so where an earlier join left half of a learner behind, join that half too. A build from before filings won't start on an upgraded database. One from before `filed_by` will, and what it files never says who made it.
 
 ADMIN_TOKEN signs in as a coordinator. Here a learner stops at one school and returns at another:
 
@@ -82,6 +82,8 @@ api GET /reports/2025/changes         # learner 1, from 210 minutes to 300
 api POST /reports/2025/filings '{"reason": "late_records"}'   # filing 2
 ```
 
+**File with your own token,** and not with ADMIN_TOKEN as this example does. Each filing says for good who made it, as in `"filed_by": {"account_id": 7, "name": "Rosa Diaz"}`, and ADMIN_TOKEN's only have an `account_id` of null and the name "Administrator". Funders see no person's name, so they get a coordinator's `account_id` with a `name` of null. Filings from before this was recorded have no `filed_by`.
+
 Filing gets 409 with one of these codes, and the changes of an unfiled year get `not_filed` too:
 
 | Code | Why |
@@ -138,16 +140,18 @@ No proof sees what a SQL statement returns or changes, so each one stops at the 
 
 - Each learner adds exactly their classes and events in the year to the city's figures, and those at a site to that site's. The city's total counts each learner id that attended once.
 - No exit or return is counted, for the city or a site, unless the learner stayed away from every school for as long as the limit. No gain is counted across such a silence.
-- A draft, or an unfiled year's report, uses the year that was asked for and today's date. Its limit is that of the latest filing that it read for the year, or else the policy's. It adds every learner whom its query found, with their records as they were loaded, and shows the resulting figures for the city and for each site that it lists. The route's handler replies with that report, or for a filed year's report with the filing that it read, unchanged.
+- A draft, or an unfiled year's report, uses the year that was asked for and today's date. Its limit is that of the latest filing that it read for the year, or else the policy's. It adds every learner whom its query found, with their records as they were loaded, and shows the resulting figures for the city and for each site that it lists. The route's handler replies with that report, or for a filed year's report with the filing that it read, unchanged but for its `filed_by`. A draft has no `filed_by`.
 - A learner adds one to `open_periods` just when they have a period with no exit whose last class is in the year.
 - A learner with no class or test in the year would add nothing, so the query can leave them out.
 
-**Filings (13 to 15):**
+**Filings (13 to 16):**
 
 - A filed year has the dates that were read from its filing. An unfiled one follows the policy's month at each end that has no filed year beside it. Each year begins the day after the last one ends, given that the filed years fit together, which the database checks. A report shows those dates.
 - A share is exactly what its learner adds, for the city and for each site where they add anything, by id. Someone who adds nothing has none.
 - The shares that are worked out for a filing add up to each of its figures but `hours`, for the city and each site that it lists. That report and those shares are the ones passed on to be saved, and only by a transaction that finds the same dates, limit, latest filing and day. Writing their rows is only tested.
 - Of the learners whom a page of changes compares, each one whose loaded records give another share than the filed one is found to have changed. Choosing those learners, reading their filed shares and cutting the page are only tested.
+- The filing that a request passes on to be saved has its own caller's account id in `filed_by`, or for ADMIN_TOKEN, none and "Administrator". That the name is that account's is only tested.
+- In a year's report, a filing or a list of filings that a funder gets, a `filed_by` that has an account has no name (6).
 - Of the routes, only filing can write to the tables of filings.
 
 **The at-risk list (12):**
@@ -167,7 +171,7 @@ No proof sees what a SQL statement returns or changes, so each one stops at the 
 
 - The database refuses to change an enrollment's learner unless the statement also adds one to its `times_moved`, as only a join's or a split's does. That covers migrations and SQL run by hand too.
 - The database refuses any write that would add a class or a test before its enrollment's birth, or move a birth past one (11). That just those requests get `before_birth` is tested on drawn requests, and on two that are sent at once.
-- The database refuses to update or delete a filing, its shares or its record of whose each enrollment was (13). It also refuses a filing whose dates differ from the year's earlier ones, or don't meet those of a filed year beside it (14).
+- The database refuses to update or delete a filing, its shares or its record of whose each enrollment was (13). Who made it is in the filing's own row (17). It also refuses a filing whose dates differ from the year's earlier ones, or don't meet those of a filed year beside it (14).
 - That no learner is added to a report twice is checked on every call.
 
 ## What's only tested
@@ -175,8 +179,9 @@ No proof sees what a SQL statement returns or changes, so each one stops at the 
 - Which learners and rows the queries find. Drawn records, joins and splits go through the server, and the city's figures, each site's and each at-risk list are compared with a day-by-day model. test/city.py compares the built program's citywide figures with another.
 - That saved shares add up to their filing, that the changes add up to the draft less the filing (15), which limit an amendment takes, and when it gets `nothing_changed`. Drawn records, joins, splits, limits and amendments go through the server, and are compared with the same model. test/large_filing.py adds them up for 60,000 learners, filed through two copies of the built program while teachers save registers. slow/large_filing.sh, which is run by hand, gives them 5 million classes.
 - That a filing is saved whole or not at all is tested under simulated faults. That it has one moment's records, and that years still meet when filings and changes of month arrive at once (14), are tested with requests that overlap.
+- That each filing reads back with its own filer (16 and 17) is tested after amendments, ended tokens, a restart and an upgrade, and with coordinators who file at once, through one copy and through two.
 - That no class, test or absence is lost where a query stops at its limit (12) is tested on either side of that limit. test/long_histories.py gives the built program 180 learners with 10,000 classes each. slow/long_histories.sh, which is run by hand, gives them as many tests and absences too, and files their year.
-- That funders learn nothing of names. One scene is played twice with different names and dates of birth, and every reply to a funder has to be the same, including refusals. Names do decide which records are one person, and so affect the counts in that way.
+- That funders learn nothing of names. One scene is played twice with different names and dates of birth, including the name of the coordinator who files, and every reply to a funder has to be the same, including refusals. Names do decide which records are one person, and so affect the counts in that way.
 - That teachers reach only their own learners. Every route is tried as another school's teacher and as one who has left, and a teacher's replies mustn't change with another school's records. That leaves out reports, which everyone shares, gaps in ids, and enrolling, which is meant to find a learner at any school. No test measures how long a reply takes.
 - That a revoked or replaced token can't finish a write is tried on every route that writes.
 - That no route but a join or a split moves an enrollment is tried on every route, as a coordinator and a teacher.
