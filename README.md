@@ -125,7 +125,7 @@ The rule has limits, and a coordinator mends what it gets wrong:
 
 ## What's proved
 
-No proof sees what a SQL statement returns or changes, so each one stops at the database. The numbers are those of the rules in NOTES.md.
+The numbers are those of the rules in NOTES.md, and only the parts of them that are listed here are proved. No proof sees what a SQL statement returns or changes, so finding the right records and saving them are only tested. Time is proved in `minutes`, and the `hours` that are shown are only tested.
 
 **Periods and events (1 to 4),** for any records and policy:
 
@@ -136,11 +136,15 @@ No proof sees what a SQL statement returns or changes, so each one stops at the 
 - A learner's events are exactly their transfers, exits, returns and gains, once each, at the day and site that NOTES.md gives.
 - Of the rows that Postgres returns, each learner gets all of their own classes and tests, just their approved absences, and nothing of anyone else's.
 
+It's only tested that `GET /learners/:id` shows these, by the policy's limit and today's date.
+
 **Reports (1, 4, 5 and 12):**
 
 - Each learner adds exactly their classes and events in the year to the city's figures, and those at a site to that site's. The city's total counts each learner id that attended once.
 - No exit or return is counted, for the city or a site, unless the learner stayed away from every school for as long as the limit. No gain is counted across such a silence.
-- A draft, or an unfiled year's report, uses the year that was asked for and today's date. Its limit is that of the latest filing that it read for the year, or else the policy's. It adds every learner whom its query found, with their records as they were loaded, and shows the resulting figures for the city and for each site that it lists. The route's handler replies with that report, or for a filed year's report with the filing that it read, unchanged but for its `filed_by`. A draft has no `filed_by`.
+- A draft, or an unfiled year's report, is for the year that was asked for, as of today. It uses the limit of the year's latest filing, or the policy's if there's none.
+- Such a report shows the figures of all the learners who were found, for the city and for each site that it lists. It has no `filed_by`.
+- A filed year's report is the latest filing that was found, unchanged apart from `filed_by`.
 - A learner adds one to `open_periods` just when they have a period with no exit whose last class is in the year.
 - A learner with no class or test in the year would add nothing, so the query can leave them out.
 
@@ -148,21 +152,26 @@ No proof sees what a SQL statement returns or changes, so each one stops at the 
 
 - A filed year has the dates that were read from its filing. An unfiled one follows the policy's month at each end that has no filed year beside it. Each year begins the day after the last one ends, given that the filed years fit together, which the database checks. A report shows those dates.
 - A share is exactly what its learner adds, for the city and for each site where they add anything, by id. Someone who adds nothing has none.
-- The shares that are worked out for a filing add up to each of its figures but `hours`, for the city and each site that it lists. That report and those shares are the ones passed on to be saved, and only by a transaction that finds the same dates, limit, latest filing and day. Writing their rows is only tested.
-- Of the learners whom a page of changes compares, each one whose loaded records give another share than the filed one is found to have changed. Choosing those learners, reading their filed shares and cutting the page are only tested.
-- The filing that a request passes on to be saved has its own caller's account id in `filed_by`, or for ADMIN_TOKEN, none and "Administrator". That the name is that account's is only tested.
-- In a year's report, a filing or a list of filings that a funder gets, a `filed_by` that has an account has no name (6).
+- A new filing's shares add up to its figures, for the city and each site that it lists.
+- Those figures and shares are the ones sent to the database, and only if the dates, the limit, the latest filing and the day haven't changed since they were worked out.
+- Of the learners whom a page of changes compares, it finds each one whose share differs from the filed one. Choosing those learners and cutting the page are only tested.
+- A new filing's `filed_by` has its caller's account id, or for ADMIN_TOKEN, null and "Administrator". That the name is that account's is only tested.
+- A funder never gets an account's name in `filed_by`, whether in a year's report, a filing or a list of filings (6).
 - Of the routes, only filing can write to the tables of filings.
+
+It's only tested that a new filing matches the draft, that it and its changes use the right year, dates and limit, and that asking for a filing by number gets that one.
 
 **The at-risk list (12):**
 
 - A learner is at risk just when their silence has reached the warning and not the limit. Whoever leaves by one more silent day was at risk on that day.
-- Whoever is at risk has had a class or an approved absence within the limit, and the list asks for learners that far back. It has each one found who's at risk, if their last class was at a site where the caller's query found their enrollment, and nobody who isn't at risk by the records that were loaded. The route's handler replies with that whole list, for the request's own caller and filter.
+- Whoever is at risk has had a class or an approved absence within the limit, and the list's search goes that far back.
+- Of the learners who were found, the list has just those who are at risk and whose last class was at one of the sites searched. That those are the caller's own sites, narrowed by `site_id`, is only tested.
 
 **Who reaches what (6, 7 and 9).** These are about which code can run, and take the functions in src/access.stet as they are:
 
 - Only the modules for sites, the policy and reports can use a kind of caller that lets a funder in. That `Educator` and `Coordinator` refuse one is tested on every route, which would also catch a new kind that did not. The five handlers that do let one in can read only the sites, the policy, filings without their shares, attendance, tests, absences and a view of enrollments. That the view has no names is tested, and a new handler in those modules needs a claim of its own.
-- On any route, records from every site are loaded only for a report, a filing, a draft or its changes, for the at-risk list, or for a learner whom the same request has found by the query for the caller's own enrollments. The at-risk list shows only enrollments that its query for the caller's own returned. That those queries keep to the caller's sites is tested.
+- The code that loads a learner's history from every site only runs for a report, a filing, a draft, its changes, the at-risk list, or a learner who was found among the caller's own enrollments. A teacher gets such an enrollment by enrolling anyone whose name and date of birth they know. New code in src/histories.stet could read other sites' records without breaking this proof.
+- The at-risk list shows only enrollments that were found among the caller's own. That either search keeps to the caller's sites is only tested.
 - Of the routes, only enrolling, correcting, joining and splitting can write to enrollments, and only the last two can reach the statement that moves one. A new route could still call the handler for a join or a split, which a test looks for.
 
 **Load.** The two queries that search the whole city's attendance only run in a long read, and the library gives those a quarter of the database's connections at most. That callers take turns is tested. Several learners are only worked on together if they have fewer than 50,000 classes, and the same goes for tests and absences.
