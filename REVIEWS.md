@@ -49,3 +49,49 @@ All of it went through the built program, on Postgres. The large cities' records
 - Reports, filings and at-risk lists for up to 250,000 learners.
 
 I didn't try an upgrade from an older build.
+
+## 2027-01-08, at 72d64ee
+
+A second review of the same code, which looked where the one above didn't. It found one small bug, which neither loses data nor shows anyone what isn't theirs.
+
+### Bug
+
+**An invisible control character in a name makes one learner into two.**
+
+- Input: enroll "Ana Lima", born 1990-05-17, at School 1. Enroll `"Ana Lima\u001a"` with the same date at School 2. That character ends some older systems' exports. They attend School 1 on 2025-09-08, and School 2 on 2025-09-15.
+- Right answer: 2025 has 1 learner, 1 transfer and 1 exit, since README.md says that invisible characters don't count. That's what U+200B in the same place gives. Refusing the name with 400 would also do.
+- What it did: 2 learners, no transfer and 2 exits, with no warning. School 1 could enroll both names too, without `already_enrolled`.
+- Also seen: the same with `"Ana Lima\u007f"`, and with "Awa N’Diaye" and `"Awa N\u0092Diaye"`, which is that name from a Windows file that was read as Latin-1. Every control character counts in a name, apart from the white space and U+0000, which is refused. So do U+2800 and U+FFF9 to U+FFFB. A name of U+007F alone was enrolled, though it should get 400 for having nothing to compare.
+
+### More on the two bugs above
+
+- **Changes (1):** even with fresh statistics, an empty page slows as the city's other years grow. With four years of 60,000 learners and 20 million classes, the first year's took 14 s against its report's 4.6 s. With 1.5 million learners, of whom 60,000 attended in the year, it took 4.5 s against 0.6 s.
+- **Encodings (2):** "แดง" also became two learners, with Thai แ as U+0E41 and as U+0E40 twice. So did "आशा", with आ as U+0906 and as U+0905 U+093E.
+
+### For the owner to decide
+
+I saw each of these, and none is in the list above. The first five follow from README.md or NOTES.md.
+
+1. **A long summer closure is an exit for everyone.** A learner came on 2025-06-05 and next on 2025-09-08, and got an exit, a return, and no gain for going from level 2 to 3. A school's closure can't be recorded, except as an approved absence for each learner.
+2. **Correcting a mistyped date of birth leaves the learner counted twice.** Both enrollments then had the same name and date, and the reply didn't say so. The transfer stayed an exit, and a third school got `several_matches`. No route lists such pairs for a coordinator to join.
+3. **A learner's own teacher may get no warning.** After 20 weeks at School 1, a learner went to School 2 as well on the day of their last class. Only School 2's at-risk list had them.
+4. **Two filed years can disagree about one silence.** 2024 was filed with a limit of 90, and 2025 with 120. A silence of 100 days across them is an exit in 2024, and no return in 2025.
+5. **A mistyped level or length is taken as it is.** Levels of 2, 33 and 4 reported 31 levels gained. Two classes of 1,440 minutes gave one learner 48 hours in a day.
+6. **A wrong `site_id` looks like nobody being at risk.** `/at-risk?site_id=` gave 200 and an empty list for a site that doesn't exist, and for one that isn't the teacher's. README.md says that teachers get 404 for other sites, which may only mean those in a path.
+7. **Splitting a learner's only enrollment counts as a change.** They get a new id, so the changes list two learners, and an amendment with the same citywide figures is accepted.
+8. **Kazakh "Қайрат" and "Кайрат" are two learners,** as й and и are, though Ґ is taken for Г, and Ł for L. Is that tail an accent?
+
+### What I tried
+
+All of it went through the built program, on Postgres 15. The large cities' records were loaded by SQL. Apart from what's above, it all held.
+
+- Upgrades from four older builds (6a25c91, 219341d, 018c512 and a17c634), with two new copies starting at once beside the old one. Records, names, an old filing and idempotency keys carried over, and only the last of those builds would start again, as README.md says.
+- A `pg_dump` and restore, and a pool of four connections.
+- Cutting the database's connection during a report and during a filing, a client that gave up on a filing and retried, and a join and a new limit during an amendment.
+- Revoking a token while its at-risk list waited for a turn, which then got 401.
+- 200 teachers saving registers and tests at once through two copies, one key sent 16 times at once, approving and withdrawing an absence at once, and 600 reports at once from a funder. Also pages read from each copy in turn.
+- The city's midnight, in a running server. The exit, the at-risk list and `in_the_future` all changed with the day.
+- Every Unicode character in a name, and how each space, dash, control character and accented letter compares. Also null, empty and repeated fields in a register, and ids past 64 bits.
+- An at-risk list of 240,000, a filing with 1.5 million enrollments, one learner with 500,000 classes, and 400 learners with 1,000 periods, tests and absences each.
+
+I didn't try another version of Postgres, a pooler or a failover.
