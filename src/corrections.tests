@@ -193,3 +193,42 @@ test "the database refuses any other statement that would move an enrollment" {
     expect learner_ids() == [1, 2]
   })
 }
+
+fn correct(enrolled: Enrolled, name: Str) -> Reply {
+  body = json.object().put("name", name).put("born_on", "1990-05-17").finish()
+  admin().put("/enrollments/{enrolled.id}", body)
+}
+
+test "a corrected date of birth names the learner whom it now matches, until they're joined" {
+  with_server(() => {
+    schools = [1, 2].map(number => scene.add_school("School {number}"))
+    (eva, mistyped) = (schools[0].enroll("Eva Ruiz"), schools[1].enroll("Eva Ruiz", "1990-05-07"))
+    _ = schools[0].send_register("2025-09-08", [eva.id], 120)
+    _ = schools[1].send_register("2025-09-15", [mistyped.id], 120)
+
+    corrected = correct(mistyped, "Eva Ruiz")
+    expect corrected.status() == 200
+    expect corrected.body
+      == `{"id":2,"site_id":2,"learner_id":2,"name":"Eva Ruiz","born_on":"1990-05-17",`
+        + `"matching_learner_ids":[1]}`
+    expect city_in_2025(["learners", "transfers", "exits"]) == [2, 0, 2]
+
+    expect not send_join(mistyped, eva.learner_id).contains("matching_learner_ids")
+    expect city_in_2025(["learners", "transfers", "exits"]) == [1, 1, 1]
+    expect correct(mistyped, "Eva Ruiz").json_at("matching_learner_ids") == "[]"
+  })
+}
+
+test "a corrected name lists each other learner who has it once, including a namesake" {
+  with_server(() => {
+    schools = [1, 2, 3].map(number => scene.add_school("School {number}"))
+    _ = (schools[0].enroll("Bo Chen"), schools[1].enroll("Bo Chen"))
+    namesake = `{"name":"BO CHEN","born_on":"1990-05-17","is_namesake":true}`
+    expect not admin().post("/sites/1/enrollments", namesake).contains("matching_learner_ids")
+    cheng = schools[2].enroll("Bo Cheng")
+
+    expect correct(cheng, "Bo-Chen").json_at("matching_learner_ids") == "[1,2]"
+    expect correct(cheng, "Bo Chan").json_at("matching_learner_ids") == "[]"
+    expect learner_ids() == [1, 1, 2, 3]
+  })
+}
