@@ -246,3 +246,46 @@ test "a name is matched and found however it's typed, whenever it was saved" (
     }
   })
 }
+
+// Schools enroll people as namesakes, and a coordinator joins and corrects some. Whatever
+// came before, a correction mustn't leave a person as two learners without saying so.
+test "a correction lists just the other learners who have that person's name and birth" (seed: Int)
+    with scenarios, Keys, KeyChecks = scene.fake_keys() {
+  scene.with_first_release_data([], () => {
+    var rng = random.new(seed), people = Map<Int, (Person, Text)>()
+    for _ in 0..12 {
+      (person, born_on) = (Person.all[rng.below(2)], "1990-05-1{rng.below(2)}")
+      name = typed(person.letters, rng.below(1000))
+      body = json.object().put("name", name).put("born_on", born_on)
+      if people.size < 3 or rng.below(3) == 0 {
+        path = "/sites/{1 + rng.below(3)}/enrollments"
+        id = admin().post(path, body.put("is_namesake", true).finish()).int_at("id")
+        people[id] = (person, born_on)
+        continue
+      }
+
+      if rng.below(3) == 0 {
+        target = json.object().put("learner_id", all_enrolled()[rng.below(people.size)].learner_id)
+        expect admin()
+            .post("/enrollments/{1 + rng.below(people.size)}/join", target.finish())
+            .status()
+          == 200
+      }
+
+      before = all_enrolled()
+      named = before[rng.below(before.size)]
+      reply = admin().put("/enrollments/{named.id}", body.finish())
+      people[named.id] = (person, born_on)
+      others = before.filter(
+        other => people[other.id] == people[named.id] and other.learner_id != named.learner_id
+      )
+      expect json.decode<List<Int>>(reply.json_at("matching_learner_ids"))
+        == Set.of(others.map(other => other.learner_id)).keys().sorted()
+      expect all_enrolled() == before
+    }
+  })
+}
+
+fn all_enrolled() -> List<scene.Enrolled> {
+  json.decode<List<scene.Enrolled>>(admin().get("/enrollments").json_at("items"))
+}
