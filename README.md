@@ -53,7 +53,7 @@ Send a token as `Authorization: Bearer …`. Teachers reach only their own sites
 | | `GET /reports/:year/draft` | The report from today's records, by the year's own dates and limit |
 | | `GET /reports/:year/changes` | Each `learner_id` whose share `now` isn't the one `filed`, with their `enrollments` |
 | | `PUT /absences/:id/status` | A `status` of pending, approved or declined |
-| | `PUT /enrollments/:id` | A corrected `name` and `born_on` |
+| | `PUT /enrollments/:id` | A corrected `name` and `born_on`. The reply adds [`matching_learner_ids`](#after-a-correction) |
 | | `POST /enrollments/:id/join` | The `learner_id` whose record this really is. Every enrollment of this one's learner moves there. Joining to its own learner changes nothing |
 | | `POST /enrollments/:id/split` | Makes this one record a learner of its own. To move just one, split it and then join it |
 | | `POST /sites` | `name` |
@@ -106,6 +106,10 @@ Revoking a coordinator's token doesn't end the tokens that they handed out, sinc
 3. Replace every other token that they made or saw, with `POST /accounts/:id/token`. Begin with coordinators' tokens, which can make more. The accounts don't say who made a token, so if in doubt, replace them all.
 4. Look through `GET /accounts`, and revoke the token of any account that shouldn't be there.
 
+## After a correction
+
+Correcting a name or a date of birth joins nothing. Its reply has `matching_learner_ids`, which lists every other learner who has an enrollment at any site with that name and date of birth, lowest first. **Check each of these, and join those who are the same person,** or they're still counted twice. Look at one with `GET /enrollments?learner_id=` and `GET /learners/:id`, since they may be a namesake, and join them with `POST /enrollments/:id/join`.
+
 ## Mistyped dates
 
 A register or a level test that's dated before an enrollment's date of birth gets 400 with the code `before_birth` and the enrollment's id, and nothing is saved. So does a correction that changes the date of birth to a day after one of that enrollment's classes or tests. The day of birth itself is allowed, and absences aren't compared with it. Such records that an older build saved still count until they're removed.
@@ -114,7 +118,7 @@ Other mistyped years aren't caught: any day from the birth until today is accept
 
 ## How names are compared
 
-Learners' names are compared without their spaces, hyphens, apostrophes and full stops, wherever those stand, and without case or accents. So "Ana De La Cruz" is "Ana Delacruz", and "Awa N’Diaye" is "AWA NDIAYE". Invisible characters don't count, and nor does how a keyboard encodes a letter, as with half-width Japanese. That one rule serves for joining at enrollment, for both of its 409 refusals and for searching by part of a name, whenever the name was saved. Names are shown as they were typed. A learner's name, or a name that's searched for, gets 400 if it has nothing left to compare.
+Learners' names are compared without their spaces, hyphens, apostrophes and full stops, wherever those stand, and without case or accents. So "Ana De La Cruz" is "Ana Delacruz", and "Awa N’Diaye" is "AWA NDIAYE". Invisible characters don't count, and nor does how a keyboard encodes a letter, as with half-width Japanese. That one rule serves for joining at enrollment, for both of its 409 refusals, for a correction's matches and for searching by part of a name, whenever the name was saved. Names are shown as they were typed. A learner's name, or a name that's searched for, gets 400 if it has nothing left to compare.
 
 The rule has limits, and a coordinator mends what it gets wrong:
 
@@ -195,5 +199,6 @@ It's only tested that a new filing matches the draft, that it and its changes us
 - That a revoked or replaced token can't finish a write is tried on every route that writes.
 - That no route but a join or a split moves an enrollment is tried on every route, as a coordinator and a teacher.
 - That a join moves a whole learner and nobody else (10) is tested on drawn joins and splits, and on joins that are sent at once.
+- That a correction lists just the other learners whom it matches is tested on drawn enrollments, joins and corrections, and on two corrections that are sent at once.
 - The rule for names (8), and so which records are one person, is tested on made-up names that are typed in many ways, some of them saved by the first release. The same test checks that enrolling, correcting and upgrading move no enrollment to another learner. Case and encoding are also tried on every character up to U+1FFFF.
 - Signing in, today's date in the city, turning minutes into hours, which sites a report lists, the order of lists, laying out a learner's story and writing the JSON.

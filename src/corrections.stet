@@ -1,6 +1,7 @@
 // A coordinator mends what matching by name got wrong. Attendance, tests and absences stay with
 // their enrollment, so a join or a split loses nothing.
 import error
+import format
 import json { Json }
 import sql
 import server/db { Tx }
@@ -18,8 +19,10 @@ pub fn add_routes(edit router: http.Router<Bearer>) {
 
 data Details is Json { name: LearnerName, born_on: RecentDate }
 
-// The enrollment stays with the same learner.
-fn correct_details(coordinator: Coordinator, edit tx: Tx, id: Int, new: Details) -> Enrollment {
+data Corrected is Json { enrollment: format.Flat<Enrollment>, matching_learner_ids: List<Int> }
+
+// The enrollment stays with the same learner, since those whom it now matches may be namesakes.
+fn correct_details(coordinator: Coordinator, edit tx: Tx, id: Int, new: Details) -> Corrected {
   calendar.refuse_future(new.born_on)
   rows = access.enrollments_to_correct(coordinator)
   saved = error.found(tx.find<Enrollment>(rows, id))
@@ -31,12 +34,17 @@ fn correct_details(coordinator: Coordinator, edit tx: Tx, id: Int, new: Details)
     corrected.refuse_before_birth(day)
   }
 
+  key = enrollments.name_key(new.name)
   tx.must_change("""
-    update {rows}
-    set name = {new.name}, name_key = {enrollments.name_key(new.name)}, born_on = {new.born_on}
-    where id = {id}
+    update {rows} set name = {new.name}, name_key = {key}, born_on = {new.born_on} where id = {id}
     """)
-  corrected
+
+  matching_learner_ids = tx.all<Int>("""
+    select distinct learner_id from {rows}
+    where name_key = {key} and born_on = {new.born_on} and learner_id <> {saved.learner_id}
+    order by learner_id
+    """)
+  Corrected { enrollment: format.Flat(corrected), matching_learner_ids }
 }
 
 data Target is Json { learner_id: Int }

@@ -232,3 +232,25 @@ test "a corrected name lists each other learner who has it once, including a nam
     expect learner_ids() == [1, 1, 2, 3]
   })
 }
+
+test "of two records that are corrected to one name at once, the later is told of the earlier" {
+  with_server(() => {
+    north = scene.add_school("North")
+    enrolled = ["Anna Lima", "Ana Lime"].map(name => north.enroll(name))
+    told = tasks.map_index(2, i => correct(enrolled[i], "Ana Lima").json_at("matching_learner_ids"))
+    expect told == ["[]", "[1]"] or told == ["[2]", "[]"]
+  })
+}
+
+test "a correction that's repeated with its key gets the same matches" {
+  with_server(() => {
+    north = scene.add_school("North")
+    (ana, anna) = (north.enroll("Ana Lima"), north.enroll("Anna Lima"))
+    client = admin().with_header("idempotency-key", "correct-anna-to-ana")
+    for _ in 0..2 {
+      reply = client.put("/enrollments/{anna.id}", `{"name":"Ana Lima","born_on":"1990-05-17"}`)
+      expect reply.json_at("matching_learner_ids") == "[{ana.learner_id}]"
+      _ = send_join(anna, ana.learner_id)
+    }
+  })
+}
