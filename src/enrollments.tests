@@ -64,6 +64,24 @@ test "a name is one learner in capitals, and however a keyboard encodes it" {
   })
 }
 
+test "an invisible control character doesn't make a second learner" {
+  with_server(() => {
+    (north, south) = (scene.add_school("North"), scene.add_school("South"))
+    _ = north.send_register("2025-09-08", [north.enroll("Ana Lima").id], 120)
+    _ = south.send_register("2025-09-15", [south.enroll("Ana Lima\u{1a}").id], 120)
+    report = admin().get("/reports/2025")
+    expect ["learners", "transfers", "exits"].map(name => report.int_at("city.{name}")) == [1, 1, 1]
+    expect search(admin(), "Li\u{1f}ma") == ["Ana Lima", "Ana Lima\u{1a}"]
+
+    for name in ["Ana Lima\u{7f}", "Ana\u{2800}Lima", "Ana Lima\u{fff9}"] {
+      again = send(north, name)
+      expect again.status() == 409 and again.text_at("code") == "already_enrolled"
+    }
+
+    expect north.enroll("Awa N’Diaye").learner_id == south.enroll("Awa N\u{92}Diaye").learner_id
+  })
+}
+
 test "spelling, the order of names and the date of birth tell learners apart" {
   with_server(() => {
     (north, south) = (scene.add_school("North"), scene.add_school("South"))
@@ -158,6 +176,7 @@ test "an impossible name or date of birth is refused" {
     }
 
     for name in ["", "Ana\0"] { expect send(north, name).status() == 400 }
+    expect admin().get("/enrollments?name=Ana%00").status() == 400
   })
 }
 
@@ -166,7 +185,7 @@ test "a learner's name with nothing left to compare is refused, and changes noth
     north = scene.add_school("North")
     ana = north.enroll("Ana Lima")
     before = admin().get("/enrollments").body
-    for name in ["- .", "-", "’", "\u{301}", "\u{200b}"] {
+    for name in ["- .", "-", "’", "\u{301}", "\u{200b}", "\u{7f}", "\u{1f}", "\u{2800}\u{fffb}"] {
       expect send(north, name).status() == 400
       expect send(north, name, is_namesake: true).status() == 400
       details = json.object().put("name", name).put("born_on", "1980-01-01").finish()
