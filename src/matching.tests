@@ -31,13 +31,14 @@ const spaces: Str = " \t\u{a0}\u{2003}\u{3000}\u{200b}\u{200c}\u{2060}\u{feff}�
 const hyphens: Str = "-\u{ad}‐‑–—―－﹣゠֊־᐀᠆⸗"
 const apostrophes: Str = "'’‘ʼʻ＇`´‛ʹʽʾʿꞋꞌ՚׳"
 const full_stops: Str = ".．․﹒。｡։۔।።܁܂᙮᠃᠉⳹⳾⸼꓿꘎꛳\u{16af5}\u{16e98}\u{1bc9f}\u{1da88}"
+const controls: Str = "\u{1}\r\u{1a}\u{1f}\u{7f}\u{92}\u{9f}\u{2800}\u{fff9}\u{fffa}\u{fffb}"
 
 // Types the letters in any of their forms, with anything that doesn't count around them.
 fn typed(letters: [Letter], seed: Int) -> Text {
   var rng = random.new(seed), name = ""
   for at in 0..=letters.size {
     for _ in 0..rng.below(3) {
-      marks = [spaces, hyphens, apostrophes, full_stops][rng.below(4)].char_list()
+      marks = [spaces, hyphens, apostrophes, full_stops, controls][rng.below(5)].char_list()
       name.push_char(marks[rng.below(marks.size)])
     }
 
@@ -98,6 +99,16 @@ test "no space, dash or invisible character counts" {
   })
 
   expect marks.first_where(c => not is_same("{c}", "")) == none
+}
+
+test "no control character counts, even between the parts of a letter" {
+  marks =
+    every_char().filter(c => c != '\0' and unicode.category(c) is :control) + controls.char_list()
+  names: List<Text> = Letter.all.flat_map(letter => letter.forms) + ["Андрей", "Coŀ", "Արևիկ"]
+  for name in names {
+    parts = unicode.nfkd(name).char_list().map(c => "{c}")
+    expect marks.first_where(c => not is_same("{c}{parts.join("{c}")}{c}", name)) == none
+  }
 }
 
 test "each syllable of Korean, letter of Japanese and Chinese character is its own spelling" {
