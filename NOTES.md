@@ -1,6 +1,7 @@
 # Notes
 
 ## Open questions about the spec
+- **Is и, a control character and then a combining breve the letter й?** It used to compare as и. The ticket "Five faults" says both that no control character counts and that names which compared alike still do, which can't both hold for it. So it's taken for й, as it is without the control character.
 - **May a funder see the name of the coordinator who filed?** The ticket "Say who made each filing" puts it in every filing that's read, and funders read filings. But SPEC.md says that funders see no names (rule 6), and the ticket doesn't mention them. So the rule is kept: a funder gets `filed_by` with its `account_id`, and a `name` of null. An auditor who has a funder's token has to ask a coordinator whose account that is.
 
 ## Rules that must always hold

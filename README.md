@@ -11,7 +11,7 @@ Postgres 14 or later has to be installed.
 
 That builds it and serves http://127.0.0.1:8080 on a development database. `stet release` builds it for production, where DATABASE_URL names the database. HOST and PORT say where it listens, and HOSTS lists its public names. TIME_ZONE says when the city's day ends, and is UTC if it isn't set.
 
-It brings an older database up to date as it starts. Stop any older copies first, since they ignore filings, and their joins may move only one enrollment. Those that compare names by an older rule may not be able to enroll, join or split, and won't start again afterward. Upgrading moves no enrollment, so where an earlier join left half of a learner behind, join that half too. A build from before filings won't start on an upgraded database. One from before `filed_by` will, and what it files never says who made it.
+It brings an older database up to date as it starts. Stop any older copies first, since they ignore filings, and their joins may move only one enrollment. Those that compare names by an older rule may not be able to enroll, join or split, and won't start again afterward. Upgrading moves no enrollment, so where an earlier join left half of a learner behind, join that half too.
 
 ADMIN_TOKEN signs in as a coordinator. Here a learner stops at one school and returns at another:
 
@@ -118,7 +118,7 @@ Other mistyped years aren't caught: any day from the birth until today is accept
 
 ## How names are compared
 
-Learners' names are compared without their spaces, hyphens, apostrophes and full stops, wherever those stand, and without case or accents. So "Ana De La Cruz" is "Ana Delacruz", and "Awa N’Diaye" is "AWA NDIAYE". Invisible characters don't count, and nor does how a keyboard encodes a letter, as with half-width Japanese. That one rule serves for joining at enrollment, for both of its 409 refusals, for a correction's matches and for searching by part of a name, whenever the name was saved. Names are shown as they were typed. A learner's name, or a name that's searched for, gets 400 if it has nothing left to compare.
+Learners' names are compared without their spaces, hyphens, apostrophes and full stops, wherever those stand, and without case or accents. So "Ana De La Cruz" is "Ana Delacruz", and "Awa N’Diaye" is "AWA NDIAYE". Invisible characters don't count, including control characters, U+2800 and U+FFF9 to U+FFFB, and nor does how a keyboard encodes a letter, as with half-width Japanese. That one rule serves for joining at enrollment, for both of its 409 refusals, for a correction's matches and for searching by part of a name, whenever the name was saved. Names are shown as they were typed. A learner's name, or a name that's searched for, gets 400 if it has U+0000, or nothing left to compare.
 
 The rule has limits, and a coordinator mends what it gets wrong:
 

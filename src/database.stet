@@ -239,5 +239,7 @@ pub Migrations is db.Schema {
     db_rules.on_delete("filed_enrollment_is_never_deleted", "filed_enrollment", "false"),
     // It's null in the filings that were made before this.
     db.step("say_who_filed", "alter table filing add column filed_by jsonb"),
+    // An older build would put its own keys back as it started, and split those learners again.
+    db.step("compare_more_names_alike", "select 1 as compare_more_names_alike").block_rollback(),
   ]
 }

@@ -72,16 +72,28 @@ fn is_rare_accent(c: Char) -> Bool {
   c is '\u{1ab0}'..='\u{1aff}' | '\u{1dc0}'..='\u{1dff}' | '\u{fe20}'..='\u{fe2f}'
 }
 
+// This includes Braille's blank and the marks around an annotation. It leaves out U+0000, so that
+// a search for that is refused, as a name is.
+fn is_control(c: Char) -> Bool {
+  c is '\u{1}'..='\u{1f}' | '\u{7f}'..='\u{9f}' | '\u{2800}' | '\u{fff9}'..='\u{fffb}'
+}
+
+fn without(text: Str, is_dropped: fn(Char) -> Bool) -> Text {
+  var kept = ""
+  for c in text.chars {
+    if not is_dropped(c) { kept.push_char(c) }
+  }
+
+  kept
+}
+
 // Two schools seldom type a name alike, so case, accents, spaces, hyphens, apostrophes and full
 // stops don't count, and nor does how a letter is encoded.
 pub fn name_key(name: Str) -> Text {
-  // `fold` drops accents, but only knows the case of the common letters.
-  folded = unicode.fold_full(text_search.fold(unicode.nfkd(name)))
-
-  var key = ""
-  for c in folded.chars {
-    if not is_ignored(c) { key.push_char(c) }
-  }
+  // `fold` drops accents, but only knows the case of the common letters. A control character would
+  // hide from it that a breve is part of й.
+  folded = unicode.fold_full(text_search.fold(unicode.nfkd(without(name, is_control))))
+  key = without(folded, is_ignored)
 
   // The dot of Catalan's ŀ is an accent, and Armenian's և has two spellings in capitals.
   unicode.nfc(key).replace("l·", "l").replace("եւ", "եվ")

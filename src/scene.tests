@@ -21,11 +21,18 @@ pub fn fake_keys() -> FakeKeys {
 pub fn with_server(scene: fn()) { test_db.run(main.main, database.Migrations.steps, scene) }
 
 // Starts the server on a database that the first release wrote, whose keys kept a name's spaces and
-// punctuation. It has sites 1 to 3, and a learner of their own for each site and name in `saved`.
+// punctuation.
 pub fn with_first_release_data(saved: [(Int, Text)], scene: fn()) {
+  with_keys =
+    saved.map(((site_id, name)) => (site_id, name, unicode.words(text_search.fold(name)).join(" ")))
+  with_older_data(11, with_keys, scene)
+}
+
+// Starts the server on a database that has had this many migrations. It has sites 1 to 3, and a
+// learner of their own for each site, name and key in `saved`.
+pub fn with_older_data(migrations: Size, saved: [(Int, Text, Text)], scene: fn()) {
   var inserts: List<Sql> = ["insert into site (name) values ('North'), ('South'), ('West')"]
-  for (site_id, name) in saved {
-    key = unicode.words(text_search.fold(name)).join(" ")
+  for (site_id, name, key) in saved {
     inserts.push("""
       with added as (insert into learner (created_at) values (now()) returning id)
       insert into enrollment (site_id, learner_id, name, name_key, born_on)
@@ -33,7 +40,7 @@ pub fn with_first_release_data(saved: [(Int, Text)], scene: fn()) {
       """)
   }
 
-  test_db.run(main.main, database.Migrations.steps[..11], inserts: inserts, scene)
+  test_db.run(main.main, database.Migrations.steps[..migrations], inserts: inserts, scene)
 }
 
 pub fn with_token(name: Str, token: Str) -> TestClient {
