@@ -82,6 +82,45 @@ test "an invisible control character doesn't make a second learner" {
   })
 }
 
+test "a letter that some keyboards type in two parts doesn't make a second learner" {
+  with_server(() => {
+    (north, south) = (scene.add_school("North"), scene.add_school("South"))
+    for (first, second) in [
+      ("উ\u{9ce}পল দাস", "উ\u{9a4}\u{9cd}\u{200d}পল দাস"),
+      ("രാമ\u{d7b}", "രാമ\u{d28}\u{d4d}\u{200d}"),
+      ("\u{e41}ดง", "\u{e40}\u{e40}ดง"),
+      ("\u{906}शा", "\u{905}\u{93e}शा"),
+    ] {
+      expect north.enroll(first).learner_id == south.enroll(second).learner_id
+      for name in [first, second] { expect search(admin(), name) == [first, second] }
+    }
+
+    expect north.enroll("Қайрат").learner_id != south.enroll("Кайрат").learner_id
+  })
+}
+
+test "names that were saved with control characters or one encoding are matched, and stay apart" {
+  saved: List<(Int, Text, Text)> = [
+    (1, "Ana Lima\u{1a}", "analima\u{1a}"),
+    (1, "രാമ\u{d7b}", "രാമ\u{d7b}"),
+    (1, "Bo Vo", "bovo"),
+    (1, "\u{7f}", "\u{7f}"),
+    (2, "Bo Vo\u{7f}", "bovo\u{7f}"),
+  ]
+  scene.with_older_data(34, saved, () => {
+    expect search(admin(), "") == saved.map(((_, name, _)) => name)
+    listed = admin().get("/enrollments")
+    expect List.filled_by(5, i => listed.int_at("items.{i}.learner_id")) == [1, 2, 3, 4, 5]
+
+    south = School { id: 2, teacher_id: 0, teacher: admin(), class_id: 0 }
+    expect south.enroll("Ana Lima").learner_id == 1
+    expect south.enroll("രാമ\u{d28}\u{d4d}\u{200d}").learner_id == 2
+    bo = send(School { ..south, id: 3 }, "Bo Vo")
+    expect bo.status() == 409 and bo.text_at("code") == "several_matches"
+    expect admin().put("/enrollments/4", `{"name":"Li Na","born_on":"1990-05-17"}`).status() == 200
+  })
+}
+
 test "spelling, the order of names and the date of birth tell learners apart" {
   with_server(() => {
     (north, south) = (scene.add_school("North"), scene.add_school("South"))
