@@ -25,6 +25,10 @@ table Letter | forms: List<Text> {
   alpha      | ["ɑ", "Ɑ", "ɑ\u{1dc4}"]
   kim        | ["김", "\u{1100}\u{1175}\u{11b7}"]
   da         | ["ダ", "タ\u{3099}", "ﾀﾞ"]
+  khanda_ta  | ["\u{9ce}", "\u{9a4}\u{9cd}", "\u{9a4}\u{9cd}\u{200d}"]
+  chillu_n   | ["\u{d7b}", "\u{d28}\u{d4d}", "\u{d28}\u{d4d}\u{200d}"]
+  sara_ae    | ["\u{e41}", "\u{e40}\u{e40}", "\u{e40}\u{200b}\u{e40}"]
+  long_a     | ["\u{906}", "\u{905}\u{93e}", "\u{905}\u{200d}\u{93e}"]
 }
 
 const spaces: Str = " \t\u{a0}\u{2003}\u{3000}\u{200b}\u{200c}\u{2060}\u{feff}፡\u{200d}"
@@ -114,6 +118,44 @@ test "no control character counts, even between the parts of a letter" {
 test "each syllable of Korean, letter of Japanese and Chinese character is its own spelling" {
   letters = every_char().filter(c => c is '가'..='힣' | 'ぁ'..='ゖ' | 'ァ'..='ヺ' | '一'..='鿿')
   expect Set.of(letters.map(c => enrollments.name_key("{c}"))).size == letters.size
+}
+
+// ## Letters that Unicode's tables don't take apart
+
+const typed_in_two: List<(Char, Char, Char)> = [
+  ('\u{9ce}', '\u{9a4}', '\u{9cd}'),
+  ('\u{d7a}', '\u{d23}', '\u{d4d}'),
+  ('\u{d7b}', '\u{d28}', '\u{d4d}'),
+  ('\u{d7c}', '\u{d30}', '\u{d4d}'),
+  ('\u{d7d}', '\u{d32}', '\u{d4d}'),
+  ('\u{d7e}', '\u{d33}', '\u{d4d}'),
+  ('\u{d7f}', '\u{d15}', '\u{d4d}'),
+  ('\u{e41}', '\u{e40}', '\u{e40}'),
+  ('\u{906}', '\u{905}', '\u{93e}'),
+]
+
+// Each of these scripts has a block of 128 characters.
+fn script_of(letter: Char) -> List<Char> {
+  every_char().filter(c => Int(c) / 128 == Int(letter) / 128)
+}
+
+test "such a letter is the same as its two parts, whatever stands beside it" {
+  for (whole, first, second) in typed_in_two {
+    for parts in ["{first}{second}", "{first}\u{200d}{second}\u{200d}"] {
+      expect script_of(whole).first_where(c => {
+        not is_same("{c}{whole}", "{c}{parts}") or not is_same("{whole}{c}", "{parts}{c}")
+      }) == none
+    }
+  }
+}
+
+test "such a letter is the same as no other, and no other pair that shares a part" {
+  for (whole, first, second) in typed_in_two {
+    script = script_of(whole)
+    expect script.filter(c => is_same("{whole}", "{c}")) == [whole]
+    expect script.filter(c => is_same("{whole}", "{c}{second}")) == [first]
+    expect script.filter(c => is_same("{whole}", "{first}{c}")) == [second]
+  }
 }
 
 // ## Keys that were saved earlier
