@@ -12,7 +12,7 @@
 5. Each learner counts once in a year's citywide total.
 6. Funders see no names.
 7. A teacher reaches only the learners of their own schools.
-8. Two names that differ only in case, accents, spaces, hyphens, apostrophes or full stops are the same name, whenever each was saved. [README.md](README.md#how-names-are-compared) gives this rule's limits, such as that й isn't и.
+8. Two names that differ only in case, accents, spaces, hyphens, apostrophes, full stops, invisible characters or how a letter is encoded are the same name, whenever each was saved. [README.md](README.md#how-names-are-compared) gives this rule's limits, such as that й isn't и.
 9. No saved enrollment moves to another learner unless a coordinator splits it, or joins its learner to another.
 10. After a join, all that either learner had belongs to one learner, and nobody else's enrollment has moved.
 11. No request adds a class or a test from before its enrollment's birth, or moves a birth past one.

@@ -125,6 +125,7 @@ The rule has limits, and a coordinator mends what it gets wrong:
 - Spelling, the order of names and the date of birth count, and so does other punctuation, such as a comma. "Ana Lima" is neither "Anna Lima" nor "Lima Ana", until the records are joined.
 - Two people with one date of birth whose names compare alike, such as "Li Na" and "Lina", are taken for one, unless the second is enrolled with `is_namesake` or split off later.
 - Accents are ignored in the Latin, Greek and Cyrillic alphabets, though й isn't и, and so are the optional vowel marks of Arabic and Hebrew. Other scripts' marks, such as Hindi's vowel signs, are spelling. Ancient Greek's ᾳ is taken for α, and not for the ΑΙ of its capitals.
+- Two encodings are one letter if Unicode's normal forms say so. So are Bengali's ৎ and Malayalam's ൺ, ൻ, ർ, ൽ, ൾ and ൿ when they're typed as a consonant and a virama, Thai's แ as เ twice, and Devanagari's आ as अ and its vowel sign. Other letters that only look alike stay different, as Қ and К do.
 - Enrollments that were saved as separate learners stay so until they're joined, even if their names compare alike.
 
 ## What's proved
@@ -200,5 +201,5 @@ It's only tested that a new filing matches the draft, that it and its changes us
 - That no route but a join or a split moves an enrollment is tried on every route, as a coordinator and a teacher.
 - That a join moves a whole learner and nobody else (10) is tested on drawn joins and splits, and on joins that are sent at once.
 - That a correction lists just the other learners whom it matches is tested on drawn enrollments, joins and corrections, and on two corrections that are sent at once.
-- The rule for names (8), and so which records are one person, is tested on made-up names that are typed in many ways, some of them saved by the first release. The same test checks that enrolling, correcting and upgrading move no enrollment to another learner. Case and encoding are also tried on every character up to U+1FFFF.
+- The rule for names (8), and so which records are one person, is tested on made-up names that are typed in many ways, some of them saved by the first release. The same test checks that enrolling, correcting and upgrading move no enrollment to another learner. Case and encoding are also tried on every character up to U+1FFFF, and each letter that can be typed in two parts beside every character of its script.
 - Signing in, today's date in the city, turning minutes into hours, which sites a report lists, the order of lists, laying out a learner's story and writing the JSON.

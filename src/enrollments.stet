@@ -87,13 +87,32 @@ fn without(text: Str, is_dropped: fn(Char) -> Bool) -> Text {
   kept
 }
 
+// Keyboards type these letters whole or in two parts, and Unicode's normal forms keep the two
+// apart. They're replaced in this order.
+const encodings: List<(Text, Text)> = [
+  // In Bengali and Malayalam the parts also begin a conjunct, where a search must still find them.
+  ("\u{9ce}", "\u{9a4}\u{9cd}"),
+  ("\u{d7a}", "\u{d23}\u{d4d}"),
+  ("\u{d7b}", "\u{d28}\u{d4d}"),
+  ("\u{d7c}", "\u{d30}\u{d4d}"),
+  ("\u{d7d}", "\u{d32}\u{d4d}"),
+  ("\u{d7e}", "\u{d33}\u{d4d}"),
+  ("\u{d7f}", "\u{d15}\u{d4d}"),
+  // Thai's is taken apart first, so that a run of its parts always pairs up from the left.
+  ("\u{e41}", "\u{e40}\u{e40}"),
+  ("\u{e40}\u{e40}", "\u{e41}"),
+  // Devanagari
+  ("\u{905}\u{93e}", "\u{906}"),
+]
+
 // Two schools seldom type a name alike, so case, accents, spaces, hyphens, apostrophes and full
 // stops don't count, and nor does how a letter is encoded.
 pub fn name_key(name: Str) -> Text {
   // `fold` drops accents, but only knows the case of the common letters. A control character would
   // hide from it that a breve is part of й.
   folded = unicode.fold_full(text_search.fold(unicode.nfkd(without(name, is_control))))
-  key = without(folded, is_ignored)
+  var key = without(folded, is_ignored)
+  for (typed, kept) in encodings { key = key.replace(typed, kept) }
 
   // The dot of Catalan's ŀ is an accent, and Armenian's և has two spellings in capitals.
   unicode.nfc(key).replace("l·", "l").replace("եւ", "եվ")

@@ -207,6 +207,15 @@ test "a search finds a name however it's spaced, and shows it as it was typed" {
   })
 }
 
+test "a search finds the first letter of a conjunct, and not half of a vowel" {
+  with_server(() => {
+    north = scene.add_school("North")
+    for name in ["রত্না", "നന്ദു", "แดง", "आशा"] { _ = north.enroll(name) }
+    expect search(admin(), "রত") == ["রত্না"] and search(admin(), "നന") == ["നന്ദു"]
+    expect search(admin(), "เดง") == [] and search(admin(), "अ") == []
+  })
+}
+
 test "an impossible name or date of birth is refused" {
   with_server(() => {
     north = scene.add_school("North")
