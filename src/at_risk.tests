@@ -42,6 +42,43 @@ test "a learner who moved is only the concern of their new school" {
   })
 }
 
+// The last class was 71 days ago, and the others 78 and 100.
+test "each school that a learner attended on their last day is warned, by its own enrollment" {
+  with_server(() => {
+    schools = [1, 2, 3].map(number => scene.add_school("School {number}"))
+    ana = schools.map(school => school.enroll("Ana"))
+    schools[2].teach(ana[2], ["2026-11-21"])
+    schools[0].teach(ana[0], ["2026-12-13", "2026-12-20"])
+    schools[1].teach(ana[1], ["2026-12-20"])
+
+    for (client, query, shown) in [
+      (schools[0].teacher, "", ana[0]),
+      (admin(), "?site_id=1", ana[0]),
+      (teacher_of([1, 3]), "", ana[0]),
+      (schools[1].teacher, "", ana[1]),
+      (teacher_of([1, 2]), "", ana[1]),
+      (admin(), "", ana[1]),
+    ] {
+      expect listed(client, query) == ["Ana 20"]
+      reply = client.get("/at-risk{query}")
+      expect reply.int_at("items.0.enrollment.id") == shown.id
+      expect reply.int_at("items.0.silent_days") == 70
+    }
+
+    expect listed(schools[2].teacher) == [] and listed(schools[0].teacher, "?site_id=2") == []
+    expect listed(admin(), "?site_id=99") == []
+  })
+}
+
+fn teacher_of(site_ids: [Int]) -> TestClient {
+  (id, teacher) = scene.add_account("Roving teacher", "teacher")
+  for site_id in site_ids {
+    expect admin().put("/sites/{site_id}/teachers/{id}", "").status() == 204
+  }
+
+  teacher
+}
+
 test "an approved absence holds a learner's place, however long ago their last class was" {
   with_server(() => {
     north = scene.add_school("North")
