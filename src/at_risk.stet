@@ -153,6 +153,13 @@ fn enrollments_of(
 
 // `own` has the learner's enrollments at the caller's sites.
 fn warning_for(learner: History, own: [Enrollment], rules: Policy, today: Day) -> Warning? {
+  // No school that saw them on their last day is left without a warning.
+  claim if risk.assess(learner, rules.warn_after_days, rules.exit_after_days, today) is not none {
+    every enrollment in own {
+      if attended_on_last_day(learner, enrollment.site_id) { result is not none }
+    }
+  }
+
   // There's one just if they're at risk, and their last class was at one of those sites.
   claim if risk.assess(learner, rules.warn_after_days, rules.exit_after_days, today) is some(found)
       and any enrollment in own { enrollment.site_id == found.last_class.site_id } {
@@ -174,5 +181,11 @@ fn warning_for(learner: History, own: [Enrollment], rules: Policy, today: Day) -
     silent_days: found.silent_days,
     days_left: found.days_left,
     is_paused: learner.absences.excuses(today),
+  }
+}
+
+spec fn attended_on_last_day(learner: History, site_id: Int) -> Bool {
+  any visit in learner.visits {
+    visit.site_id == site_id and every other in learner.visits { other.day <= visit.day }
   }
 }

@@ -4,7 +4,7 @@ import json
 import keys
 import random
 import server/db { Schema }
-import server/scenarios { Reply, move_clock }
+import server/scenarios { Reply, TestClient, move_clock }
 import server/test_db
 import ./database
 import ./main
@@ -125,16 +125,26 @@ fn expect_reports(entries: [Entry], limit: Int) {
   }
 }
 
-fn expect_warnings(school: School, entries: [Entry], limit: Int, warn_after: Int) {
-  var expected = List<(Int, Int)>()
+// The client's list covers these sites.
+fn expect_warnings(
+  client: TestClient,
+  sites: [Int],
+  entries: [Entry],
+  limit: Int,
+  warn_after: Int,
+) {
+  var expected = List<(Int, Int, Int)>()
   for (id, records) in by_learner(entries) {
-    (site, silent) = model.model_silence(records, limit) else continue
-    if site == school.id and silent >= warn_after { expected.push((id, silent)) }
+    (last, silent) = model.model_silence(records, limit) else continue
+    (_, site) =
+      records.classes.filter(((day, at)) => day == last and sites.has(at)).max() else continue
+    shown = entries.filter(entry => entry.enrolled.learner_id == id and entry.site == site)[0]
+    if silent >= warn_after { expected.push((id, shown.enrolled.id, silent)) }
   }
 
-  reply = school.teacher.get("/at-risk")
-  listed = List.filled_by(Size(reply.int_at("items.size")), at => {
-    (reply.int_at("items.{at}.enrollment.learner_id"), reply.int_at("items.{at}.silent_days"))
+  listed = json.parse(client.get("/at-risk").body).at("items").items().map(item => {
+    enrolled = item.at("enrollment").decode<Enrolled>()
+    (enrolled.learner_id, enrolled.id, item.at("silent_days").int())
   })
 
   expect listed.sorted() == expected.sorted()
@@ -155,7 +165,11 @@ test "reports and each school's at-risk list agree with the model, under every l
       warn_after = rng.below(limit)
       expect scene.set_policy(limit, warn_after, month: 3).status() == 200
       expect_reports(entries, limit)
-      for school in schools { expect_warnings(school, entries, limit, warn_after) }
+      for school in schools {
+        expect_warnings(school.teacher, [school.id], entries, limit, warn_after)
+      }
+
+      expect_warnings(admin(), [1, 2], entries, limit, warn_after)
       move_one(edit entries, edit rng)
     }
   })

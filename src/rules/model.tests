@@ -94,15 +94,15 @@ pub fn model_is_open(records: Records, limit: Int, year: Span) -> Bool {
   year.first <= last <= year.last and not has_ended
 }
 
-// The site of the learner's last class and their silent days since, unless they've left.
+// The day of the learner's last class and their silent days since, unless they've left.
 pub fn model_silence(records: Records, limit: Int) -> (Int, Int)? {
-  (last, site) = try records.classes.max()
+  (last, _) = try records.classes.max()
   var silent = 0
   for day in last + 1..today {
     if not records.absences.any(((first, length)) => first <= day <= first + length) { silent += 1 }
   }
 
-  if silent < limit { (site, silent) } else { none }
+  if silent < limit { (last, silent) } else { none }
 }
 
 fn counts(day: Int, at: Int, year: Span, site: Int?) -> Bool {
