@@ -22,6 +22,7 @@
 15. A filing's shares add up to its figures, and the changes add up to exactly the draft's figures less the latest filing's, for the city and each site.
 16. A filing is never put down to anyone but the caller whose request made it, even when requests arrive at once.
 17. Who made a filing is saved with it, and never changes.
+18. Each school that an at-risk learner attended on their last day is warned, and no teacher is shown another school's enrollment.
 
 ## Other rules
 **Tokens**
@@ -57,7 +58,7 @@
 - A gain is a test that beats the period's best earlier one, and belongs to the later test's year and site. The earlier test may be in another year. Of a day's tests, only the best counts.
 - A placement test before the first class doesn't count toward a gain, since a period runs from its first class to its last. So record an intake test on a day when the learner also attends.
 - A test after the last class of an open period counts once the learner attends again.
-- If a day has several sites, a return or a tied test goes to the one with the lowest id, and an exit or a warning to the highest.
+- If a day has several sites, a return or a tied test goes to the one with the lowest id, and an exit to the highest.
 - Hours are the total minutes, rounded once to a hundredth of an hour.
 - `open_periods` counts the learners whose latest class of all is in the year, and who haven't exited. It's one number for the whole report, beside `city` and `sites`.
 - A new silence limit changes every unfiled year, and each report says which limit it used. Late registers, approvals and joins change unfiled years and drafts, so file a report before sending it.
@@ -77,5 +78,6 @@
 - Each page of changes is worked out when it's asked for, against the filing that's then the latest. So the pages only add up if nothing changed while they were read.
 
 **Close to dropping out**
-- A learner is listed at the site of their last class, with the fewest days left first. Someone who has never attended isn't listed.
+- A learner is listed once in each list that covers a site that they attended on the day of their last class, with the fewest days left first. Someone who has never attended isn't listed.
+- A list that covers several such sites shows their enrollment at the one with the highest id. If they have several there, it shows the first.
 - Someone who passed the warning before an approved absence began stays listed during it, at the end, with `is_paused`.

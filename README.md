@@ -30,7 +30,7 @@ api GET /reports/2025   # one learner, 3.50 hours and one return
 
 ## Routes
 
-Send a token as `Authorization: Bearer …`. Teachers reach only their own sites, and get 404 for the rest. Coordinators can do all that teachers can, at every site. A list takes `limit`, and the last page's `next` as `after`. A POST that's repeated with the same `Idempotency-Key` is done once, unless it makes a token.
+Send a token as `Authorization: Bearer …`. Teachers reach only their own sites, and get 404 for the rest. But a `site_id` filter gives an empty list for a site that's unknown or out of reach. Coordinators can do all that teachers can, at every site. A list takes `limit`, and the last page's `next` as `after`. A POST that's repeated with the same `Idempotency-Key` is done once, unless it makes a token.
 
 | Who | Route | Body or query |
 |-|-|-|
@@ -166,11 +166,11 @@ It's only tested that `GET /learners/:id` shows these, by the policy's limit and
 
 It's only tested that a new filing matches the draft, that it and its changes use the right year, dates and limit, and that asking for a filing by number gets that one.
 
-**The at-risk list (12):**
+**The at-risk list (12 and 18):**
 
 - A learner is at risk just when their silence has reached the warning and not the limit. Whoever leaves by one more silent day was at risk on that day.
 - Whoever is at risk has had a class or an approved absence within the limit, and the list's search goes that far back.
-- Of the learners who were found, the list has just those who are at risk and whose last class was at one of the sites searched. That those are the caller's own sites, narrowed by `site_id`, is only tested.
+- Of the learners who were found, the list has just those who are at risk and attended one of the sites searched on the day of their last class. It shows each at the highest id of those sites. That they're listed only once, and that the sites searched are the caller's own, narrowed by `site_id`, is only tested.
 
 **Who reaches what (6, 7 and 9).** These are about which code can run, and take the functions in src/access.stet as they are:
 

@@ -1,4 +1,4 @@
-// The learners who are close to dropping out, each listed at the site of their last class.
+// The learners who are close to dropping out, each listed at every site of their last day.
 import json { Json }
 import time { Date }
 import server/db { Tx }
@@ -160,13 +160,19 @@ fn warning_for(learner: History, own: [Enrollment], rules: Policy, today: Day) -
     }
   }
 
-  // There's one just if they're at risk, and their last class was at one of those sites.
+  // There's one just if they're at risk, and attended one of those sites on their last day. It
+  // shows the site with the highest id.
   claim if risk.assess(learner, rules.warn_after_days, rules.exit_after_days, today) is some(found)
-      and any enrollment in own { enrollment.site_id == found.last_class.site_id } {
+      and any enrollment in own { attended_on_last_day(learner, enrollment.site_id) } {
     result is some(warning)
       and own.has(warning.enrollment)
-      and warning.enrollment.site_id == found.last_class.site_id
-      and warning.last_class.day_number() == found.last_class.day
+      and attended_on_last_day(learner, warning.enrollment.site_id)
+      and (every other in own {
+        if attended_on_last_day(learner, other.site_id) {
+          other.site_id <= warning.enrollment.site_id
+        }
+      })
+      and warning.last_class.day_number() == found.last_day
       and warning.silent_days == found.silent_days
       and warning.days_left == found.days_left
       and warning.is_paused == silence.is_excused(learner.absences.spans, today)
@@ -175,9 +181,15 @@ fn warning_for(learner: History, own: [Enrollment], rules: Policy, today: Day) -
   }
 
   found = try risk.assess(learner, rules.warn_after_days, rules.exit_after_days, today)
+
+  // A day's classes are in the order of their sites.
+  shown = try learner.visits.last_where(
+    visit => visit.day == found.last_day
+      and own.any(enrollment => enrollment.site_id == visit.site_id)
+  )
   Warning {
-    enrollment: try own.first_where(enrollment => enrollment.site_id == found.last_class.site_id),
-    last_class: Date.from_day_number(found.last_class.day),
+    enrollment: try own.first_where(enrollment => enrollment.site_id == shown.site_id),
+    last_class: Date.from_day_number(found.last_day),
     silent_days: found.silent_days,
     days_left: found.days_left,
     is_paused: learner.absences.excuses(today),

@@ -1,18 +1,18 @@
 // Says whether a learner is close to dropping out.
 import ./days { Day }
-import ./history { History, Visit }
+import ./history { History }
 import ./periods { SilenceLimit }
 import ./silence
 
 // `days_left` more silent days, counting today, would end the period.
-pub data Risk { last_class: Visit, silent_days: Int, days_left: Int }
+pub data Risk { last_day: Day, silent_days: Int, days_left: Int }
 
 pub fn assess(history: History, warn_after: Size, limit: SilenceLimit, today: Day) -> Risk? {
   claim if history.visits.last() is some(last_class) {
     silent = silence.count_unexcused(history.absences.spans, last_class.day + 1, today)
     if warn_after <= silent < limit {
       result is some(risk)
-        and risk.last_class == last_class
+        and risk.last_day == last_class.day
         and risk.silent_days == silent
         and risk.days_left == limit - silent
     } else {
@@ -25,7 +25,7 @@ pub fn assess(history: History, warn_after: Size, limit: SilenceLimit, today: Da
   last_class = try history.visits.last()
   silent_days = history.absences.silent_days(last_class.day, today)
   if not (warn_after <= silent_days < limit) { return none }
-  Risk { last_class, silent_days, days_left: limit - silent_days }
+  Risk { last_day: last_class.day, silent_days, days_left: limit - silent_days }
 }
 
 // Whoever is still participating today, and has left by tomorrow, is at risk today.
