@@ -95,7 +95,7 @@ Filing gets 409 with one of these codes, and the changes of an unfiled year get 
 
 A filed year keeps its dates, and the unfiled years beside it give way, so a change of month can make a short or a long year. **Check the policy's month before a year's first filing,** since no amendment changes its dates. It keeps its silence limit too, until an amendment for `new_limit` takes the policy's.
 
-With 60,000 learners and 5 million attendance records, a filing took 2 to 3 seconds longer than a report, and every teacher's register was saved within a second. A page of changes stops once it's full, so the fewer there are, the closer it comes to taking as long as a report.
+With 60,000 learners and 5 million attendance records, a filing took 2 to 3 seconds longer than a report, and every teacher's register was saved within a second. A page of changes takes at most three times as long as the year's draft, plus two seconds, even just after a filing and however many learners belong to other years. It stops once it's full, so an empty one is the slowest.
 
 ## When a coordinator leaves
 
@@ -192,6 +192,7 @@ It's only tested that a new filing matches the draft, that it and its changes us
 
 - Which learners and rows the queries find. Drawn records, joins and splits go through the server, and the city's figures, each site's and each at-risk list are compared with a day-by-day model. test/city.py compares the built program's citywide figures with another.
 - That saved shares add up to their filing, that the changes add up to the draft less the filing (15), which limit an amendment takes, and when it gets `nothing_changed`. Drawn records, joins, splits, limits and amendments go through the server, and are compared with the same model. test/large_filing.py adds them up for 60,000 learners, filed through two copies of the built program while teachers save registers. slow/large_filing.sh, which is run by hand, gives them 5 million classes.
+- How long a page of changes takes. test/six_years.py and test/drawn_years.py time the built program just after filings, while Postgres's statistics are out of date. slow/six_years.sh, which is run by hand, gives each of six years 60,000 learners. That a page misses nobody is also tested with learners whose ids are far apart.
 - That a filing is saved whole or not at all is tested under simulated faults. That it has one moment's records, and that years still meet when filings and changes of month arrive at once (14), are tested with requests that overlap.
 - That each filing reads back with its own filer (16 and 17) is tested after amendments, ended tokens, a restart and an upgrade, and with coordinators who file at once, through one copy and through two.
 - That no class, test or absence is lost where a query stops at its limit (12) is tested on either side of that limit. test/long_histories.py gives the built program 180 learners with 10,000 classes each. slow/long_histories.sh, which is run by hand, gives them as many tests and absences too, and files their year.

@@ -28,8 +28,6 @@ fn list_changes(coordinator: Coordinator, year: FundingYear, paging: Paging) -> 
   long_reads.run(tx => find_page(coordinator, edit tx, year, paging.page()))
 }
 
-// It goes through the learners in order, from the last page's end, and stops when it knows whether
-// there's another page. So all of the pages together take about as long as a report.
 fn find_page(
   coordinator: Coordinator,
   edit tx: Tx,
@@ -41,15 +39,9 @@ fn find_page(
 
   // A learner's row stays when a join takes their enrollments, so this finds those who are gone.
   everyone = access.learners().read_only()
-  var found = List<Change>(), after = wanted.after
-  while found.size <= wanted.limit {
-    learners = tx.page<Learner>(everyone, "id", PageRequest { after, limit: 200 })
-    ids = learners.items.map(learner => learner.id)
-    found.append(
-      compare(edit tx, by, ids, filed_shares.of_learners(coordinator, edit tx, filing, ids))
-    )
-    after = learners.next else break
-  }
+  start = tx.page<Learner>(everyone, "id", PageRequest { after: wanted.after, limit: 1 })
+  first = start.items.first() else return Page { items: [], next: none }
+  var found = find_from(coordinator, edit tx, by, filing, first.id, wanted.limit)
 
   // Only the library can make a cursor, so it's given these learners to page.
   changed = everyone.where("id = any({found.map(change => change.learner_id)})")
@@ -67,6 +59,44 @@ fn find_page(
     items: found.map(change => Change { ..change, enrollments: held[change.learner_id] }),
     next,
   }
+}
+
+// A page that soon fills shouldn't search the whole city, so it first tries the next ids, in ranges
+// of these sizes. Most ids may be of other years' learners, so after that it searches as a draft
+// does.
+const range_sizes: List<Int?> = [500, 2_000, 8_000, 32_000, none]
+
+// Goes through the learners in order, and stops once it has more than `limit` changes. It only
+// compares those with a filed share, or a class or a test in the year, as nobody else has a share.
+fn find_from(
+  coordinator: Coordinator,
+  edit tx: Tx,
+  by: Terms,
+  filing: FilingId,
+  first_id: Int,
+  limit: Int,
+) -> List<Change> {
+  var found = List<Change>(), last = first_id - 1
+  for range_size in range_sizes {
+    first = last + 1
+    last = if range_size is some(size) { last + size } else { Int.max_value() }
+    var ids = if range_size is none {
+      histories.with_records_in(edit tx, by.span).filter(id => id >= first)
+    } else {
+      histories.with_records_among(edit tx, by.span, first, last)
+    }
+
+    ids.append(filed_shares.learners_among(coordinator, edit tx, filing, first, last))
+    ids.sort()
+    ids.dedup()
+    for chunk in ids.chunks(200) {
+      filed = filed_shares.of_learners(coordinator, edit tx, filing, chunk)
+      found.append(compare(edit tx, by, chunk, filed))
+      if found.size > limit { return found }
+    }
+  }
+
+  found
 }
 
 // Returns a change for each of these learners whose share isn't the one that was filed.

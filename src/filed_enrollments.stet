@@ -38,10 +38,16 @@ pub fn then_or_now(
   learner_ids: [Int],
 ) -> Map<Int, List<Enrollment>> {
   rows = access.all_enrollments(coordinator)
+
+  // A filing has the whole city's enrollments, though Postgres may take it to have about one. The
+  // `offset 0` makes it look up each learner, whatever it thinks.
   found = tx.all<HeldEnrollment>("""
     select held.learner_id as held_by, enrollment.* from (
-      select learner_id, enrollment_id from {access.filed_enrollments(coordinator)}
-      where year = {filing.year} and number = {filing.number} and learner_id = any({learner_ids})
+      select filed.learner_id, filed.enrollment_id from unnest({learner_ids}::bigint[]) wanted (id)
+      cross join lateral (
+        select * from {access.filed_enrollments(coordinator)}
+        where year = {filing.year} and number = {filing.number} and learner_id = wanted.id
+        offset 0) filed
       union
       select learner_id, id from {rows} where learner_id = any({learner_ids})
     ) held join {rows} on enrollment.id = held.enrollment_id

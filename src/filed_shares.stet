@@ -51,10 +51,28 @@ pub fn of_learners(
   filing: FilingId,
   learner_ids: [Int],
 ) -> Map<Int, Share> {
-  found = tx.all<LearnerShare>(
-    "select learner_id, share from {rows_of(coordinator, filing)} where learner_id = any({learner_ids})"
-  )
+  // Until its statistics catch up, Postgres takes a new filing to have about one row. Without the
+  // range, it would then read all of that filing's shares to find these few.
+  found = tx.all<LearnerShare>("""
+    select learner_id, share from {rows_of(coordinator, filing)}
+    where learner_id between {learner_ids.min()} and {learner_ids.max()}
+      and learner_id = any({learner_ids})
+    """)
   Map.of(found, each => (each.learner_id, each.share.value))
+}
+
+// The ids in this range of the learners who have a share.
+pub fn learners_among(
+  coordinator: Coordinator,
+  edit tx: Tx,
+  filing: FilingId,
+  first_id: Int,
+  last_id: Int,
+) -> List<Int> {
+  tx.all<Int>("""
+    select learner_id from {rows_of(coordinator, filing)}
+    where learner_id between {first_id} and {last_id}
+    """)
 }
 
 fn rows_of(coordinator: Coordinator, filing: FilingId) -> sql.Rows<access.FiledShares> {

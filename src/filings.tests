@@ -205,6 +205,35 @@ test "a learner who had no share at the filing is shown with the enrollments tha
   })
 }
 
+test "the changes have those who were joined, lost their only class or came back the next year" {
+  with_server(() => {
+    schools = [1, 2, 3].map(number => scene.add_school("School {number}"))
+    for (at, name, day) in [
+      (0, "Ana Lima", "2025-09-08"),
+      (1, "Anna Lima", "2025-09-15"),
+      (2, "Bo Vo", "2025-09-08"),
+      (0, "Eva Ruiz", "2026-06-01"),
+    ] {
+      _ = schools[at].send_register(day, [schools[at].enroll(name).id], 120)
+    }
+
+    _ = file_year(2025)
+    _ = admin().post("/enrollments/2/join", `{"learner_id":1}`)
+    _ = schools[2].send_register("2025-09-08", [])
+    _ = schools[0].send_register("2026-07-06", [4], 120)
+
+    left = Figures { ..one_class, exits: 1 }
+    expected: List<(Int, Figures?, Figures?)> = [
+      (1, left, Figures { ..left, minutes: 240, transfers: 1 }),
+      (2, left, none),
+      (3, left, none),
+      (4, left, one_class),
+    ]
+    expect changes_in(2025).map(change => (change.learner_id, change.filed?.city, change.now?.city))
+      == expected
+  })
+}
+
 test "an amendment needs a year that's over and filed, a known reason and a change" {
   with_server(() => {
     _ = add_city()

@@ -38,6 +38,20 @@ pub fn with_records_in(edit tx: Tx, span: Span) -> List<Int> {
     """)
 }
 
+// Those of `with_records_in` whose ids are in this range. It looks up each of their enrollments, so
+// it's quick for a short range in a city of any size, and slow for a long one.
+pub fn with_records_among(edit tx: Tx, span: Span, first_id: Int, last_id: Int) -> List<Int> {
+  (first, last) = (Date.from_day_number(span.first), Date.from_day_number(span.last))
+  tx.all<Int>("""
+    select distinct link.learner_id from {access.citywide_links()} link
+    where link.learner_id between {first_id} and {last_id} and {last} >= least(
+      (select min(attendance.day) from {access.citywide_attendance()}
+        where attendance.enrollment_id = link.id and attendance.day >= {first}),
+      (select min(level_test.day) from {access.citywide_tests()}
+        where level_test.enrollment_id = link.id and level_test.day >= {first}))
+    """)
+}
+
 // The ids of the learners with a class or an approved absence on this day or later. It needn't be a
 // day that a Date can hold.
 pub fn seen_since(edit tx: Tx, day: Int) -> List<Int> {

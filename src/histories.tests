@@ -245,7 +245,9 @@ test "filings, their shares and the changes agree with the model, as records and
     move_clock(24h * 12)
     var rng = random.new(seed), entries = List<Entry>(), filings = List<Filed>()
     schools = [scene.add_school("North"), scene.add_school("South")]
+    id_gap = [3, 1_000, 30_000][rng.below(3)]
     for round in 0..6 {
+      scene.set_next_learner_id(1 + round * id_gap)
       school = schools[rng.below(2)]
       entries.push(add_entry(school, "Learner {round}", edit rng))
       send_registers(school, entries)

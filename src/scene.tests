@@ -141,3 +141,10 @@ pub fn while_reports_are_slow(scene: concurrent fn()) {
     })
   }
 }
+
+// As if other years' learners had taken the ids before it.
+pub fn set_next_learner_id(id: Int) {
+  with db.Pool = db.new_pool(), db.Db = test_db.of_scene() {
+    _ = db.execute_one<Int>("select setval('learner_id_seq', {id}, false)")
+  }
+}

@@ -4,17 +4,17 @@ its time, whatever Postgres last learned of the tables. The argument is a seed."
 import random
 import sys
 
-from many_years import add_late_class, add_learners, add_schools, expect_changes, file
+from many_years import add_late_class, add_learners, add_schools, analyze, expect_changes, file
 from server import ADMIN, call, running, sql
 
 # Each year's learners, and how many classes they have. The ids of most are mixed together.
 PILOT = 2018
 YEARS = {
-    PILOT: (range(1, 4), 4),
-    2019: (range(10, 300_000, 10), 2),
-    2020: (range(11, 300_000, 1_000), 1),
-    2021: (range(12, 10_000, 10), 200),
-    2022: (range(300_000, 450_000), 1),
+    PILOT: (range(1, 41), 4),
+    2019: (range(100, 300_000, 10), 2),
+    2020: (range(101, 300_000, 1_000), 1),
+    2021: (range(102, 10_100, 10), 200),
+    2022: (range(300_000, 310_000), 1),
 }
 
 rng = random.Random(int(sys.argv[1]) if sys.argv[1:] else 1)
@@ -23,7 +23,7 @@ changed = {}  # The ids of the learners who've changed, for each filed year.
 
 def change_some(year):
     ids = YEARS[year][0]
-    changed[year] = sorted(rng.sample(ids, rng.randint(1, min(len(ids), 20))))
+    changed[year] = sorted(rng.sample(ids, rng.randint(20, 40)))
     for id in changed[year]:
         add_late_class(id)
 
@@ -36,10 +36,13 @@ with running():
     for year in sorted(YEARS.keys() - {PILOT}):
         add_learners(year, *YEARS[year])
 
+    # A learner's row stays after a join. These belong to no year, and don't make filing slow.
+    sql("insert into learner select id, now() from generate_series(1000001, 2000000) id")
+
     # Postgres saves the plan of a statement that it has often run, and these suit tiny filings.
-    sql("analyze")
-    for _ in range(20):
-        call(ADMIN, "GET", f"/reports/{PILOT}/changes?limit=1")
+    analyze()
+    for _ in range(100):
+        call(ADMIN, "GET", f"/reports/{PILOT}/changes")
 
     for year in [2019, *rng.sample([PILOT, 2019, 2020, 2021], 4)]:
         file(year, "late_records" if year in changed else None)
@@ -48,4 +51,4 @@ with running():
         for filed, ids in changed.items():
             expect_changes(filed, ids)
         if rng.random() < 0.5:
-            sql("analyze")
+            analyze()

@@ -40,6 +40,10 @@ def add_late_class(id):
         """)
 
 
+def analyze():
+    sql("set client_min_messages = error; analyze")
+
+
 def file(year, reason=None):
     call(ADMIN, "POST", f"/reports/{year}/filings", {"reason": reason})
 

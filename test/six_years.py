@@ -3,8 +3,8 @@
 15,000 new learners, or as many as the argument says."""
 import sys
 
-from many_years import add_late_class, add_learners, add_schools, expect_changes, file
-from server import running, sql
+from many_years import add_late_class, add_learners, add_schools, analyze, expect_changes, file
+from server import running
 
 LEARNERS = int(sys.argv[1]) if sys.argv[1:] else 15_000
 IDS = {2020 + n: range(1 + n * LEARNERS, 1 + (n + 1) * LEARNERS) for n in range(6)}
@@ -23,7 +23,7 @@ with running():
         add_late_class(IDS[year][0])
         file(year, "late_records")
 
-    sql("analyze")
+    analyze()
     file(2025)
     add_late_class(IDS[2025][-1])
     expect_changes(2025, [IDS[2025][-1]])
