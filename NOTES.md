@@ -2,7 +2,6 @@
 
 ## Open questions about the spec
 - **Is и, a control character and then a combining breve the letter й?** It used to compare as и. The ticket "Five faults" says both that no control character counts and that names which compared alike still do, which can't both hold for it. So it's taken for й, as it is without the control character.
-- **May a funder see the name of the coordinator who filed?** The ticket "Say who made each filing" puts it in every filing that's read, and funders read filings. But SPEC.md says that funders see no names (rule 6), and the ticket doesn't mention them. So the rule is kept: a funder gets `filed_by` with its `account_id`, and a `name` of null. An auditor who has a funder's token has to ask a coordinator whose account that is.
 
 ## Rules that must always hold
 1. Changing schools never counts as an exit. Only a silence as long as the coordinator's limit ends a period.
@@ -10,10 +9,10 @@
 3. An approved absence pauses the count of silent days. It doesn't restart it, and an absence that isn't approved does nothing.
 4. A gain needs two tests within one period of participation.
 5. Each learner counts once in a year's citywide total.
-6. Funders see no names.
+6. Funders see no names, not even a filer's. They get a coordinator's `filed_by` with its `account_id`, and a `name` of null.
 7. A teacher reaches only the learners of their own schools.
 8. Two names that differ only in case, accents, spaces, hyphens, apostrophes, full stops, invisible characters or how a letter is encoded are the same name, whenever each was saved. [README.md](README.md#how-names-are-compared) gives this rule's limits, such as that й isn't и.
-9. No saved enrollment moves to another learner unless a coordinator splits it, or joins its learner to another.
+9. No saved enrollment moves to another learner unless a coordinator splits it, or joins its learner to another. So neither a correction nor an upgrade moves one.
 10. After a join, all that either learner had belongs to one learner, and nobody else's enrollment has moved.
 11. No request adds a class or a test from before its enrollment's birth, or moves a birth past one.
 12. However reports, filings, changes and at-risk lists are worked out, they leave out no learner and no class.

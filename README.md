@@ -82,7 +82,7 @@ api GET /reports/2025/changes         # learner 1, from 210 minutes to 300
 api POST /reports/2025/filings '{"reason": "late_records"}'   # filing 2
 ```
 
-**File with your own token,** and not with ADMIN_TOKEN as this example does. Each filing says for good who made it, as in `"filed_by": {"account_id": 7, "name": "Rosa Diaz"}`, and ADMIN_TOKEN's only have an `account_id` of null and the name "Administrator". Funders see no person's name, so they get a coordinator's `account_id` with a `name` of null. Filings from before this was recorded have no `filed_by`.
+**File with your own token,** and not with ADMIN_TOKEN as this example does. Each filing says for good who made it, as in `"filed_by": {"account_id": 7, "name": "Rosa Diaz"}`, and ADMIN_TOKEN's only have an `account_id` of null and the name "Administrator". Funders see no person's name, so they get a coordinator's `account_id` with a `name` of null. Filings from before this was recorded have no `filed_by`. A coordinator who replaces another's token can file as them, and nothing in the filing shows it.
 
 Filing gets 409 with one of these codes, and the changes of an unfiled year get `not_filed` too:
 
@@ -95,7 +95,7 @@ Filing gets 409 with one of these codes, and the changes of an unfiled year get 
 
 A filed year keeps its dates, and the unfiled years beside it give way, so a change of month can make a short or a long year. **Check the policy's month before a year's first filing,** since no amendment changes its dates. It keeps its silence limit too, until an amendment for `new_limit` takes the policy's.
 
-With 60,000 learners and 5 million attendance records, a filing took 2 to 3 seconds longer than a report, and every teacher's register was saved within a second. A page of changes takes at most three times as long as the year's draft, plus two seconds, even just after a filing and however many learners belong to other years. It stops once it's full, so an empty one is the slowest.
+With 60,000 learners and 5 million attendance records, a filing took 2 to 3 seconds longer than a report, and every teacher's register was saved within a second. A page of changes takes at most three times as long as the year's draft, plus two seconds, even just after a filing and however many learners belong to other years. It stops once it's full, so it's quicker when there are many.
 
 ## When a coordinator leaves
 
