@@ -170,7 +170,7 @@ It's only tested that a new filing matches the draft, that it and its changes us
 
 - A learner is at risk just when their silence has reached the warning and not the limit. Whoever leaves by one more silent day was at risk on that day.
 - Whoever is at risk has had a class or an approved absence within the limit, and the list's search goes that far back.
-- Of the learners who were found, the list has just those who are at risk and attended one of the sites searched on the day of their last class. It shows each at the highest id of those sites. That they're listed only once, and that the sites searched are the caller's own, narrowed by `site_id`, is only tested.
+- Of the learners who were found, the list has just those who are at risk and attended one of the sites searched on the day of their last class. If they attended several of those that day, it shows the one with the highest id. That they're listed only once, and that the sites searched are the caller's own, narrowed by `site_id`, is only tested.
 
 **Who reaches what (6, 7 and 9).** These are about which code can run, and take the functions in src/access.stet as they are:
 
