@@ -1,6 +1,6 @@
 # Learners who leave and return
 
-An HTTP service on Postgres for a city's adult English classes. Teachers record attendance, level tests and planned absences. The service joins each learner's records across sites, derives their periods of participation, and reports hours, level gains and returns by funding year, plus who is close to dropping out. A late register or a correction shows at once, except in a report that's been [filed](#filing-a-report).
+An HTTP service on Postgres for a city's adult English classes. Teachers record attendance, level tests and planned absences. The service joins the records that have the same name and date of birth at different sites, derives their periods of participation, and reports hours, level gains and returns by funding year, plus who is close to dropping out. A late register or a correction shows at once, except in a report that's been [filed](#filing-a-report).
 
 ## Running it
 
@@ -125,6 +125,7 @@ The rule has limits, and a coordinator mends what it gets wrong:
 - Spelling, the order of names and the date of birth count, and so does other punctuation, such as a comma. "Ana Lima" is neither "Anna Lima" nor "Lima Ana", until the records are joined.
 - Two people with one date of birth whose names compare alike, such as "Li Na" and "Lina", are taken for one, unless the second is enrolled with `is_namesake` or split off later.
 - Accents are ignored in the Latin, Greek and Cyrillic alphabets, though й isn't и, and so are the optional vowel marks of Arabic and Hebrew. Other scripts' marks, such as Hindi's vowel signs, are spelling. Ancient Greek's ᾳ is taken for α, and not for the ΑΙ of its capitals.
+- An invisible character can decide between й and и. With a control character, U+2800 or one of U+FFF9 to U+FFFB between и and a combining breve, they're still й. With any other, such as U+200B, they're и.
 - Two encodings are one letter if Unicode's normal forms say so. So are Bengali's ৎ and Malayalam's ൺ, ൻ, ർ, ൽ, ൾ and ൿ when they're typed as a consonant and a virama, Thai's แ as เ twice, and Devanagari's आ as अ and its vowel sign. Other letters that only look alike stay different, as Қ and К do.
 - Enrollments that were saved as separate learners stay so until they're joined, even if their names compare alike.
 
@@ -143,7 +144,7 @@ The numbers are those of the rules in NOTES.md, and only the parts of them that 
 
 It's only tested that `GET /learners/:id` shows these, by the policy's limit and today's date.
 
-**Reports (1, 4, 5 and 12):**
+**Reports (1, 4, 5 and 11):**
 
 - Each learner adds exactly their classes and events in the year to the city's figures, and those at a site to that site's. The city's total counts each learner id that attended once.
 - No exit or return is counted, for the city or a site, unless the learner stayed away from every school for as long as the limit. No gain is counted across such a silence.
@@ -153,7 +154,7 @@ It's only tested that `GET /learners/:id` shows these, by the policy's limit and
 - A learner adds one to `open_periods` just when they have a period with no exit whose last class is in the year.
 - A learner with no class or test in the year would add nothing, so the query can leave them out.
 
-**Filings (13 to 16):**
+**Filings (12 to 15):**
 
 - A filed year has the dates that were read from its filing. An unfiled one follows the policy's month at each end that has no filed year beside it. Each year begins the day after the last one ends, given that the filed years fit together, which the database checks. A report shows those dates.
 - A share is exactly what its learner adds, for the city and for each site where they add anything, by id. Someone who adds nothing has none.
@@ -166,7 +167,7 @@ It's only tested that `GET /learners/:id` shows these, by the policy's limit and
 
 It's only tested that a new filing matches the draft, that it and its changes use the right year, dates and limit, and that asking for a filing by number gets that one.
 
-**The at-risk list (12 and 18):**
+**The at-risk list (11 and 16):**
 
 - A learner is at risk just when their silence has reached the warning and not the limit. Whoever leaves by one more silent day was at risk on that day.
 - Whoever is at risk has had a class or an approved absence within the limit, and the list's search goes that far back.
@@ -184,23 +185,23 @@ It's only tested that a new filing matches the draft, that it and its changes us
 ## What's checked as it runs
 
 - The database refuses to change an enrollment's learner unless the statement also adds one to its `times_moved`, as only a join's or a split's does. That covers migrations and SQL run by hand too.
-- The database refuses any write that would add a class or a test before its enrollment's birth, or move a birth past one (11). That just those requests get `before_birth` is tested on drawn requests, and on two that are sent at once.
-- The database refuses to update or delete a filing, its shares or its record of whose each enrollment was (13). Who made it is in the filing's own row (17). It also refuses a filing whose dates differ from the year's earlier ones, or don't meet those of a filed year beside it (14).
+- The database refuses any write that would add a class or a test before its enrollment's birth, or move a birth past one (10). That just those requests get `before_birth` is tested on drawn requests, and on two that are sent at once.
+- The database refuses to update or delete a filing, its shares or its record of whose each enrollment was (12). Who made it is in the filing's own row. It also refuses a filing whose dates differ from the year's earlier ones, or don't meet those of a filed year beside it (13).
 - That no learner is added to a report twice is checked on every call.
 
 ## What's only tested
 
 - Which learners and rows the queries find. Drawn records, joins and splits go through the server, and the city's figures, each site's and each at-risk list are compared with a day-by-day model. test/city.py compares the built program's citywide figures with another.
-- That saved shares add up to their filing, that the changes add up to the draft less the filing (15), which limit an amendment takes, and when it gets `nothing_changed`. Drawn records, joins, splits, limits and amendments go through the server, and are compared with the same model. test/large_filing.py adds them up for 60,000 learners, filed through two copies of the built program while teachers save registers. slow/large_filing.sh, which is run by hand, gives them 5 million classes.
+- That saved shares add up to their filing, that the changes add up to the draft less the filing (14), which limit an amendment takes, and when it gets `nothing_changed`. Drawn records, joins, splits, limits and amendments go through the server, and are compared with the same model. test/large_filing.py adds them up for 60,000 learners, filed through two copies of the built program while teachers save registers. slow/large_filing.sh, which is run by hand, gives them 5 million classes.
 - How long a page of changes takes. test/six_years.py and test/drawn_years.py time the built program just after filings, while Postgres's statistics are out of date. slow/six_years.sh, which is run by hand, gives each of six years 60,000 learners. That a page misses nobody is also tested with learners whose ids are far apart.
-- That a filing is saved whole or not at all is tested under simulated faults. That it has one moment's records, and that years still meet when filings and changes of month arrive at once (14), are tested with requests that overlap.
-- That each filing reads back with its own filer (16 and 17) is tested after amendments, ended tokens, a restart and an upgrade, and with coordinators who file at once, through one copy and through two.
-- That no class, test or absence is lost where a query stops at its limit (12) is tested on either side of that limit. test/long_histories.py gives the built program 180 learners with 10,000 classes each. slow/long_histories.sh, which is run by hand, gives them as many tests and absences too, and files their year.
+- That a filing is saved whole or not at all is tested under simulated faults. That it has one moment's records, and that years still meet when filings and changes of month arrive at once (13), are tested with requests that overlap.
+- That each filing reads back with its own filer (12 and 15) is tested after amendments, ended tokens, a restart and an upgrade, and with coordinators who file at once, through one copy and through two.
+- That no class, test or absence is lost where a query stops at its limit (11) is tested on either side of that limit. test/long_histories.py gives the built program 180 learners with 10,000 classes each. slow/long_histories.sh, which is run by hand, gives them as many tests and absences too, and files their year.
 - That funders learn nothing of names. One scene is played twice with different names and dates of birth, including the name of the coordinator who files, and every reply to a funder has to be the same, including refusals. Names do decide which records are one person, and so affect the counts in that way.
 - That teachers reach only their own learners. Every route is tried as another school's teacher and as one who has left, and a teacher's replies mustn't change with another school's records. That leaves out reports, which everyone shares, gaps in ids, and enrolling, which is meant to find a learner at any school. No test measures how long a reply takes.
 - That a revoked or replaced token can't finish a write is tried on every route that writes.
 - That no route but a join or a split moves an enrollment is tried on every route, as a coordinator and a teacher.
-- That a join moves a whole learner and nobody else (10) is tested on drawn joins and splits, and on joins that are sent at once.
+- That a join moves a whole learner and nobody else (9) is tested on drawn joins and splits, and on joins that are sent at once.
 - That a correction lists just the other learners whom it matches is tested on drawn enrollments, joins and corrections, and on two corrections that are sent at once.
 - The rule for names (8), and so which records are one person, is tested on made-up names that are typed in many ways, some of them saved by the first release. The same test checks that enrolling, correcting and upgrading move no enrollment to another learner. Case and encoding are also tried on every character up to U+1FFFF, and each letter that can be typed in two parts beside every character of its script.
 - Signing in, today's date in the city, turning minutes into hours, which sites a report lists, the order of lists, laying out a learner's story and writing the JSON.
