@@ -45,7 +45,7 @@ test "a learner who moved is only the concern of their new school" {
 // The last class was 71 days ago, and the others 78 and 100.
 test "each school that a learner attended on their last day is warned, by its own enrollment" {
   with_server(() => {
-    schools = [1, 2, 3].map(number => scene.add_school("School {number}"))
+    schools = scene.add_schools(3)
     ana = schools.map(school => school.enroll("Ana"))
     schools[2].teach(ana[2], ["2026-11-21"])
     schools[0].teach(ana[0], ["2026-12-13", "2026-12-20"])

@@ -1,5 +1,4 @@
 // No class or test may be dated before its enrollment's date of birth.
-import json
 import keys
 import sql { Sql }
 import tasks
@@ -8,22 +7,17 @@ import server/scenarios { Reply }
 import server/test_db
 import ./database
 import ./main
-import ./scene { Enrolled, School, admin, with_server }
+import ./scene {
+  Enrolled, School, admin, correct, expect_refused, figures, join, read_report, split, with_server,
+}
 
 with scenarios
 with Keys, KeyChecks = scene.fake_keys()
 
-fn correct(learner: Enrolled, name: Str, born_on: Str) -> Reply {
-  body = json.object().put("name", name).put("born_on", born_on).finish()
-  admin().put("/enrollments/{learner.id}", body)
-}
-
-fn expect_refused(reply: Reply, learner: Enrolled) {
-  expect reply.status() == 400 and reply.text_at("code") == "before_birth"
+fn expect_before_birth(reply: Reply, learner: Enrolled) {
+  expect_refused(reply, 400, "before_birth")
   expect reply.text_at("error").contains("Enrollment {learner.id} ")
 }
-
-fn returns_in_2024() -> Int { admin().get("/reports/2024").int_at("city.returns") }
 
 test "a class or a test before birth is refused, and so is a birth that's moved past one" {
   with_server(() => {
@@ -31,19 +25,19 @@ test "a class or a test before birth is refused, and so is a birth that's moved 
     (di, cy) = (north.enroll("Di Paz", born_on: "1920-01-01"), north.enroll("Cy Vo"))
     _ = north.send_register("2024-09-09", [cy.id], 120)
     expect north.send_register("1924-09-16", [di.id], 120).status() == 204
-    expect_refused(north.send_register("1924-09-16", [di.id, cy.id], 120), cy)
+    expect_before_birth(north.send_register("1924-09-16", [di.id, cy.id], 120), cy)
     expect north.teacher.get("/classes/{north.class_id}/registers/1924-09-16").body
       == `{"present":[{"enrollment_id":1,"minutes":120}]}`
-    expect returns_in_2024() == 0
-    expect_refused(north.send_test(cy, "1990-05-16", 2), cy)
+    expect figures(read_report(2024), ["returns"]) == [0]
+    expect_before_birth(north.send_test(cy, "1990-05-16", 2), cy)
     expect north.send_test(cy, "1990-05-17", 2).status() == 204
 
     listed = admin().get("/enrollments").body
-    expect_refused(correct(cy, "Cy Voh", "1990-05-18"), cy)
+    expect_before_birth(correct(cy.id, "Cy Voh", "1990-05-18"), cy)
     expect north.teacher.delete("/enrollments/{cy.id}/tests/1990-05-17").status() == 204
-    expect_refused(correct(cy, "Cy Voh", "2024-09-10"), cy)
+    expect_before_birth(correct(cy.id, "Cy Voh", "2024-09-10"), cy)
     expect admin().get("/enrollments").body == listed
-    expect correct(cy, "Cy Vo", "2024-09-09").status() == 200
+    expect correct(cy.id, "Cy Vo", "2024-09-09").status() == 200
 
     expect north.plan_absence(cy, "1924-09-16", "1924-09-30").status() == 201
   })
@@ -73,25 +67,24 @@ fn with_records_before_birth(play: fn(School, Enrolled)) {
 
 test "records that were saved before a birth still count, and can be removed" {
   with_records_before_birth((north, cy) => {
-    expect returns_in_2024() == 1
-    expect correct(cy, "Cy Voh", "1990-05-17").status() == 200
+    expect figures(read_report(2024), ["returns"]) == [1]
+    expect correct(cy.id, "Cy Voh", "1990-05-17").status() == 200
     expect north.send_register("1924-09-16", []).status() == 204
-    expect returns_in_2024() == 0
+    expect figures(read_report(2024), ["returns"]) == [0]
     expect admin().delete("/enrollments/{cy.id}/tests/1924-09-16").status() == 204
   })
 }
 
 test "such records can be joined and split, but not sent again or left before a new birth" {
   with_records_before_birth((north, cy) => {
-    target = json.object().put("learner_id", north.enroll("Si Vo").learner_id).finish()
-    expect admin().post("/enrollments/{cy.id}/join", target).status() == 200
-    expect admin().post("/enrollments/{cy.id}/split", "").status() == 200
+    expect join(cy.id, north.enroll("Si Vo").learner_id).status() == 200
+    expect split(cy.id).status() == 200
 
-    expect_refused(north.send_register("1924-09-16", [cy.id], 120), cy)
-    expect_refused(north.send_test(cy, "1924-09-16", 2), cy)
-    expect_refused(correct(cy, "Cy Vo", "1989-01-01"), cy)
-    expect correct(cy, "Cy Vo", "1924-09-16").status() == 200
-    expect returns_in_2024() == 1
+    expect_before_birth(north.send_register("1924-09-16", [cy.id], 120), cy)
+    expect_before_birth(north.send_test(cy, "1924-09-16", 2), cy)
+    expect_before_birth(correct(cy.id, "Cy Vo", "1989-01-01"), cy)
+    expect correct(cy.id, "Cy Vo", "1924-09-16").status() == 200
+    expect figures(read_report(2024), ["returns"]) == [1]
   })
 }
 
@@ -116,7 +109,7 @@ test "a request is refused just if it would leave a record before a birth, and t
     enrolled = [north.enroll("Ana"), north.enroll("Anna")]
 
     // They're one learner, but each enrollment goes by its own date of birth.
-    _ = admin().post("/enrollments/2/join", `{"learner_id":1}`)
+    _ = join(enrolled[1].id, enrolled[0].learner_id)
 
     var saved = [Dates {}, Dates {}]
     for step in steps {
@@ -133,12 +126,12 @@ test "a request is refused just if it would leave a record before a birth, and t
         }
         :move_birth(day, who) => {
           asked[who].birth = day
-          correct(enrolled[who], "Ana", date_of(day))
+          correct(enrolled[who].id, "Ana", date_of(day))
         }
       }
 
       if asked.any(dates => dates.classes.union(dates.tests).any(day => day < dates.birth)) {
-        expect reply.status() == 400 and reply.text_at("code") == "before_birth"
+        expect_refused(reply, 400, "before_birth")
       } else {
         expect reply.status() == if step is :move_birth(_, _) { 200 } else { 204 }
         saved = asked
@@ -163,7 +156,7 @@ test "of a record and a later birth that are sent at once, just one is saved" {
     cy = north.enroll("Cy Vo")
     (is_class, first) = (each(true, false), each(0, 1))
     replies = tasks.map_index(2, i => {
-      if i == first { return correct(cy, "Cy Vo", "2000-01-02") }
+      if i == first { return correct(cy.id, "Cy Vo", "2000-01-02") }
       if is_class {
         north.send_register("2000-01-01", [cy.id])
       } else {
@@ -173,7 +166,7 @@ test "of a record and a later birth that are sent at once, just one is saved" {
 
     refusals = replies.filter(reply => reply.status() >= 300)
     expect refusals.size == 1
-    expect_refused(refusals[0], cy)
+    expect_before_birth(refusals[0], cy)
   })
 }
 

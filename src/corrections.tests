@@ -1,20 +1,14 @@
-import json
 import keys
 import tasks
 import server/db
 import server/scenarios { Reply }
 import server/test_db
-import ./scene { Enrolled, admin, with_server }
+import ./scene {
+  Enrolled, admin, correct, expect_refused, figures, learner_ids, read_report, with_server,
+}
 
 with scenarios
 with Keys, KeyChecks = scene.fake_keys()
-
-fn send_join(enrolled: Enrolled, learner_id: Int) -> Reply {
-  admin()
-    .post("/enrollments/{enrolled.id}/join", json.object().put("learner_id", learner_id).finish())
-}
-
-fn city(figure: Str) -> Int { admin().get("/reports/2026").int_at("city.{figure}") }
 
 test "joining a misspelled record turns a false exit into a transfer, and a split undoes that" {
   with_server(() => {
@@ -22,16 +16,16 @@ test "joining a misspelled record turns a false exit into a transfer, and a spli
     (ana, misspelled) = (north.enroll("Ana Lima"), south.enroll("Anna Lima"))
     north.teach(ana, ["2026-11-01"])
     south.teach(misspelled, ["2027-01-15"])
-    expect ["learners", "exits", "transfers"].map(name => city(name)) == [2, 1, 0]
+    expect figures(read_report(2026), ["learners", "exits", "transfers"]) == [2, 1, 0]
 
-    expect send_join(misspelled, ana.learner_id).int_at("learner_id") == ana.learner_id
-    expect ["learners", "exits", "transfers"].map(name => city(name)) == [1, 0, 1]
+    expect scene.join(misspelled.id, ana.learner_id).int_at("learner_id") == ana.learner_id
+    expect figures(read_report(2026), ["learners", "exits", "transfers"]) == [1, 0, 1]
     expect admin().get("/learners/{misspelled.learner_id}").status() == 404
-    expect send_join(ana, misspelled.learner_id).text_at("code") == "unknown_learner"
+    expect scene.join(ana.id, misspelled.learner_id).text_at("code") == "unknown_learner"
 
     expect south.teacher.post("/enrollments/{misspelled.id}/split", "").status() == 403
-    expect admin().post("/enrollments/{misspelled.id}/split", "").status() == 200
-    expect ["learners", "exits", "transfers"].map(name => city(name)) == [2, 1, 0]
+    expect scene.split(misspelled.id).status() == 200
+    expect figures(read_report(2026), ["learners", "exits", "transfers"]) == [2, 1, 0]
   })
 }
 
@@ -40,12 +34,12 @@ test "someone who was in a register twice gets its hours once, and those of anot
     north = scene.add_school("North")
     (ana, twin) = (north.enroll("Ana Lima"), north.enroll("Anna Lima"))
     _ = north.send_register("2027-02-01", [ana.id, twin.id], 60)
-    _ = send_join(twin, ana.learner_id)
-    expect city("minutes") == 60
+    _ = scene.join(twin.id, ana.learner_id)
+    expect figures(read_report(2026), ["minutes"]) == [60]
 
     class_id = north.teacher.post("/sites/{north.id}/classes", scene.named("Morning")).int_at("id")
     _ = scene.School { ..north, class_id }.send_register("2027-02-01", [ana.id], 60)
-    expect city("minutes") == 120 and city("learners") == 1
+    expect figures(read_report(2026), ["minutes", "learners"]) == [120, 1]
   })
 }
 
@@ -53,17 +47,12 @@ test "a corrected name is the one that the next school matches" {
   with_server(() => {
     (north, south) = (scene.add_school("North"), scene.add_school("South"))
     ana = north.enroll("Anna Lima")
-    details = `{"name":"Ana Lima","born_on":"1990-05-17"}`
-    expect north.teacher.put("/enrollments/{ana.id}", details).status() == 403
-    expect admin().put("/enrollments/99", details).status() == 404
-    expect admin().put("/enrollments/{ana.id}", details).text_at("name") == "Ana Lima"
+    body = scene.details("Ana Lima").finish()
+    expect north.teacher.put("/enrollments/{ana.id}", body).status() == 403
+    expect correct(99, "Ana Lima").status() == 404
+    expect correct(ana.id, "Ana Lima").text_at("name") == "Ana Lima"
     expect south.enroll("Ana Lima").learner_id == ana.learner_id
   })
-}
-
-fn learner_ids() -> List<Int> {
-  listed = admin().get("/enrollments")
-  List.filled_by(Size(listed.int_at("items.size")), at => listed.int_at("items.{at}.learner_id"))
 }
 
 test "a join moves all of one learner's enrollments, and a split only the one that it names" {
@@ -71,24 +60,18 @@ test "a join moves all of one learner's enrollments, and a split only the one th
     (north, south) = (scene.add_school("North"), scene.add_school("South"))
     (ana, ana_south, bo) = (north.enroll("Ana"), south.enroll("Ana"), north.enroll("Bo"))
     expect learner_ids() == [1, 1, 2]
-    expect send_join(ana_south, bo.learner_id).status() == 200 and learner_ids() == [2, 2, 2]
-    expect admin().post("/enrollments/{bo.id}/split", "").status() == 200
+    expect scene.join(ana_south.id, bo.learner_id).status() == 200 and learner_ids() == [2, 2, 2]
+    expect scene.split(bo.id).status() == 200
     expect learner_ids() == [2, 2, 3]
 
-    nobody = Enrolled { ..ana, id: 99 }
-    expect send_join(nobody, bo.learner_id).status() == 404
-    expect send_join(nobody, ana.learner_id).text_at("code") == "unknown_learner"
+    expect scene.join(99, bo.learner_id).status() == 404
+    expect scene.join(99, ana.learner_id).text_at("code") == "unknown_learner"
   })
-}
-
-fn city_in_2025(names: [Str]) -> List<Int> {
-  report = admin().get("/reports/2025")
-  names.map(name => report.int_at("city.{name}"))
 }
 
 test "a join brings a learner's records from every school, and a split takes one school's away" {
   with_server(() => {
-    schools = [1, 2, 3].map(number => scene.add_school("School {number}"))
+    schools = scene.add_schools(3)
     ana = schools[0].enroll("Ana Lima")
     (second, third) = (schools[1].enroll("Anna Lima"), schools[2].enroll("Anna Lima"))
     _ = schools[0].send_register("2025-09-08", [ana.id], 120)
@@ -97,25 +80,26 @@ test "a join brings a learner's records from every school, and a split takes one
     for day in ["2026-01-12", "2026-03-02"] { _ = schools[2].send_register(day, [third.id], 120) }
     _ = schools[2].send_test(third, "2026-03-02", 3)
 
-    joined = send_join(second, ana.learner_id)
+    joined = scene.join(second.id, ana.learner_id)
     expect joined.status() == 200
     expect joined.body
       == `{"id":2,"site_id":2,"learner_id":1,"name":"Anna Lima","born_on":"1990-05-17"}`
-    expect city_in_2025(["learners", "transfers", "exits", "returns", "levels_gained"])
-      == [1, 2, 1, 0, 1]
-    expect admin().get("/reports/2025").json_at("city.hours") == "8.00"
+    expect figures(read_report(2025), [
+      "learners", "transfers", "exits", "returns", "levels_gained",
+    ]) == [1, 2, 1, 0, 1]
+    expect read_report(2025).json_at("city.hours") == "8.00"
     expect learner_ids() == [1, 1, 1]
     expect admin().get("/learners/{second.learner_id}").status() == 404
 
-    expect send_join(third, ana.learner_id).status() == 200
-    refused = send_join(third, second.learner_id)
-    expect refused.status() == 400 and refused.text_at("code") == "unknown_learner"
+    expect scene.join(third.id, ana.learner_id).status() == 200
+    expect_refused(scene.join(third.id, second.learner_id), 400, "unknown_learner")
     expect learner_ids() == [1, 1, 1]
 
-    expect admin().post("/enrollments/{third.id}/split", "").status() == 200
-    expect city_in_2025(["learners", "transfers", "exits", "levels_gained"]) == [2, 1, 2, 0]
+    expect scene.split(third.id).status() == 200
+    expect figures(read_report(2025), ["learners", "transfers", "exits", "levels_gained"])
+      == [2, 1, 2, 0]
     bo = schools[0].enroll("Bo Vo")
-    expect send_join(third, bo.learner_id).status() == 200
+    expect scene.join(third.id, bo.learner_id).status() == 200
     expect learner_ids() == [ana.learner_id, ana.learner_id, bo.learner_id, bo.learner_id]
   })
 }
@@ -142,7 +126,7 @@ test "after any join, all that two learners had is one's, and nobody else has mo
       match move {
         :join(named, other) => {
           (from, to) = (before[named], before[other])
-          reply = send_join(enrolled[named], to)
+          reply = scene.join(enrolled[named].id, to)
           expect reply.int_at("id") == enrolled[named].id and reply.int_at("learner_id") == to
           expect learner_ids() == before.map(id => if id == from { to } else { id })
           if from == to {
@@ -150,7 +134,7 @@ test "after any join, all that two learners had is one's, and nobody else has mo
           }
         }
         :split(named) => {
-          reply = admin().post("/enrollments/{enrolled[named].id}/split", "")
+          reply = scene.split(enrolled[named].id)
           var expected = copy before
           expected[named] = reply.int_at("learner_id")
           expect learner_ids() == expected and not before.has(expected[named])
@@ -166,8 +150,8 @@ test "joins and an enrollment that are sent at once leave no learner in two halv
     (ana, bo, cy) = (enrolled[0], enrolled[1], enrolled[3])
     onward = each(ana, cy)
     _ = tasks.map_index(3, i => match i {
-      0 => send_join(ana, bo.learner_id).status()
-      1 => send_join(bo, onward.learner_id).status()
+      0 => scene.join(ana.id, bo.learner_id).status()
+      1 => scene.join(bo.id, onward.learner_id).status()
       else => east.enroll("Ana").id
     })
 
@@ -194,41 +178,35 @@ test "the database refuses any other statement that would move an enrollment" {
   })
 }
 
-fn correct(enrolled: Enrolled, name: Str) -> Reply {
-  body = json.object().put("name", name).put("born_on", "1990-05-17").finish()
-  admin().put("/enrollments/{enrolled.id}", body)
-}
-
 test "a corrected date of birth names the learner whom it now matches, until they're joined" {
   with_server(() => {
-    schools = [1, 2].map(number => scene.add_school("School {number}"))
+    schools = scene.add_schools(2)
     (eva, mistyped) = (schools[0].enroll("Eva Ruiz"), schools[1].enroll("Eva Ruiz", "1990-05-07"))
     _ = schools[0].send_register("2025-09-08", [eva.id], 120)
     _ = schools[1].send_register("2025-09-15", [mistyped.id], 120)
 
-    corrected = correct(mistyped, "Eva Ruiz")
+    corrected = correct(mistyped.id, "Eva Ruiz")
     expect corrected.status() == 200
     expect corrected.body
       == `{"id":2,"site_id":2,"learner_id":2,"name":"Eva Ruiz","born_on":"1990-05-17",`
         + `"matching_learner_ids":[1]}`
-    expect city_in_2025(["learners", "transfers", "exits"]) == [2, 0, 2]
+    expect figures(read_report(2025), ["learners", "transfers", "exits"]) == [2, 0, 2]
 
-    expect not send_join(mistyped, eva.learner_id).contains("matching_learner_ids")
-    expect city_in_2025(["learners", "transfers", "exits"]) == [1, 1, 1]
-    expect correct(mistyped, "Eva Ruiz").json_at("matching_learner_ids") == "[]"
+    expect not scene.join(mistyped.id, eva.learner_id).contains("matching_learner_ids")
+    expect figures(read_report(2025), ["learners", "transfers", "exits"]) == [1, 1, 1]
+    expect correct(mistyped.id, "Eva Ruiz").json_at("matching_learner_ids") == "[]"
   })
 }
 
 test "a corrected name lists each other learner who has it once, including a namesake" {
   with_server(() => {
-    schools = [1, 2, 3].map(number => scene.add_school("School {number}"))
+    schools = scene.add_schools(3)
     _ = (schools[0].enroll("Bo Chen"), schools[1].enroll("Bo Chen"))
-    namesake = `{"name":"BO CHEN","born_on":"1990-05-17","is_namesake":true}`
-    expect not admin().post("/sites/1/enrollments", namesake).contains("matching_learner_ids")
+    expect not schools[0].send_namesake("BO CHEN").contains("matching_learner_ids")
     cheng = schools[2].enroll("Bo Cheng")
 
-    expect correct(cheng, "Bo-Chen").json_at("matching_learner_ids") == "[1,2]"
-    expect correct(cheng, "Bo Chan").json_at("matching_learner_ids") == "[]"
+    expect correct(cheng.id, "Bo-Chen").json_at("matching_learner_ids") == "[1,2]"
+    expect correct(cheng.id, "Bo Chan").json_at("matching_learner_ids") == "[]"
     expect learner_ids() == [1, 1, 2, 3]
   })
 }
@@ -237,7 +215,8 @@ test "of two records that are corrected to one name at once, the later is told o
   with_server(() => {
     north = scene.add_school("North")
     enrolled = ["Anna Lima", "Ana Lime"].map(name => north.enroll(name))
-    told = tasks.map_index(2, i => correct(enrolled[i], "Ana Lima").json_at("matching_learner_ids"))
+    told =
+      tasks.map_index(2, i => correct(enrolled[i].id, "Ana Lima").json_at("matching_learner_ids"))
     expect told == ["[]", "[1]"] or told == ["[2]", "[]"]
   })
 }
@@ -248,9 +227,9 @@ test "a correction that's repeated with its key gets the same matches" {
     (ana, anna) = (north.enroll("Ana Lima"), north.enroll("Anna Lima"))
     client = admin().with_header("idempotency-key", "correct-anna-to-ana")
     for _ in 0..2 {
-      reply = client.put("/enrollments/{anna.id}", `{"name":"Ana Lima","born_on":"1990-05-17"}`)
+      reply = client.put("/enrollments/{anna.id}", scene.details("Ana Lima").finish())
       expect reply.json_at("matching_learner_ids") == "[{ana.learner_id}]"
-      _ = send_join(anna, ana.learner_id)
+      _ = scene.join(anna.id, ana.learner_id)
     }
   })
 }

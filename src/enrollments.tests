@@ -1,29 +1,19 @@
 import keys
 import tasks
 import server/scenarios { Reply, TestClient }
-import ./scene { School, admin, with_server }
+import ./scene { School, admin, correct, expect_refused, figures, read_report, with_server }
 
 with scenarios
 with Keys, KeyChecks = scene.fake_keys()
 
-fn send(
-  school: School,
-  name: Str,
-  born_on: Str = "1990-05-17",
-  is_namesake: Bool = false,
-) -> Reply {
-  body = json.object().put("name", name).put("born_on", born_on).put("is_namesake", is_namesake)
-  school.teacher.post("/sites/{school.id}/enrollments", body.finish())
-}
-
 test "the same name and date of birth at another site is the same learner" {
   with_server(() => {
     (north, south) = (scene.add_school("North"), scene.add_school("South"))
-    id = send(north, "José Núñez").int_at("learner_id")
-    expect send(south, " jose  NUNEZ").int_at("learner_id") == id
-    expect send(south, "José Núñez", "1990-05-18").int_at("learner_id") != id
-    expect send(south, "José Núñez Paz").int_at("learner_id") != id
-    expect send(north, "Jose Nunez").text_at("code") == "already_enrolled"
+    id = north.send_enrollment("José Núñez").int_at("learner_id")
+    expect south.send_enrollment(" jose  NUNEZ").int_at("learner_id") == id
+    expect south.send_enrollment("José Núñez", "1990-05-18").int_at("learner_id") != id
+    expect south.send_enrollment("José Núñez Paz").int_at("learner_id") != id
+    expect north.send_enrollment("Jose Nunez").text_at("code") == "already_enrolled"
   })
 }
 
@@ -69,13 +59,11 @@ test "an invisible control character doesn't make a second learner" {
     (north, south) = (scene.add_school("North"), scene.add_school("South"))
     _ = north.send_register("2025-09-08", [north.enroll("Ana Lima").id], 120)
     _ = south.send_register("2025-09-15", [south.enroll("Ana Lima\u{1a}").id], 120)
-    report = admin().get("/reports/2025")
-    expect ["learners", "transfers", "exits"].map(name => report.int_at("city.{name}")) == [1, 1, 1]
+    expect figures(read_report(2025), ["learners", "transfers", "exits"]) == [1, 1, 1]
     expect search(admin(), "Li\u{1f}ma") == ["Ana Lima", "Ana Lima\u{1a}"]
 
     for name in ["Ana Lima\u{7f}", "Ana\u{2800}Lima", "Ana Lima\u{fff9}"] {
-      again = send(north, name)
-      expect again.status() == 409 and again.text_at("code") == "already_enrolled"
+      expect_refused(north.send_enrollment(name), 409, "already_enrolled")
     }
 
     expect north.enroll("Awa N’Diaye").learner_id == south.enroll("Awa N\u{92}Diaye").learner_id
@@ -109,15 +97,13 @@ test "names that were saved with control characters or one encoding are matched,
   ]
   scene.with_older_data(34, saved, () => {
     expect search(admin(), "") == saved.map(((_, name, _)) => name)
-    listed = admin().get("/enrollments")
-    expect List.filled_by(5, i => listed.int_at("items.{i}.learner_id")) == [1, 2, 3, 4, 5]
+    expect scene.learner_ids() == [1, 2, 3, 4, 5]
 
     south = School { id: 2, teacher_id: 0, teacher: admin(), class_id: 0 }
     expect south.enroll("Ana Lima").learner_id == 1
     expect south.enroll("രാമ\u{d28}\u{d4d}\u{200d}").learner_id == 2
-    bo = send(School { ..south, id: 3 }, "Bo Vo")
-    expect bo.status() == 409 and bo.text_at("code") == "several_matches"
-    expect admin().put("/enrollments/4", `{"name":"Li Na","born_on":"1990-05-17"}`).status() == 200
+    expect_refused(School { ..south, id: 3 }.send_enrollment("Bo Vo"), 409, "several_matches")
+    expect correct(4, "Li Na").status() == 200
   })
 }
 
@@ -129,7 +115,7 @@ test "spelling, the order of names and the date of birth tell learners apart" {
     }
 
     id = north.enroll("Ana De La Cruz").learner_id
-    expect send(south, "Ana Delacruz", "1990-05-18").int_at("learner_id") != id
+    expect south.send_enrollment("Ana Delacruz", "1990-05-18").int_at("learner_id") != id
   })
 }
 
@@ -137,10 +123,9 @@ test "a site that has a name refuses it with other spacing, unless it's a namesa
   with_server(() => {
     north = scene.add_school("North")
     id = north.enroll("Ana De La Cruz").learner_id
-    again = send(north, "Ana DeLa Cruz")
-    expect again.status() == 409 and again.text_at("code") == "already_enrolled"
+    expect_refused(north.send_enrollment("Ana DeLa Cruz"), 409, "already_enrolled")
 
-    namesake = send(north, "Ana DeLa Cruz", is_namesake: true)
+    namesake = north.send_namesake("Ana DeLa Cruz")
     expect namesake.status() == 201 and namesake.int_at("learner_id") != id
   })
 }
@@ -148,30 +133,28 @@ test "a site that has a name refuses it with other spacing, unless it's a namesa
 test "namesakes are kept apart, and the service doesn't guess between them" {
   with_server(() => {
     (north, south) = (scene.add_school("North"), scene.add_school("South"))
-    id = send(north, "Amina Ali").int_at("learner_id")
-    expect send(north, "Amina Ali", is_namesake: true).int_at("learner_id") != id
-    expect send(south, "Amina Ali").text_at("code") == "several_matches"
-    expect send(south, "Amina Ali", is_namesake: true).status() == 201
+    id = north.send_enrollment("Amina Ali").int_at("learner_id")
+    expect north.send_namesake("Amina Ali").int_at("learner_id") != id
+    expect south.send_enrollment("Amina Ali").text_at("code") == "several_matches"
+    expect south.send_namesake("Amina Ali").status() == 201
   })
 }
 
 test "names that the first release saved are matched, and its learners stay apart" {
   saved: List<(Int, Text)> = [(1, "Ana De La Cruz"), (2, "Ana Delacruz"), (1, "Xiao Ming Li")]
   scene.with_first_release_data(saved, () => {
-    listed = admin().get("/enrollments")
-    expect [0, 1, 2].map(i => listed.int_at("items.{i}.learner_id")) == [1, 2, 3]
+    expect scene.learner_ids() == [1, 2, 3]
 
     east = scene.add_school("East")
-    ana = send(east, "Ana de la Cruz")
-    expect ana.status() == 409 and ana.text_at("code") == "several_matches"
-    expect send(east, "Xiaoming Li").int_at("learner_id") == 3
+    expect_refused(east.send_enrollment("Ana de la Cruz"), 409, "several_matches")
+    expect east.send_enrollment("Xiaoming Li").int_at("learner_id") == 3
   })
 }
 
 test "when several sites enroll one person at once, there's one learner" {
   with_server(() => {
     schools = ["North", "South", "East"].map(name => scene.add_school(name))
-    ids = tasks.map_index(3, i => send(schools[i], "Ana Lima").int_at("learner_id"))
+    ids = tasks.map_index(3, i => schools[i].send_enrollment("Ana Lima").int_at("learner_id"))
     expect ids[0] == ids[1] and ids[1] == ids[2]
   })
 }
@@ -179,15 +162,15 @@ test "when several sites enroll one person at once, there's one learner" {
 test "a teacher finds only their own site's enrollments" {
   with_server(() => {
     (north, south) = (scene.add_school("North"), scene.add_school("South"))
-    for name in ["Ana Lima", "Bo Chen"] { _ = send(north, name) }
-    _ = send(south, "Ana Limón", "1980-01-01")
+    for name in ["Ana Lima", "Bo Chen"] { _ = north.send_enrollment(name) }
+    _ = south.send_enrollment("Ana Limón", "1980-01-01")
 
     expect north.teacher.get("/enrollments").int_at("items.size") == 2
     expect north.teacher.get("/enrollments?site_id={south.id}").int_at("items.size") == 0
     expect admin().get("/enrollments?name=LIM").int_at("items.size") == 2
     expect admin().get("/enrollments?born_on=1980-01-01").text_at("items.0.name") == "Ana Limón"
     expect admin().get("/enrollments?learner_id=2").text_at("items.0.name") == "Bo Chen"
-    expect send(School { ..north, id: south.id }, "Cy Diaz").status() == 404
+    expect School { ..north, id: south.id }.send_enrollment("Cy Diaz").status() == 404
   })
 }
 
@@ -220,10 +203,10 @@ test "an impossible name or date of birth is refused" {
   with_server(() => {
     north = scene.add_school("North")
     for born_on in ["2027-03-02", "0000-01-01", "1990-02-30"] {
-      expect send(north, "Ana Lima", born_on).status() == 400
+      expect north.send_enrollment("Ana Lima", born_on).status() == 400
     }
 
-    for name in ["", "Ana\0"] { expect send(north, name).status() == 400 }
+    for name in ["", "Ana\0"] { expect north.send_enrollment(name).status() == 400 }
     expect admin().get("/enrollments?name=Ana%00").status() == 400
   })
 }
@@ -234,10 +217,9 @@ test "a learner's name with nothing left to compare is refused, and changes noth
     ana = north.enroll("Ana Lima")
     before = admin().get("/enrollments").body
     for name in ["- .", "-", "’", "\u{301}", "\u{200b}", "\u{7f}", "\u{1f}", "\u{2800}\u{fffb}"] {
-      expect send(north, name).status() == 400
-      expect send(north, name, is_namesake: true).status() == 400
-      details = json.object().put("name", name).put("born_on", "1980-01-01").finish()
-      expect admin().put("/enrollments/{ana.id}", details).status() == 400
+      expect north.send_enrollment(name).status() == 400
+      expect north.send_namesake(name).status() == 400
+      expect correct(ana.id, name, "1980-01-01").status() == 400
       expect admin().get("/enrollments?name={name.percent_encode()}").status() == 400
     }
 
@@ -250,8 +232,7 @@ test "a learner's name with nothing left to compare is refused, and changes noth
 test "such a name that the first release saved is still listed, and can be corrected" {
   scene.with_first_release_data([(1, "- .")], () => {
     expect admin().get("/enrollments").text_at("items.0.name") == "- ."
-    expect admin().put("/enrollments/1", `{"name":"Bo Chen","born_on":"1990-05-17"}`).status()
-      == 200
+    expect correct(1, "Bo Chen").status() == 200
     expect search(admin(), "bochen") == ["Bo Chen"]
   })
 }

@@ -9,26 +9,20 @@ import ./main
 import ./rules/days { Month }
 import ./rules/shares { LearnerShare, Share, SiteShare }
 import ./rules/tally { Figures }
-import ./scene { Enrolled, School, admin, amend, file_year, read_pages, set_policy, with_server }
+import ./scene {
+  Enrolled, School, admin, amend, expect_refused, figures, file_year, join, read_pages, read_report,
+  set_policy, split, with_server,
+}
 
 with scenarios
 with Keys, KeyChecks = scene.fake_keys()
-
-fn expect_refused(reply: Reply, code: Str) {
-  expect (reply.status(), reply.text_at("code")) == (409, code)
-}
 
 fn dates_at(path: Str) -> Text {
   report = admin().get(path)
   "{report.text_at("first_day")} to {report.text_at("last_day")}"
 }
 
-// The city's learners, minutes, levels gained, transfers, exits and returns.
-fn figures(report: Reply) -> List<Int> {
-  ["learners", "minutes", "levels_gained", "transfers", "exits", "returns"].map(
-    name => report.int_at("city.{name}")
-  )
-}
+const headline: [Str] = ["learners", "minutes", "levels_gained", "transfers", "exits", "returns"]
 
 const by_admin: Str = `{"account_id":null,"name":"Administrator"}`
 
@@ -51,8 +45,7 @@ fn add_city() -> City {
 
 // The corrections of case 3.
 fn City.correct(self) {
-  target = json.object().put("learner_id", @ana.learner_id).finish()
-  expect admin().post("/enrollments/{@anna.id}/join", target).status() == 200
+  expect join(@anna.id, @ana.learner_id).status() == 200
   expect @second.send_register("2026-06-08", [@bo.id], 120).status() == 204
 }
 
@@ -67,9 +60,10 @@ test "everyone gets the report that was filed, whatever happens afterward" {
     expect filed.status() == 201
     expect filed.body.replace("\"filing\":1,\"filed_by\":{by_admin},", "") == unfiled
     expect filed.int_at("filing") == 1 and filed.text_at("as_of") == "2027-03-01"
-    expect figures(filed) == [3, 480, 1, 0, 2, 0] and filed.json_at("city.hours") == "8.00"
+    expect figures(filed, headline) == [3, 480, 1, 0, 2, 0]
+      and filed.json_at("city.hours") == "8.00"
     expect filed.int_at("open_periods") == 1
-    expect_refused(file_year(2025), "already_filed")
+    expect_refused(file_year(2025), 409, "already_filed")
 
     city.correct()
     _ = set_policy(60, 30, month: 10)
@@ -110,7 +104,7 @@ fn filed_shares_of_city() -> List<Share> {
 test "a filing's learners stay as they were, while the draft follows the records" {
   with_server(() => {
     city = add_city()
-    expect admin().get("/reports/2025/draft").body == admin().get("/reports/2025").body
+    expect admin().get("/reports/2025/draft").body == read_report(2025).body
     _ = file_year(2025)
 
     listed = admin().get("/reports/2025/filings/1/learners")
@@ -129,7 +123,8 @@ test "a filing's learners stay as they were, while the draft follows the records
     expect admin().get("/learners/{city.ana.learner_id}").int_at("periods.size") == 2
 
     draft = admin().get("/reports/2025/draft")
-    expect figures(draft) == [2, 600, 1, 1, 1, 0] and draft.int_at("exit_after_days") == 90
+    expect figures(draft, headline) == [2, 600, 1, 1, 1, 0]
+      and draft.int_at("exit_after_days") == 90
     expect dates_at("/reports/2025/draft") == "2025-07-01 to 2026-06-30"
     expect not draft.contains("filing")
   })
@@ -145,7 +140,7 @@ fn changes_in(year: Int) -> List<Change> {
 test "the changes show who explains a difference, with the enrollments that they had or have" {
   with_server(() => {
     city = add_city()
-    expect_refused(admin().get("/reports/2025/changes"), "not_filed")
+    expect_refused(admin().get("/reports/2025/changes"), 409, "not_filed")
     _ = file_year(2025)
     expect changes_in(2025) == []
 
@@ -195,7 +190,7 @@ test "a learner who had no share at the filing is shown with the enrollments tha
     (north, south) = (scene.add_school("North"), scene.add_school("South"))
     (ana_north, ana_south) = (north.enroll("Ana"), south.enroll("Ana"))
     _ = file_year(2025)
-    _ = admin().post("/enrollments/{ana_south.id}/split", "")
+    _ = split(ana_south.id)
     north.teach(ana_north, ["2025-09-08"])
 
     expect changes_in(2025)
@@ -207,7 +202,7 @@ test "a learner who had no share at the filing is shown with the enrollments tha
 
 test "the changes have those who were joined, lost their only class or came back the next year" {
   with_server(() => {
-    schools = [1, 2, 3].map(number => scene.add_school("School {number}"))
+    schools = scene.add_schools(3)
     for (at, name, day) in [
       (0, "Ana Lima", "2025-09-08"),
       (1, "Anna Lima", "2025-09-15"),
@@ -218,7 +213,7 @@ test "the changes have those who were joined, lost their only class or came back
     }
 
     _ = file_year(2025)
-    _ = admin().post("/enrollments/2/join", `{"learner_id":1}`)
+    _ = join(2, 1)
     _ = schools[2].send_register("2025-09-08", [])
     _ = schools[0].send_register("2026-07-06", [4], 120)
 
@@ -238,17 +233,17 @@ test "an amendment needs a year that's over and filed, a known reason and a chan
   with_server(() => {
     _ = add_city()
     _ = file_year(2025)
-    expect_refused(amend(2025, "correction"), "nothing_changed")
+    expect_refused(amend(2025, "correction"), 409, "nothing_changed")
     expect amend(2025, "oops").status() == 400
-    expect_refused(amend(2026, "correction"), "year_not_over")
-    expect_refused(amend(2024, "correction"), "not_filed")
+    expect_refused(amend(2026, "correction"), 409, "year_not_over")
+    expect_refused(amend(2024, "correction"), 409, "not_filed")
 
     // None of these is a change of a share, or of the year's own limit.
     third = scene.add_school("School 3")
     third.teach(third.enroll("Bo Vo"), ["2027-02-01"])
     _ = set_policy(60, 30, month: 1)
     expect admin().get("/reports/2025/draft").int_at("open_periods") == 0
-    expect_refused(amend(2025, "late_records"), "nothing_changed")
+    expect_refused(amend(2025, "late_records"), 409, "nothing_changed")
   })
 }
 
@@ -263,15 +258,15 @@ test "an amendment keeps the year's limit unless it's for a new one, and earlier
     second = amend(2025, "late_records")
     expect second.status() == 201 and second.int_at("filing") == 2
     expect second.text_at("reason") == "late_records" and second.int_at("exit_after_days") == 90
-    expect figures(second) == [2, 600, 1, 1, 1, 0]
+    expect figures(second, headline) == [2, 600, 1, 1, 1, 0]
     expect funder.get("/reports/2025").body == second.body
     expect funder.get("/reports/2025/filings/1").body == first.body
     expect admin().get("/reports/2025/changes").int_at("items.size") == 0
 
     third = amend(2025, "new_limit")
     expect third.int_at("filing") == 3 and third.int_at("exit_after_days") == 60
-    expect figures(third) == [2, 600, 0, 1, 2, 1]
-    expect_refused(amend(2025, "new_limit"), "nothing_changed")
+    expect figures(third, headline) == [2, 600, 0, 1, 2, 1]
+    expect_refused(amend(2025, "new_limit"), 409, "nothing_changed")
 
     _ = set_policy(90, 60)
     expect admin().get("/reports/2025/draft").int_at("exit_after_days") == 60
@@ -304,7 +299,7 @@ test "of two amendments that are sent at once, the second finds nothing changed"
     city.correct()
     replies = tasks.map_index(2, _ => amend(2025, "correction")).sorted_by(reply => reply.status())
     expect replies[0].int_at("filing") == 2
-    expect_refused(replies[1], "nothing_changed")
+    expect_refused(replies[1], 409, "nothing_changed")
   })
 }
 
@@ -336,7 +331,7 @@ test "of two coordinators who file at once, one succeeds, and the pages list eac
       .sorted_by(reply => reply.status())
     expect replies[0].status() == 201 and replies[0].int_at("city.learners") == 600
     expect replies[0].json_at("city.hours") == "1200.00"
-    expect_refused(replies[1], "already_filed")
+    expect_refused(replies[1], 409, "already_filed")
     expect read_pages("/reports/2025/filings", 1) == [replies[0].body]
     expect learner_ids(read_pages("/reports/2025/filings/1/learners", 200)) == ids
 
@@ -350,7 +345,7 @@ test "of two coordinators who file at once, one succeeds, and the pages list eac
     register = "\{\"present\":[{present.join(",")}]}"
     expect north.teacher.put("/classes/{north.class_id}/registers/2025-09-08", register).status()
       == 204
-    expect admin().get("/reports/2025").json_at("city.hours") == "1200.00"
+    expect read_report(2025).json_at("city.hours") == "1200.00"
     expect admin().get("/reports/2025/draft").json_at("city.hours") == "1100.00"
     for limit in [30, 66, 200] {
       expect learner_ids(read_pages("/reports/2025/changes", limit))
@@ -363,8 +358,8 @@ test "a year can be filed from the day after its last" {
   with_server(() => {
     _ = set_policy(90, 60, month: 4)
     move_clock(24h * 30)
-    expect admin().get("/reports/2026").text_at("as_of") == "2027-03-31"
-    expect_refused(file_year(2026), "year_not_over")
+    expect read_report(2026).text_at("as_of") == "2027-03-31"
+    expect_refused(file_year(2026), 409, "year_not_over")
     move_clock(24h)
     expect file_year(2026).status() == 201
   })
@@ -378,11 +373,11 @@ test "a filed year keeps its dates, and its neighbors are short or long" {
     expect dates_at("/reports/2025") == "2025-07-01 to 2026-06-30"
     expect dates_at("/reports/2024") == "2024-10-01 to 2025-06-30"
     expect dates_at("/reports/2026") == "2026-07-01 to 2027-09-30"
-    expect admin().get("/reports/2026").int_at("exit_after_days") == 60
+    expect read_report(2026).int_at("exit_after_days") == 60
 
     _ = set_policy(60, 30, month: 1)
     expect dates_at("/reports/2026") == "2026-07-01 to 2026-12-31"
-    expect admin().get("/reports/2026").json_at("city.hours") == "0.00"
+    expect read_report(2026).json_at("city.hours") == "0.00"
     filed = file_year(2026)
     expect filed.status() == 201 and filed.int_at("filing") == 1
 
@@ -399,7 +394,7 @@ test "a filing that's repeated with the same key is made once" {
       + [keyed.post("/reports/2025/filings", "\{}")]
     filed = admin().get("/reports/2025/filings/1").body
     expect replies.all(reply => reply.status() == 201 and reply.body == filed)
-    expect_refused(keyed.post("/reports/2024/filings", "\{}"), "key_reused")
+    expect_refused(keyed.post("/reports/2024/filings", "\{}"), 409, "key_reused")
   })
 }
 
@@ -422,7 +417,7 @@ test "whatever fails, a filing is saved whole or not at all, and a retry makes j
 
     expect keyed.post("/reports/2025/filings", "\{}").int_at("filing") == 1
     expect count_filed_rows() == ["1", "3", "3"]
-    expect admin().get("/reports/2025").json_at("filed_by") == by_admin
+    expect read_report(2025).json_at("filed_by") == by_admin
   })
 }
 
@@ -440,9 +435,8 @@ test "the years still meet when filings and changes of month arrive at once" (mo
     expect statuses == [201, 200, 201, 200, 201, 200, 201, 200]
 
     for year in 2020..=2025 {
-      last =
-        Date.parse(admin().get("/reports/{year}").text_at("last_day")) else panic("it's a date")
-      expect admin().get("/reports/{year + 1}").text_at("first_day")
+      last = Date.parse(read_report(year).text_at("last_day")) else panic("it's a date")
+      expect read_report(year + 1).text_at("first_day")
         == "{Date.from_day_number(last.day_number() + 1)}"
     }
   })
@@ -474,7 +468,7 @@ test "a filing has one moment's records, and holds up no teacher" {
       expect city.second.send_register("2026-06-08", [city.bo.id], 120).status() == 204
     })
 
-    expect figures(filed) == [3, 480, 1, 0, 2, 0]
+    expect figures(filed, headline) == [3, 480, 1, 0, 2, 0]
   })
 }
 
@@ -483,7 +477,7 @@ test "a filing begins again if the policy changes before it's saved" {
     _ = add_city()
     filed = file_slowly(admin(), 2025, () => { _ = set_policy(60, 30, month: 10) })
     expect filed.text_at("first_day") == "2025-10-01" and filed.int_at("exit_after_days") == 60
-    expect figures(filed) == [3, 360, 0, 0, 2, 1]
+    expect figures(filed, headline) == [3, 360, 0, 0, 2, 1]
   })
 }
 
@@ -500,7 +494,7 @@ test "a filed year's report doesn't wait for those that are being worked out" {
   with_server(() => {
     _ = add_city()
     _ = file_year(2024)
-    _ = file_slowly(admin(), 2025, () => { expect admin().get("/reports/2024").status() == 200 })
+    _ = file_slowly(admin(), 2025, () => { expect read_report(2024).status() == 200 })
   })
 }
 
@@ -570,7 +564,7 @@ test "each filing says who made it, whatever becomes of their token" {
       expect omar.client.get(path).body == first.body
     }
 
-    expect_refused(omar.amend(2025, "correction"), "nothing_changed")
+    expect_refused(omar.amend(2025, "correction"), 409, "nothing_changed")
     expect read_pages("/reports/2025/filings", 1) == [first.body]
 
     // Case 2: an amendment has its own filer, and a teacher sees both.
@@ -653,9 +647,9 @@ test "of two coordinators who file at once, the filing is by the one who got it"
     filed = replies[won]
 
     expect filed.status() == 201 and filed.json_at("filed_by") == people[won].filed_by
-    expect_refused(replies[lost], "already_filed")
+    expect_refused(replies[lost], 409, "already_filed")
     expect people[won].file(2025).body == filed.body
-    expect_refused(people[lost].file(2025), "already_filed")
+    expect_refused(people[lost].file(2025), 409, "already_filed")
     expect read_pages("/reports/2025/filings", 1) == [filed.body]
   })
 }
@@ -702,7 +696,7 @@ test "a filing from before filers were saved has none, and can be amended" {
     (rosa, omar) = (add_coordinator("Rosa Diaz"), add_coordinator("Omar Haddad"))
     (_, funder) = scene.add_account("Fund", "funder")
     for client in [rosa.client, funder] { expect client.get("/reports/2025").body == as_filed }
-    expect_refused(omar.amend(2025, "correction"), "nothing_changed")
+    expect_refused(omar.amend(2025, "correction"), 409, "nothing_changed")
 
     school = School { id: 1, teacher_id: 0, teacher: admin(), class_id: 1 }
     _ = school.send_register("2025-09-15", [1], 120)

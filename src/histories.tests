@@ -11,7 +11,7 @@ import ./main
 import ./rules/model { Length, SmallDay, SmallLevel, SmallLimit, SmallSite, today }
 import ./rules/shares { LearnerShare, Share }
 import ./rules/tally { Figures }
-import ./scene { Enrolled, School, admin, with_server }
+import ./scene { Enrolled, School, admin, join, read_report, split, with_server }
 
 with scenarios
 with Keys, KeyChecks = scene.fake_keys()
@@ -72,13 +72,12 @@ fn move_one(edit entries: List<Entry>, edit rng: random.Rng) {
   at = rng.below(entries.size)
   named = entries[at].enrolled
   if named.learner_id == target {
-    reply = admin().post("/enrollments/{named.id}/split", "")
+    reply = split(named.id)
     entries[at].enrolled.learner_id = reply.int_at("learner_id")
     return
   }
 
-  body = json.object().put("learner_id", target).finish()
-  expect admin().post("/enrollments/{named.id}/join", body).status() == 200
+  expect join(named.id, target).status() == 200
   for edit entry in entries {
     if entry.enrolled.learner_id == named.learner_id { entry.enrolled.learner_id = target }
   }
@@ -112,7 +111,7 @@ fn expect_figures(report: Reply, of: Str, each_learner: [Figures]) {
 fn expect_reports(entries: [Entry], limit: Int) {
   learners = by_learner(entries)
   for (year, span) in years {
-    report = admin().get("/reports/{year}")
+    report = read_report(year)
     expect report.int_at("open_periods")
       == learners.count(((_, records)) => model.model_is_open(records, limit, span))
     for (of, site) in [("city", none), ("sites.0", some(1)), ("sites.1", some(2))] {
@@ -290,7 +289,7 @@ test "a year's report finds a learner by one class or one test, on its first or 
       north.teach(north.enroll("Came on {day}"), [day])
     }
 
-    expect admin().get("/reports/2025").int_at("city.learners") == 2
+    expect read_report(2025).int_at("city.learners") == 2
 
     // These have classes only in the years on either side.
     tested = ["2025-06-30", "2025-07-01", "2026-06-30", "2026-07-01"].map(
@@ -305,7 +304,7 @@ test "a year's report finds a learner by one class or one test, on its first or 
       _ = north.send_test(learner, day, 2)
     }
 
-    expect admin().get("/reports/2025").int_at("city.learners_with_gain") == 2
+    expect read_report(2025).int_at("city.learners_with_gain") == 2
   })
 }
 
@@ -333,7 +332,7 @@ test "a report is for the year that was asked for, and a long at-risk list has e
       == ids
 
     for (year, learners, hours) in [(2026, 600, "1200.00"), (2025, 0, "0.00")] {
-      report = admin().get("/reports/{year}")
+      report = read_report(year)
       expect report.int_at("year") == year and report.int_at("city.learners") == learners
       expect report.json_at("city.hours") == hours
     }

@@ -12,7 +12,7 @@ import server/test_db
 import ./database
 import ./enrollments
 import ./main
-import ./scene { admin }
+import ./scene { admin, all_enrolled, correct, details, expect_refused }
 
 // The ways to type each letter. `ra` and `aa` are a consonant and a vowel sign in Hindi.
 table Letter | forms: List<Text> {
@@ -227,18 +227,14 @@ type Steps = List<Step> where it.size <= 8
 // An enrollment, as it should be.
 data Entry { person: Person, site: Int, name: Text, learner_id: Int }
 
-fn details(name: Str) -> json.Writer {
-  json.object().put("name", name).put("born_on", "1990-05-17")
-}
-
 fn enroll(edit entries: List<Entry>, typing: Typing, is_namesake: Bool) {
   body = details(typing.name()).put("is_namesake", is_namesake).finish()
   reply = admin().post("/sites/{typing.site}/enrollments", body)
   known = entries.filter(entry => entry.person == typing.person and not is_namesake)
   if known.any(entry => entry.site == typing.site) {
-    expect reply.status() == 409 and reply.text_at("code") == "already_enrolled"
+    expect_refused(reply, 409, "already_enrolled")
   } else if Set.of(known.map(entry => entry.learner_id)).size > 1 {
-    expect reply.status() == 409 and reply.text_at("code") == "several_matches"
+    expect_refused(reply, 409, "several_matches")
   } else {
     learner_id = reply.int_at("learner_id")
     expect entries.all(entry => entry.learner_id != learner_id) == known.is_empty()
@@ -285,7 +281,7 @@ test "a name is matched and found however it's typed, whenever it was saved" (
         :enroll(typing) => enroll(edit entries, typing, false)
         :enroll_namesake(typing) => enroll(edit entries, typing, true)
         :correct_first(typing) => if not entries.is_empty() {
-          expect admin().put("/enrollments/1", details(typing.name()).finish()).status() == 200
+          expect correct(1, typing.name()).status() == 200
           entries[0].person = typing.person
           entries[0].name = typing.name()
         }
@@ -309,25 +305,22 @@ test "a correction lists just the other learners who have that person's name and
     for _ in 0..12 {
       (person, born_on) = (Person.all[rng.below(2)], "1990-05-1{rng.below(2)}")
       name = typed(person.letters, rng.below(1000))
-      body = json.object().put("name", name).put("born_on", born_on)
       if people.size < 3 or rng.below(3) == 0 {
         path = "/sites/{1 + rng.below(3)}/enrollments"
-        id = admin().post(path, body.put("is_namesake", true).finish()).int_at("id")
+        body = details(name, born_on).put("is_namesake", true).finish()
+        id = admin().post(path, body).int_at("id")
         people[id] = (person, born_on)
         continue
       }
 
       if rng.below(3) == 0 {
-        target = json.object().put("learner_id", all_enrolled()[rng.below(people.size)].learner_id)
-        expect admin()
-            .post("/enrollments/{1 + rng.below(people.size)}/join", target.finish())
-            .status()
-          == 200
+        target = all_enrolled()[rng.below(people.size)].learner_id
+        expect scene.join(1 + rng.below(people.size), target).status() == 200
       }
 
       before = all_enrolled()
       named = before[rng.below(before.size)]
-      reply = admin().put("/enrollments/{named.id}", body.finish())
+      reply = correct(named.id, name, born_on)
       people[named.id] = (person, born_on)
       others = before.filter(
         other => people[other.id] == people[named.id] and other.learner_id != named.learner_id
@@ -337,8 +330,4 @@ test "a correction lists just the other learners who have that person's name and
       expect all_enrolled() == before
     }
   })
-}
-
-fn all_enrolled() -> List<scene.Enrolled> {
-  json.decode<List<scene.Enrolled>>(admin().get("/enrollments").json_at("items"))
 }

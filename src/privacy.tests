@@ -4,18 +4,10 @@ import json
 import keys
 import server/scenarios { Reply, TestClient }
 import server/two_worlds
-import ./scene { Enrolled, School, admin, with_server }
+import ./scene { Enrolled, School, admin, correct, with_server }
 
 with scenarios
 with Keys, KeyChecks = scene.fake_keys()
-
-fn details(name: Str, born_on: Str) -> Text {
-  json.object().put("name", name).put("born_on", born_on).finish()
-}
-
-fn correct(learner: Enrolled, name: Str, born_on: Str) -> Reply {
-  admin().put("/enrollments/{learner.id}", details(name, born_on))
-}
 
 // The learner gains a level, and is close to dropping out.
 fn School.add_story(self, learner: Enrolled) {
@@ -63,7 +55,7 @@ fn fill_city(north: School, south: School, names: [Str], born_on: Str) -> Reply 
   south.teach(second, ["2025-09-08"])
   (_, coordinator) = scene.add_account("Coordinator {names[0]}", "coordinator")
   expect coordinator.post("/reports/2025/filings", "\{}").status() == 201
-  correct(second, names[2], born_on)
+  correct(second.id, names[2], born_on)
 }
 
 // Reports are for everyone, so both worlds have the same totals. Enrolling by a name and a date of
@@ -85,7 +77,7 @@ test "nothing that a teacher is sent depends on the records of another school's 
           south.plan_absence(bo, "2027-04-01", "2027-04-30").int_at("id"),
           "approved",
         )
-        correct(bo, "Ana Lima", "1990-05-17")
+        correct(bo.id, "Ana Lima")
       },
       () => {
         south.teach(bo, ["2027-02-20"])
@@ -94,7 +86,7 @@ test "nothing that a teacher is sent depends on the records of another school's 
           south.plan_absence(bo, "2027-05-01", "2027-05-02").int_at("id"),
           "pending",
         )
-        correct(bo, "Zed", "1961-01-01")
+        correct(bo.id, "Zed", "1961-01-01")
       },
     )
     worlds.also_get([
@@ -138,5 +130,5 @@ fn add_private_details(
     _ = scene.set_status(id, decision)
   }
 
-  correct(learner, name, "1990-05-17")
+  correct(learner.id, name)
 }

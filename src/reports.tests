@@ -1,14 +1,10 @@
 import keys
 import tasks
 import server/scenarios { Reply, anonymous, wait }
-import ./scene { admin, set_policy, while_reports_are_slow, with_server }
+import ./scene { admin, figures, read_report, set_policy, while_reports_are_slow, with_server }
 
 with scenarios
 with Keys, KeyChecks = scene.fake_keys()
-
-fn figures(report: Reply, of: Str, names: [Str]) -> List<Int> {
-  names.map(name => report.int_at("{of}.{name}"))
-}
 
 test "a funder gets each year's hours, gains and returns, with no names" {
   with_server(() => {
@@ -30,12 +26,12 @@ test "a funder gets each year's hours, gains and returns, with no names" {
     _ = south.send_test(bo_south, "2026-09-01", 5)
 
     names = ["learners", "minutes", "levels_gained", "transfers", "exits", "returns"]
-    expect figures(funder.get("/reports/2025"), "city", names) == [1, 90, 0, 0, 1, 0]
+    expect figures(funder.get("/reports/2025"), names) == [1, 90, 0, 0, 1, 0]
 
     report = funder.get("/reports/2026")
-    expect figures(report, "city", names) == [2, 270, 2, 1, 1, 1]
-    expect figures(report, "sites.0", names) == [1, 90, 0, 0, 0, 0]
-    expect figures(report, "sites.1", names) == [2, 180, 2, 1, 1, 1]
+    expect figures(report, names) == [2, 270, 2, 1, 1, 1]
+    expect figures(report, names, of: "sites.0") == [1, 90, 0, 0, 0, 0]
+    expect figures(report, names, of: "sites.1") == [2, 180, 2, 1, 1, 1]
     expect report.json_at("city.hours") == "4.50" and report.text_at("last_day") == "2027-06-30"
     expect not report.contains("Lima") and not report.contains("Chen")
 
@@ -44,7 +40,7 @@ test "a funder gets each year's hours, gains and returns, with no names" {
     expect anonymous().get("/reports/2026").status() == 401
 
     _ = set_policy(90, 60, month: 1)
-    expect figures(funder.get("/reports/2026"), "city", names) == [2, 270, 2, 1, 2, 0]
+    expect figures(funder.get("/reports/2026"), names) == [2, 270, 2, 1, 2, 0]
   })
 }
 
@@ -58,9 +54,9 @@ test "a learner whose next school spaces her name differently has transferred" {
     _ = north.send_test(ana_north, "2025-09-08", 2)
     _ = south.send_test(ana_south, "2025-10-06", 3)
 
-    report = admin().get("/reports/2025")
+    report = read_report(2025)
     names = ["learners", "transfers", "levels_gained", "exits", "returns"]
-    expect figures(report, "city", names) == [1, 1, 1, 1, 0]
+    expect figures(report, names) == [1, 1, 1, 1, 0]
     expect report.json_at("city.hours") == "4.00"
     expect report.int_at("sites.0.exits") == 0 and report.int_at("sites.1.exits") == 1
     expect ana_north.learner_id == ana_south.learner_id
@@ -78,7 +74,7 @@ test "a gain is reported in a year with no class, if an absence keeps the period
     )
     _ = north.send_test(ana, "2025-06-30", 1)
     _ = north.send_test(ana, "2026-06-30", 2)
-    expect figures(admin().get("/reports/2025"), "city", ["learners", "levels_gained"]) == [0, 1]
+    expect figures(read_report(2025), ["learners", "levels_gained"]) == [0, 1]
   })
 }
 
@@ -88,7 +84,7 @@ test "a new silence limit changes a past year's report, which says what limit it
     north.teach(north.enroll("Ana"), ["2025-09-01", "2025-11-01"])
     for (limit, returns) in [(90, 0), (30, 1)] {
       _ = set_policy(limit, 20)
-      report = admin().get("/reports/2025")
+      report = read_report(2025)
       expect report.int_at("exit_after_days") == limit and report.int_at("city.returns") == returns
     }
   })
@@ -103,7 +99,7 @@ test "an open period counts in the year of the learner's latest class, until the
     absence = north.plan_absence(ana, "2026-07-01", "2030-12-31").int_at("id")
     for (status, open) in [("approved", [1, 1]), ("declined", [0, 1])] {
       _ = scene.set_status(absence, status)
-      expect [2025, 2026].map(year => admin().get("/reports/{year}").int_at("open_periods")) == open
+      expect [2025, 2026].map(year => read_report(year).int_at("open_periods")) == open
     }
   })
 }
@@ -111,9 +107,7 @@ test "an open period counts in the year of the learner's latest class, until the
 test "a year with no records has zeros, and an impossible one isn't found" {
   with_server(() => {
     _ = scene.add_school("North")
-    for year in [1900, 9998] {
-      expect admin().get("/reports/{year}").int_at("sites.0.learners") == 0
-    }
+    for year in [1900, 9998] { expect read_report(year).int_at("sites.0.learners") == 0 }
 
     for year in ["1899", "9999", "soon"] { expect admin().get("/reports/{year}").status() == 404 }
   })

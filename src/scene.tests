@@ -69,14 +69,51 @@ pub fn add_school(name: Str) -> School {
   School { id, teacher_id, teacher, class_id }
 }
 
+// School 1, School 2 and so on.
+pub fn add_schools(count: Size) -> List<School> {
+  List.filled_by(count, at => add_school("School {at + 1}"))
+}
+
 pub data Enrolled is json.Json { id: Int, learner_id: Int }
 
 // By default everyone has the same date of birth, so a name is one learner at every school.
-pub fn School.enroll(self, name: Str, born_on: Str = "1990-05-17") -> Enrolled {
-  body = json.object().put("name", name).put("born_on", born_on).finish()
-  reply = @teacher.post("/sites/{@id}/enrollments", body)
+const usual_birth: Str = "1990-05-17"
+
+// The body of an enrollment or a correction.
+pub fn details(name: Str, born_on: Str = usual_birth) -> json.Writer {
+  json.object().put("name", name).put("born_on", born_on)
+}
+
+pub fn School.enroll(self, name: Str, born_on: Str = usual_birth) -> Enrolled {
+  reply = @send_enrollment(name, born_on)
   Enrolled { id: reply.int_at("id"), learner_id: reply.int_at("learner_id") }
 }
+
+pub fn School.send_enrollment(self, name: Str, born_on: Str = usual_birth) -> Reply {
+  @teacher.post("/sites/{@id}/enrollments", details(name, born_on).finish())
+}
+
+pub fn School.send_namesake(self, name: Str) -> Reply {
+  @teacher.post("/sites/{@id}/enrollments", details(name).put("is_namesake", true).finish())
+}
+
+pub fn correct(enrollment_id: Int, name: Str, born_on: Str = usual_birth) -> Reply {
+  admin().put("/enrollments/{enrollment_id}", details(name, born_on).finish())
+}
+
+pub fn join(enrollment_id: Int, learner_id: Int) -> Reply {
+  body = json.object().put("learner_id", learner_id).finish()
+  admin().post("/enrollments/{enrollment_id}/join", body)
+}
+
+pub fn split(enrollment_id: Int) -> Reply { admin().post("/enrollments/{enrollment_id}/split", "") }
+
+// The first page of enrollments, by id.
+pub fn all_enrolled() -> List<Enrolled> {
+  json.decode<List<Enrolled>>(admin().get("/enrollments").json_at("items"))
+}
+
+pub fn learner_ids() -> List<Int> { all_enrolled().map(enrolled => enrolled.learner_id) }
 
 pub fn School.send_register(self, day: Str, enrollment_ids: [Int], minutes: Int = 90) -> Reply {
   entries = enrollment_ids.map(
@@ -111,10 +148,21 @@ pub fn School.teach(self, learner: Enrolled, days: [Str]) {
   for day in days { expect @send_register(day, [learner.id]).status() == 204 }
 }
 
+pub fn read_report(year: Int) -> Reply { admin().get("/reports/{year}") }
+
+// The figures that have these names. `of` is the city, or one site's place, such as "sites.0".
+pub fn figures(report: Reply, names: [Str], of: Str = "city") -> List<Int> {
+  names.map(name => report.int_at("{of}.{name}"))
+}
+
 pub fn file_year(year: Int) -> Reply { admin().post("/reports/{year}/filings", "\{}") }
 
 pub fn amend(year: Int, reason: Str) -> Reply {
   admin().post("/reports/{year}/filings", json.object().put("reason", reason).finish())
+}
+
+pub fn expect_refused(reply: Reply, status: Int, code: Str) {
+  expect (reply.status(), reply.text_at("code")) == (status, code)
 }
 
 // Each item of a list, as JSON.
