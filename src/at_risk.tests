@@ -70,14 +70,7 @@ test "each school that a learner attended on their last day is warned, by its ow
   })
 }
 
-fn teacher_of(site_ids: [Int]) -> TestClient {
-  (id, teacher) = scene.add_account("Roving teacher", "teacher")
-  for site_id in site_ids {
-    expect admin().put("/sites/{site_id}/teachers/{id}", "").status() == 204
-  }
-
-  teacher
-}
+fn teacher_of(site_ids: [Int]) -> TestClient { scene.add_teacher("Roving teacher", site_ids).1 }
 
 test "an approved absence holds a learner's place, however long ago their last class was" {
   with_server(() => {

@@ -2,11 +2,10 @@
 import keys
 import sql { Sql }
 import tasks
-import server/db { Schema }
+import server/db
 import server/scenarios { Reply }
 import server/test_db
-import ./database
-import ./main
+import ./older_data
 import ./scene {
   Enrolled, School, admin, correct, expect_refused, figures, join, read_report, split, with_server,
 }
@@ -57,11 +56,8 @@ fn with_records_before_birth(play: fn(School, Enrolled)) {
     "insert into attendance values (1, '1924-09-16', 1, 120), (1, '2024-09-09', 1, 120)",
     "insert into level_test values (1, '1924-09-16', 2)",
   ]
-  test_db.run(main.main, database.Migrations.steps[..16], inserts: inserts, () => {
-    play(
-      School { id: 1, teacher_id: 0, teacher: admin(), class_id: 1 },
-      Enrolled { id: 1, learner_id: 1 },
-    )
+  older_data.with_rows(:before_birth_checks, inserts, () => {
+    play(older_data.open_school(1), Enrolled { id: 1, learner_id: 1 })
   })
 }
 

@@ -1,6 +1,7 @@
 import keys
 import tasks
 import server/scenarios { Reply, TestClient }
+import ./older_data
 import ./scene { School, admin, correct, expect_refused, figures, read_report, with_server }
 
 with scenarios
@@ -95,14 +96,14 @@ test "names that were saved with control characters or one encoding are matched,
     (1, "\u{7f}", "\u{7f}"),
     (2, "Bo Vo\u{7f}", "bovo\u{7f}"),
   ]
-  scene.with_older_data(34, saved, () => {
+  older_data.with_names(:before_more_names_alike, saved, () => {
     expect search(admin(), "") == saved.map(((_, name, _)) => name)
     expect scene.learner_ids() == [1, 2, 3, 4, 5]
 
-    south = School { id: 2, teacher_id: 0, teacher: admin(), class_id: 0 }
+    south = older_data.open_school(2)
     expect south.enroll("Ana Lima").learner_id == 1
     expect south.enroll("രാമ\u{d28}\u{d4d}\u{200d}").learner_id == 2
-    expect_refused(School { ..south, id: 3 }.send_enrollment("Bo Vo"), 409, "several_matches")
+    expect_refused(older_data.open_school(3).send_enrollment("Bo Vo"), 409, "several_matches")
     expect correct(4, "Li Na").status() == 200
   })
 }
@@ -142,7 +143,7 @@ test "namesakes are kept apart, and the service doesn't guess between them" {
 
 test "names that the first release saved are matched, and its learners stay apart" {
   saved: List<(Int, Text)> = [(1, "Ana De La Cruz"), (2, "Ana Delacruz"), (1, "Xiao Ming Li")]
-  scene.with_first_release_data(saved, () => {
+  older_data.with_first_release_names(saved, () => {
     expect scene.learner_ids() == [1, 2, 3]
 
     east = scene.add_school("East")
@@ -230,7 +231,7 @@ test "a learner's name with nothing left to compare is refused, and changes noth
 }
 
 test "such a name that the first release saved is still listed, and can be corrected" {
-  scene.with_first_release_data([(1, "- .")], () => {
+  older_data.with_first_release_names([(1, "- .")], () => {
     expect admin().get("/enrollments").text_at("items.0.name") == "- ."
     expect correct(1, "Bo Chen").status() == 200
     expect search(admin(), "bochen") == ["Bo Chen"]

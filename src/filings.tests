@@ -4,8 +4,7 @@ import tasks
 import time { Date }
 import server/scenarios { Reply, TestClient, anonymous, kill, move_clock, start, wait }
 import server/test_db
-import ./database
-import ./main
+import ./older_data
 import ./rules/days { Month }
 import ./rules/shares { LearnerShare, Share, SiteShare }
 import ./rules/tally { Figures }
@@ -692,13 +691,13 @@ test "a filing from before filers were saved has none, and can be amended" {
     "insert into filed_share values (2025, 1, 1, {share}::text::jsonb)",
     "insert into filed_enrollment values (2025, 1, 1, 1)",
   ]
-  test_db.run(main.main, database.Migrations.steps[..33], inserts: inserts, () => {
+  older_data.with_rows(:before_filers, inserts, () => {
     (rosa, omar) = (add_coordinator("Rosa Diaz"), add_coordinator("Omar Haddad"))
     (_, funder) = scene.add_account("Fund", "funder")
     for client in [rosa.client, funder] { expect client.get("/reports/2025").body == as_filed }
     expect_refused(omar.amend(2025, "correction"), 409, "nothing_changed")
 
-    school = School { id: 1, teacher_id: 0, teacher: admin(), class_id: 1 }
+    school = older_data.open_school(1)
     _ = school.send_register("2025-09-15", [1], 120)
     second = omar.amend(2025, "late_records")
     expect second.int_at("filing") == 2 and second.json_at("filed_by") == omar.filed_by

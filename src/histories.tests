@@ -3,11 +3,10 @@
 import json
 import keys
 import random
-import server/db { Schema }
+import server/db
 import server/scenarios { Reply, TestClient, move_clock }
 import server/test_db
-import ./database
-import ./main
+import ./older_data
 import ./rules/model { Length, SmallDay, SmallLevel, SmallLimit, SmallSite, today }
 import ./rules/shares { LearnerShare, Share }
 import ./rules/tally { Figures }
@@ -384,8 +383,8 @@ test "batches have each learner once, with every record, however they have to be
     inserts.append(inserts_for(id, classes, tests, absences))
   }
 
-  // The later steps check each row as it's added, which would be slow.
-  test_db.run(main.main, database.Migrations.steps[..16], inserts: inserts, () => {
+  // Checking each row against its birth would be slow.
+  older_data.with_rows(:before_birth_checks, inserts, () => {
     with db.Pool = db.new_pool(), db.Db = test_db.of_scene() {
       expect db.snapshot(tx => count_in_batches(edit tx)) == record_counts
     }

@@ -6,12 +6,11 @@ import random
 import sql { Sql }
 import text_search
 import unicode
-import server/db { Schema }
+import server/db
 import server/scenarios { Reply }
 import server/test_db
-import ./database
 import ./enrollments
-import ./main
+import ./older_data
 import ./scene { admin, all_enrolled, correct, details, expect_refused }
 
 // The ways to type each letter. `ra` and `aa` are a consonant and a vowel sign in Hindi.
@@ -170,7 +169,7 @@ test "a key that the first release saved becomes the one that's made today"
 
   names = chars.chunks(200).map(chunk => chunk.join(""))
 
-  scene.with_first_release_data(names.map(name => (1, name)), () => {
+  older_data.with_first_release_names(names.map(name => (1, name)), () => {
     rows = test_db.rows("select name, name_key from enrollment order by id")
     for i, name in names {
       expect rows[i] == [some(name), some(enrollments.name_key(name))]
@@ -188,7 +187,7 @@ test "every saved key is made again at startup, and no enrollment moves"
       select 1, id, 'MBⱭ', 'mbⱭ', '1990-05-17' from learner order by id
       """,
   ]
-  test_db.run(main.main, database.Migrations.steps[..15], inserts: inserts, () => {
+  older_data.with_rows(:before_keys_were_remade, inserts, () => {
     expect admin().get("/enrollments?name={"mbɑ".percent_encode()}").int_at("items.0.id") == 1
     expect test_db.rows("select id from enrollment where name_key = 'mbɑ' and learner_id = id").size
       == 2001
@@ -197,7 +196,7 @@ test "every saved key is made again at startup, and no enrollment moves"
 
 test "a copy of the first release that's still serving can't save its kind of key"
     with scenarios, Keys, KeyChecks = scene.fake_keys() {
-  scene.with_first_release_data([(1, "Ana Lima")], () => {
+  older_data.with_first_release_names([(1, "Ana Lima")], () => {
     with db.Pool = db.new_pool(), db.Db = test_db.of_scene() {
       expect db.execute("update enrollment set name_key = 'analima'") succeeds
       expect db.execute("update enrollment set name_key = 'ana lima'") fails _
@@ -275,7 +274,7 @@ test "a name is matched and found however it's typed, whenever it was saved" (
     })
   }
 
-  scene.with_first_release_data(entries.map(entry => (entry.site, entry.name)), () => {
+  older_data.with_first_release_names(entries.map(entry => (entry.site, entry.name)), () => {
     for step in steps {
       match step {
         :enroll(typing) => enroll(edit entries, typing, false)
@@ -300,7 +299,7 @@ test "a name is matched and found however it's typed, whenever it was saved" (
 // came before, a correction mustn't leave a person as two learners without saying so.
 test "a correction lists just the other learners who have that person's name and birth" (seed: Int)
     with scenarios, Keys, KeyChecks = scene.fake_keys() {
-  scene.with_first_release_data([], () => {
+  older_data.with_first_release_names([], () => {
     var rng = random.new(seed), people = Map<Int, (Person, Text)>()
     for _ in 0..12 {
       (person, born_on) = (Person.all[rng.below(2)], "1990-05-1{rng.below(2)}")

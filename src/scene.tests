@@ -2,9 +2,6 @@
 // starts on 2027-03-01.
 import json
 import keys { FakeKeys }
-import sql { Sql }
-import text_search
-import unicode
 import server/db { Schema }
 import server/scenarios { Reply, TestClient, as_user }
 import server/test_db
@@ -19,29 +16,6 @@ pub fn fake_keys() -> FakeKeys {
 }
 
 pub fn with_server(scene: fn()) { test_db.run(main.main, database.Migrations.steps, scene) }
-
-// Starts the server on a database that the first release wrote, whose keys kept a name's spaces and
-// punctuation.
-pub fn with_first_release_data(saved: [(Int, Text)], scene: fn()) {
-  with_keys =
-    saved.map(((site_id, name)) => (site_id, name, unicode.words(text_search.fold(name)).join(" ")))
-  with_older_data(11, with_keys, scene)
-}
-
-// Starts the server on a database that has had this many migrations. It has sites 1 to 3, and a
-// learner of their own for each site, name and key in `saved`.
-pub fn with_older_data(migrations: Size, saved: [(Int, Text, Text)], scene: fn()) {
-  var inserts: List<Sql> = ["insert into site (name) values ('North'), ('South'), ('West')"]
-  for (site_id, name, key) in saved {
-    inserts.push("""
-      with added as (insert into learner (created_at) values (now()) returning id)
-      insert into enrollment (site_id, learner_id, name, name_key, born_on)
-      select {site_id}, id, {name}, {key}, '1990-05-17' from added
-      """)
-  }
-
-  test_db.run(main.main, database.Migrations.steps[..migrations], inserts: inserts, scene)
-}
 
 pub fn with_token(name: Str, token: Str) -> TestClient {
   as_user(name).with_header("authorization", "Bearer {token}")
@@ -58,13 +32,21 @@ pub fn add_account(name: Str, role: Str) -> (Int, TestClient) {
   (id, with_token(name, admin().post("/accounts/{id}/token", "").text_at("token")))
 }
 
+pub fn add_teacher(name: Str, site_ids: [Int]) -> (Int, TestClient) {
+  (id, teacher) = add_account(name, "teacher")
+  for site_id in site_ids {
+    expect admin().put("/sites/{site_id}/teachers/{id}", "").status() == 204
+  }
+
+  (id, teacher)
+}
+
 // A site with one teacher and one class.
 pub data School { id: Int, teacher_id: Int, teacher: TestClient, class_id: Int }
 
 pub fn add_school(name: Str) -> School {
   id = admin().post("/sites", named(name)).int_at("id")
-  (teacher_id, teacher) = add_account("{name} teacher", "teacher")
-  expect admin().put("/sites/{id}/teachers/{teacher_id}", "").status() == 204
+  (teacher_id, teacher) = add_teacher("{name} teacher", [id])
   class_id = teacher.post("/sites/{id}/classes", named("{name} evening class")).int_at("id")
   School { id, teacher_id, teacher, class_id }
 }
