@@ -1,52 +1,21 @@
-import format
 import keys
 import tasks
-import time { Date }
 import server/scenarios { Reply, TestClient, anonymous, kill, move_clock, start, wait }
 import server/test_db
 import ./older_data
-import ./rules/days { Month }
-import ./rules/shares { LearnerShare, Share, SiteShare }
-import ./rules/tally { Figures }
+import ./rules/shares { LearnerShare }
+import ./sample_city { add_city, first_shares }
 import ./scene {
-  Enrolled, School, admin, amend, expect_refused, figures, file_year, join, read_pages, read_report,
-  set_policy, split, with_server,
+  admin, amend, expect_refused, figures, file_year, read_pages, read_report, set_policy,
+  with_server,
 }
 
 with scenarios
 with Keys, KeyChecks = scene.fake_keys()
 
-fn dates_at(path: Str) -> Text {
-  report = admin().get(path)
-  "{report.text_at("first_day")} to {report.text_at("last_day")}"
-}
-
 const headline: [Str] = ["learners", "minutes", "levels_gained", "transfers", "exits", "returns"]
 
 const by_admin: Str = `{"account_id":null,"name":"Administrator"}`
-
-data City { second: School, ana: Enrolled, anna: Enrolled, bo: Enrolled }
-
-// The records of the ticket's case 1.
-fn add_city() -> City {
-  (first, second) = (scene.add_school("School 1"), scene.add_school("School 2"))
-  (ana, anna, bo) = (first.enroll("Ana Lima"), second.enroll("Anna Lima"), second.enroll("Bo Vo"))
-  for (day, level) in [("2025-09-08", 2), ("2025-11-24", 3)] {
-    _ = first.send_register(day, [ana.id], 120)
-    _ = first.send_test(ana, day, level)
-  }
-
-  _ = second.send_register("2026-01-12", [anna.id], 120)
-  _ = second.send_register("2026-06-15", [bo.id], 120)
-  _ = scene.set_status(second.plan_absence(bo, "2026-06-16", "2030-12-31").int_at("id"), "approved")
-  City { second, ana, anna, bo }
-}
-
-// The corrections of case 3.
-fn City.correct(self) {
-  expect join(@anna.id, @ana.learner_id).status() == 200
-  expect @second.send_register("2026-06-08", [@bo.id], 120).status() == 204
-}
 
 test "everyone gets the report that was filed, whatever happens afterward" {
   with_server(() => {
@@ -64,7 +33,7 @@ test "everyone gets the report that was filed, whatever happens afterward" {
     expect filed.int_at("open_periods") == 1
     expect_refused(file_year(2025), 409, "already_filed")
 
-    city.correct()
+    city.mend_records()
     _ = set_policy(60, 30, month: 10)
     _ = scene.add_school("School 3")
     move_clock(48h)
@@ -79,27 +48,6 @@ test "everyone gets the report that was filed, whatever happens afterward" {
   })
 }
 
-// A share that's all at one site.
-fn share_at(site_id: Int, added: Figures) -> Share {
-  Share { city: added, sites: [SiteShare { site_id, figures: format.Flat(added) }] }
-}
-
-const one_class = Figures { learners: 1, minutes: 120 }
-
-fn filed_shares_of_city() -> List<Share> {
-  [
-    share_at(1, Figures {
-      learners: 1,
-      minutes: 240,
-      learners_with_gain: 1,
-      levels_gained: 1,
-      exits: 1,
-    }),
-    share_at(2, Figures { ..one_class, exits: 1 }),
-    share_at(2, one_class),
-  ]
-}
-
 test "a filing's learners stay as they were, while the draft follows the records" {
   with_server(() => {
     city = add_city()
@@ -109,14 +57,14 @@ test "a filing's learners stay as they were, while the draft follows the records
     listed = admin().get("/reports/2025/filings/1/learners")
     expect json.decode<List<LearnerShare>>(listed.json_at("items"))
         .map(item => (item.learner_id, item.share.value))
-      == List.filled_by(3, at => (at + 1, filed_shares_of_city()[at]))
+      == List.filled_by(3, at => (at + 1, first_shares()[at]))
     bo = `"learners":1,"minutes":120,"learners_with_gain":0,"levels_gained":0,"transfers":0,`
       + `"exits":0,"returns":0,"learners_who_returned":0`
     expect listed.json_at("items.2.share")
       == "\{\"city\":\{{bo}},\"sites\":[\{\"site_id\":2,{bo}}]}"
     expect admin().get("/reports/2025/filings/2/learners").status() == 404
 
-    city.correct()
+    city.mend_records()
     _ = set_policy(60, 30, month: 10)
     expect admin().get("/reports/2025/filings/1/learners").body == listed.body
     expect admin().get("/learners/{city.ana.learner_id}").int_at("periods.size") == 2
@@ -124,107 +72,8 @@ test "a filing's learners stay as they were, while the draft follows the records
     draft = admin().get("/reports/2025/draft")
     expect figures(draft, headline) == [2, 600, 1, 1, 1, 0]
       and draft.int_at("exit_after_days") == 90
-    expect dates_at("/reports/2025/draft") == "2025-07-01 to 2026-06-30"
+    expect draft.text_at("first_day") == "2025-07-01" and draft.text_at("last_day") == "2026-06-30"
     expect not draft.contains("filing")
-  })
-}
-
-data Change is Json { learner_id: Int, filed: Share?, now: Share?, enrollments: List<Named> }
-data Named is Json { id: Int, learner_id: Int, name: Text }
-
-fn changes_in(year: Int) -> List<Change> {
-  read_pages("/reports/{year}/changes", 2).map(item => json.decode<Change>(item))
-}
-
-test "the changes show who explains a difference, with the enrollments that they had or have" {
-  with_server(() => {
-    city = add_city()
-    expect_refused(admin().get("/reports/2025/changes"), 409, "not_filed")
-    _ = file_year(2025)
-    expect changes_in(2025) == []
-
-    city.correct()
-    [ana_filed, anna_filed, bo_filed] = filed_shares_of_city() else panic("there are three")
-    ana = Named { id: 1, learner_id: 1, name: "Ana Lima" }
-    anna = Named { id: 2, learner_id: 1, name: "Anna Lima" }
-    at_second = Figures { ..one_class, transfers: 1, exits: 1 }
-    ana_now = Share {
-      city: Figures { ..ana_filed.city, minutes: 360, transfers: 1 },
-      sites: share_at(1, Figures { ..ana_filed.city, exits: 0 }).sites
-        + share_at(2, at_second).sites,
-    }
-
-    expect changes_in(2025) == [
-      Change { learner_id: 1, filed: ana_filed, now: ana_now, enrollments: [ana, anna] },
-      Change { learner_id: 2, filed: anna_filed, now: none, enrollments: [anna] },
-      Change {
-        learner_id: 3,
-        filed: bo_filed,
-        now: share_at(2, Figures { learners: 1, minutes: 240 }),
-        enrollments: [Named { id: 3, learner_id: 3, name: "Bo Vo" }],
-      },
-    ]
-    expect admin().get("/reports/2025/changes").json_at("items.1.now") == "null"
-    expect admin().get("/reports/2025/changes?after=nonsense").status() == 400
-  })
-}
-
-test "a class that moves to another site is a change, though the city's figures are the same" {
-  with_server(() => {
-    (north, south) = (scene.add_school("North"), scene.add_school("South"))
-    north.teach(north.enroll("Ana"), ["2025-09-08"])
-    _ = file_year(2025)
-    _ = north.send_register("2025-09-08", [])
-    south.teach(south.enroll("Ana"), ["2025-09-08"])
-
-    added = Figures { learners: 1, minutes: 90, exits: 1 }
-    expect changes_in(2025).map(change => (change.filed, change.now))
-      == [(some(share_at(1, added)), some(share_at(2, added)))]
-    expect amend(2025, "correction").status() == 201
-  })
-}
-
-test "a learner who had no share at the filing is shown with the enrollments that they had then" {
-  with_server(() => {
-    (north, south) = (scene.add_school("North"), scene.add_school("South"))
-    (ana_north, ana_south) = (north.enroll("Ana"), south.enroll("Ana"))
-    _ = file_year(2025)
-    _ = split(ana_south.id)
-    north.teach(ana_north, ["2025-09-08"])
-
-    expect changes_in(2025)
-        .map(change => change.enrollments.map(named => (named.id, named.learner_id)))
-      == [[(1, 1), (2, 2)]]
-    expect admin().get("/reports/2025/changes").json_at("items.0.filed") == "null"
-  })
-}
-
-test "the changes have those who were joined, lost their only class or came back the next year" {
-  with_server(() => {
-    schools = scene.add_schools(3)
-    for (at, name, day) in [
-      (0, "Ana Lima", "2025-09-08"),
-      (1, "Anna Lima", "2025-09-15"),
-      (2, "Bo Vo", "2025-09-08"),
-      (0, "Eva Ruiz", "2026-06-01"),
-    ] {
-      _ = schools[at].send_register(day, [schools[at].enroll(name).id], 120)
-    }
-
-    _ = file_year(2025)
-    _ = join(2, 1)
-    _ = schools[2].send_register("2025-09-08", [])
-    _ = schools[0].send_register("2026-07-06", [4], 120)
-
-    left = Figures { ..one_class, exits: 1 }
-    expected: List<(Int, Figures?, Figures?)> = [
-      (1, left, Figures { ..left, minutes: 240, transfers: 1 }),
-      (2, left, none),
-      (3, left, none),
-      (4, left, one_class),
-    ]
-    expect changes_in(2025).map(change => (change.learner_id, change.filed?.city, change.now?.city))
-      == expected
   })
 }
 
@@ -251,7 +100,7 @@ test "an amendment keeps the year's limit unless it's for a new one, and earlier
     city = add_city()
     (_, funder) = scene.add_account("Fund", "funder")
     first = file_year(2025)
-    city.correct()
+    city.mend_records()
     _ = set_policy(60, 30)
 
     second = amend(2025, "late_records")
@@ -295,7 +144,7 @@ test "of two amendments that are sent at once, the second finds nothing changed"
   with_server(() => {
     city = add_city()
     _ = file_year(2025)
-    city.correct()
+    city.mend_records()
     replies = tasks.map_index(2, _ => amend(2025, "correction")).sorted_by(reply => reply.status())
     expect replies[0].int_at("filing") == 2
     expect_refused(replies[1], 409, "nothing_changed")
@@ -353,38 +202,6 @@ test "of two coordinators who file at once, one succeeds, and the pages list eac
   })
 }
 
-test "a year can be filed from the day after its last" {
-  with_server(() => {
-    _ = set_policy(90, 60, month: 4)
-    move_clock(24h * 30)
-    expect read_report(2026).text_at("as_of") == "2027-03-31"
-    expect_refused(file_year(2026), 409, "year_not_over")
-    move_clock(24h)
-    expect file_year(2026).status() == 201
-  })
-}
-
-test "a filed year keeps its dates, and its neighbors are short or long" {
-  with_server(() => {
-    _ = add_city()
-    _ = file_year(2025)
-    _ = set_policy(60, 30, month: 10)
-    expect dates_at("/reports/2025") == "2025-07-01 to 2026-06-30"
-    expect dates_at("/reports/2024") == "2024-10-01 to 2025-06-30"
-    expect dates_at("/reports/2026") == "2026-07-01 to 2027-09-30"
-    expect read_report(2026).int_at("exit_after_days") == 60
-
-    _ = set_policy(60, 30, month: 1)
-    expect dates_at("/reports/2026") == "2026-07-01 to 2026-12-31"
-    expect read_report(2026).json_at("city.hours") == "0.00"
-    filed = file_year(2026)
-    expect filed.status() == 201 and filed.int_at("filing") == 1
-
-    _ = set_policy(60, 30, month: 7)
-    expect dates_at("/reports/2027") == "2027-01-01 to 2028-06-30"
-  })
-}
-
 test "a filing that's repeated with the same key is made once" {
   with_server(() => {
     _ = add_city()
@@ -417,27 +234,6 @@ test "whatever fails, a filing is saved whole or not at all, and a retry makes j
     expect keyed.post("/reports/2025/filings", "\{}").int_at("filing") == 1
     expect count_filed_rows() == ["1", "3", "3"]
     expect read_report(2025).json_at("filed_by") == by_admin
-  })
-}
-
-test "the years still meet when filings and changes of month arrive at once" (months: [Month; 4]) {
-  with_server(() => {
-    years = [2022, 2024, 2023, 2021]
-    statuses = tasks.map_index(8, max_tasks: 8, i => {
-      if i % 2 == 0 {
-        file_year(years[i / 2]).status()
-      } else {
-        set_policy(90, 60, months[i / 2]).status()
-      }
-    })
-
-    expect statuses == [201, 200, 201, 200, 201, 200, 201, 200]
-
-    for year in 2020..=2025 {
-      last = Date.parse(read_report(year).text_at("last_day")) else panic("it's a date")
-      expect read_report(year + 1).text_at("first_day")
-        == "{Date.from_day_number(last.day_number() + 1)}"
-    }
   })
 }
 
