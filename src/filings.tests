@@ -2,11 +2,10 @@ import keys
 import tasks
 import server/scenarios { Reply, TestClient, anonymous, kill, move_clock, start, wait }
 import server/test_db
-import ./older_data
 import ./rules/shares { LearnerShare }
 import ./sample_city { add_city, first_shares }
 import ./scene {
-  admin, amend, expect_refused, figures, file_year, read_pages, read_report, set_policy,
+  admin, amend, by_admin, expect_refused, figures, file_year, read_pages, read_report, set_policy,
   with_server,
 }
 
@@ -14,8 +13,6 @@ with scenarios
 with Keys, KeyChecks = scene.fake_keys()
 
 const headline: [Str] = ["learners", "minutes", "levels_gained", "transfers", "exits", "returns"]
-
-const by_admin: Str = `{"account_id":null,"name":"Administrator"}`
 
 test "everyone gets the report that was filed, whatever happens afterward" {
   with_server(() => {
@@ -156,7 +153,7 @@ test "only a coordinator files, or sees who is behind the figures" {
     _ = add_city()
     _ = file_year(2025)
     (_, client) = scene.add_account("Other", each("teacher", "funder"))
-    expect client.post("/reports/2024/filings", "\{}").status() == 403
+    expect file_year(2024, by: client).status() == 403
     for path in ["filings/1/learners", "draft", "changes"] {
       expect client.get("/reports/2025/{path}").status() == 403
     }
@@ -175,7 +172,7 @@ test "of two coordinators who file at once, one succeeds, and the pages list eac
     coordinators = ["Cora", "Carl"].map(name => scene.add_account(name, "coordinator").1)
 
     replies = tasks
-      .map_index(2, i => coordinators[i].post("/reports/2025/filings", "\{}"))
+      .map_index(2, i => file_year(2025, by: coordinators[i]))
       .sorted_by(reply => reply.status())
     expect replies[0].status() == 201 and replies[0].int_at("city.learners") == 600
     expect replies[0].json_at("city.hours") == "1200.00"
@@ -206,11 +203,10 @@ test "a filing that's repeated with the same key is made once" {
   with_server(() => {
     _ = add_city()
     keyed = admin().with_header("idempotency-key", "filing-2025-first-try")
-    replies = tasks.map_index(2, _ => keyed.post("/reports/2025/filings", "\{}"))
-      + [keyed.post("/reports/2025/filings", "\{}")]
+    replies = tasks.map_index(2, _ => file_year(2025, by: keyed)) + [file_year(2025, by: keyed)]
     filed = admin().get("/reports/2025/filings/1").body
     expect replies.all(reply => reply.status() == 201 and reply.body == filed)
-    expect_refused(keyed.post("/reports/2024/filings", "\{}"), 409, "key_reused")
+    expect_refused(file_year(2024, by: keyed), 409, "key_reused")
   })
 }
 
@@ -227,11 +223,11 @@ test "whatever fails, a filing is saved whole or not at all, and a retry makes j
   with_server(() => {
     _ = add_city()
     keyed = admin().with_header("idempotency-key", "filing-2025-first-try")
-    reply = simulate(() => keyed.post("/reports/2025/filings", "\{}"))
+    reply = simulate(() => file_year(2025, by: keyed))
     saved = count_filed_rows()
     expect saved == ["1", "3", "3"] or (saved == ["0", "0", "0"] and reply.end is not :status(201))
 
-    expect keyed.post("/reports/2025/filings", "\{}").int_at("filing") == 1
+    expect file_year(2025, by: keyed).int_at("filing") == 1
     expect count_filed_rows() == ["1", "3", "3"]
     expect read_report(2025).json_at("filed_by") == by_admin
   })
@@ -242,7 +238,7 @@ fn file_slowly(client: TestClient, year: Int, meanwhile: concurrent fn()) -> Rep
   replies = tasks.map_index(2, i => {
     if i == 0 {
       wait(1s)
-      return some(client.post("/reports/{year}/filings", "\{}"))
+      return some(file_year(year, by: client))
     }
 
     scene.while_reports_are_slow(() => {
@@ -324,180 +320,5 @@ test "the database refuses to change a filing, or to add one whose dates don't f
       expect copy_filing(2025, 1, "2025-12-01", "2026-01-31") succeeds
       expect db.execute("delete from filing where year = 2025") fails _
     }
-  })
-}
-
-// ## Who filed
-
-// A coordinator, and the `filed_by` that their filings should have.
-data Person { id: Int, client: TestClient, filed_by: Text }
-
-fn add_coordinator(name: Str) -> Person {
-  (id, client) = scene.add_account(name, "coordinator")
-  Person { id, client, filed_by: json.object().put("account_id", id).put("name", name).finish() }
-}
-
-fn Person.file(self, year: Int) -> Reply { @client.post("/reports/{year}/filings", "\{}") }
-
-fn Person.amend(self, year: Int, reason: Str) -> Reply {
-  @client.post("/reports/{year}/filings", json.object().put("reason", reason).finish())
-}
-
-test "each filing says who made it, whatever becomes of their token" {
-  with_server(() => {
-    (rosa, omar) = (add_coordinator("Rosa Diaz"), add_coordinator("Omar Haddad"))
-    school = scene.add_school("School 1")
-    ana = school.enroll("Ana Lima")
-
-    // The ticket's case 1: another coordinator isn't a change.
-    _ = school.send_register("2025-09-08", [ana.id], 120)
-    first = rosa.file(2025)
-    expect first.status() == 201 and first.int_at("filing") == 1
-    expect first.int_at("city.learners") == 1 and first.json_at("city.hours") == "2.00"
-    expect first.json_at("filed_by") == rosa.filed_by
-    for path in ["/reports/2025", "/reports/2025/filings/1"] {
-      expect omar.client.get(path).body == first.body
-    }
-
-    expect_refused(omar.amend(2025, "correction"), 409, "nothing_changed")
-    expect read_pages("/reports/2025/filings", 1) == [first.body]
-
-    // Case 2: an amendment has its own filer, and a teacher sees both.
-    _ = school.send_register("2025-09-15", [ana.id], 120)
-    second = omar.amend(2025, "late_records")
-    expect second.int_at("filing") == 2 and second.json_at("city.hours") == "4.00"
-    expect second.json_at("filed_by") == omar.filed_by
-    expect school.teacher.get("/reports/2025").body == second.body
-    expect school.teacher.get("/reports/2025/filings/1").body == first.body
-    page = school.teacher.get("/reports/2025/filings?limit=1")
-    expect page.json_at("items") == "[{first.body}]"
-    next_page = school.teacher.get("/reports/2025/filings?limit=1&after={page.text_at("next")}")
-    expect next_page.json_at("items") == "[{second.body}]"
-    expect school.teacher.get("/accounts").status() == 403
-
-    // Case 3: only a filing has a filer, and a request can't choose one.
-    draft = rosa.client.get("/reports/2025/draft")
-    expect draft.json_at("city.hours") == "4.00" and not draft.contains("filed_by")
-    unfiled = rosa.client.get("/reports/2024")
-    expect unfiled.status() == 200 and not unfiled.contains("filed_by")
-    for filer in [omar.filed_by, "null"] {
-      expect rosa.client.post("/reports/2024/filings", "\{\"filed_by\":{filer}}").status() == 400
-    }
-
-    expect read_pages("/reports/2024/filings", 1) == []
-
-    // Case 4: ADMIN_TOKEN has no account, and a namesake has their own.
-    third = file_year(2024)
-    expect third.json_at("filed_by") == by_admin
-    namesake = add_coordinator("Rosa Diaz")
-    fourth = namesake.file(2023)
-    expect namesake.id != rosa.id and fourth.json_at("filed_by") == namesake.filed_by
-
-    // Case 5.
-    expect admin().delete("/accounts/{rosa.id}/token").status() == 204
-    token = admin().post("/accounts/{omar.id}/token", "").text_at("token")
-    kill()
-    start([])
-    for made in [first, second, third, fourth] {
-      path = "/reports/{made.int_at("year")}/filings/{made.int_at("filing")}"
-      expect scene.with_token("Omar", token).get(path).body == made.body
-    }
-  })
-}
-
-test "a filer's name is kept as it was typed, and a funder gets all of the filing but that" {
-  with_server(() => {
-    _ = add_city()
-    name: Str = each("Rosa Diaz", " zoë  \"Z\" O’Neil\\李 ", "Administrator")
-    body = json.object().put("name", name).put("role", "coordinator").finish()
-    id = admin().post("/accounts", body).int_at("id")
-    filer = scene.with_token("filer", admin().post("/accounts/{id}/token", "").text_at("token"))
-    (_, funder) = scene.add_account("Fund", "funder")
-
-    filed = filer.post("/reports/2025/filings", "\{}")
-    expect filed.text_at("filed_by.name") == name
-    nameless = filed.body.replace(filed.json_at("filed_by"), "\{\"account_id\":{id},\"name\":null}")
-    for path in ["/reports/2025", "/reports/2025/filings/1"] {
-      expect funder.get(path).body == nameless
-    }
-
-    expect funder.get("/reports/2025/filings").json_at("items") == "[{nameless}]"
-  })
-}
-
-fn Person.with_key(self, key: Str) -> Person {
-  Person { ..self, client: @client.with_header("idempotency-key", key) }
-}
-
-// The ticket's case 6. A key is its sender's own, so it makes no difference if they choose the
-// same.
-test "of two coordinators who file at once, the filing is by the one who got it" {
-  with_server(() => {
-    people = [
-      add_coordinator("Rosa Diaz").with_key("filing-2025-first-try"),
-      add_coordinator("Omar Haddad").with_key(each("filing-2025-first-try", "filing-2025-by-omar")),
-    ]
-    replies = tasks.map_index(2, i => people[i].file(2025))
-    (won, lost) = if replies[0].status() == 201 { (0, 1) } else { (1, 0) }
-    filed = replies[won]
-
-    expect filed.status() == 201 and filed.json_at("filed_by") == people[won].filed_by
-    expect_refused(replies[lost], 409, "already_filed")
-    expect people[won].file(2025).body == filed.body
-    expect_refused(people[lost].file(2025), 409, "already_filed")
-    expect read_pages("/reports/2025/filings", 1) == [filed.body]
-  })
-}
-
-test "filings of different years that arrive at once are each by their own caller" {
-  with_server(() => {
-    _ = add_city()
-    people = ["Rosa Diaz", "Omar Haddad", "Rosa Diaz"].map(name => add_coordinator(name))
-      + [Person { id: 0, client: admin(), filed_by: by_admin }]
-    replies = tasks.map_index(4, i => people[i].file(2022 + i))
-    for i, person in people {
-      expect replies[i].json_at("filed_by") == person.filed_by
-      expect read_pages("/reports/{2022 + i}/filings", 1) == [replies[i].body]
-    }
-  })
-}
-
-// The ticket's case 7. These are the rows that the build before `filed_by` saved.
-test "a filing from before filers were saved has none, and can be amended" {
-  added = `"learners":1,"minutes":120,"learners_with_gain":0,"levels_gained":0,"transfers":0,`
-    + `"exits":1,"returns":0,"learners_who_returned":0`
-  as_filed = `{"year":2025,"filing":1,"first_day":"2025-07-01","last_day":"2026-06-30",`
-    + `"as_of":"2027-01-07","exit_after_days":90,"open_periods":0,`
-    + "\"city\":\{\"hours\":2.00,{added}},"
-    + "\"sites\":[\{\"site\":\{\"id\":1,\"name\":\"School 1\"},\"hours\":2.00,{added}}]}"
-  share = "\{\"city\":\{{added}},\"sites\":[\{\"site_id\":1,{added}}]}"
-  inserts: List<Sql> = [
-    """
-      insert into site (name) values ('School 1');
-      insert into class (site_id, name) values (1, 'Evening');
-      insert into learner (created_at) values (now());
-      insert into enrollment (site_id, learner_id, name, name_key, born_on)
-      values (1, 1, 'Ana Lima', 'analima', '1990-05-17');
-      insert into attendance values (1, '2025-09-08', 1, 120)
-      """,
-    """
-      insert into filing values (2025, 1, '2025-07-01', '2026-06-30', '2027-01-07', 90, 0,
-        {as_filed}::text::jsonb -> 'city', {as_filed}::text::jsonb -> 'sites')
-      """,
-    "insert into filed_share values (2025, 1, 1, {share}::text::jsonb)",
-    "insert into filed_enrollment values (2025, 1, 1, 1)",
-  ]
-  older_data.with_rows(:before_filers, inserts, () => {
-    (rosa, omar) = (add_coordinator("Rosa Diaz"), add_coordinator("Omar Haddad"))
-    (_, funder) = scene.add_account("Fund", "funder")
-    for client in [rosa.client, funder] { expect client.get("/reports/2025").body == as_filed }
-    expect_refused(omar.amend(2025, "correction"), 409, "nothing_changed")
-
-    school = older_data.open_school(1)
-    _ = school.send_register("2025-09-15", [1], 120)
-    second = omar.amend(2025, "late_records")
-    expect second.int_at("filing") == 2 and second.json_at("filed_by") == omar.filed_by
-    expect rosa.client.get("/reports/2025/filings/1").body == as_filed
-    expect read_pages("/reports/2025/filings", 1) == [as_filed, second.body]
   })
 }

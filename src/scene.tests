@@ -137,15 +137,20 @@ pub fn figures(report: Reply, names: [Str], of: Str = "city") -> List<Int> {
   names.map(name => report.int_at("{of}.{name}"))
 }
 
-pub fn file_year(year: Int) -> Reply { admin().post("/reports/{year}/filings", "\{}") }
-
-pub fn amend(year: Int, reason: Str) -> Reply {
-  admin().post("/reports/{year}/filings", json.object().put("reason", reason).finish())
-}
-
 pub fn expect_refused(reply: Reply, status: Int, code: Str) {
   expect (reply.status(), reply.text_at("code")) == (status, code)
 }
+
+pub fn file_year(year: Int, by: TestClient = admin()) -> Reply {
+  by.post("/reports/{year}/filings", "\{}")
+}
+
+pub fn amend(year: Int, reason: Str, by: TestClient = admin()) -> Reply {
+  by.post("/reports/{year}/filings", json.object().put("reason", reason).finish())
+}
+
+// The `filed_by` of a filing that was made with ADMIN_TOKEN.
+pub const by_admin: Str = `{"account_id":null,"name":"Administrator"}`
 
 // Each item of a list, as JSON.
 pub fn read_pages(path: Str, limit: Int) -> List<Text> {
