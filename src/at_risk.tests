@@ -72,6 +72,20 @@ test "each school that a learner attended on their last day is warned, by its ow
 
 fn teacher_of(site_ids: [Int]) -> TestClient { scene.add_teacher("Roving teacher", site_ids).1 }
 
+test "a learner who has two enrollments at a school is shown by the first" {
+  with_server(() => {
+    school = scene.add_schools(3)[0]
+    (ana, anna) = (school.enroll("Ana Lima"), school.enroll("Anna Lima"))
+    _ = school.send_register("2026-12-20", [anna.id], 120)  // That's 71 days ago.
+    expect scene.join(ana.id, anna.learner_id).status() == 200
+
+    for client in [admin(), school.teacher] {
+      expect listed(client) == ["Ana Lima 20"]
+      expect client.get("/at-risk").int_at("items.0.silent_days") == 70
+    }
+  })
+}
+
 test "an approved absence holds a learner's place, however long ago their last class was" {
   with_server(() => {
     north = scene.add_school("North")

@@ -42,6 +42,15 @@ test "a class or a test before birth is refused, and so is a birth that's moved 
   })
 }
 
+test "a register that has several learners who weren't born yet names the lowest id" {
+  with_server(() => {
+    school = scene.add_schools(3)[0]
+    (bo, cy) = (school.enroll("Bo Vo"), school.enroll("Cy Paz"))
+    expect_before_birth(school.send_register("1985-09-09", [cy.id, bo.id], 120), bo)
+    expect school.teacher.get("/classes/1/registers/1985-09-09").body == `{"present":[]}`
+  })
+}
+
 // Starts the server on a database in which an earlier release saved a class and a test for Cy in
 // 1924, and a class in 2024.
 fn with_records_before_birth(play: fn(School, Enrolled)) {

@@ -109,6 +109,28 @@ test "the changes have those who were joined, lost their only class or came back
   })
 }
 
+test "splitting a learner's only enrollment is a change, from their old id to their new one" {
+  with_server(() => {
+    school = scene.add_schools(3)[0]
+    ana = school.enroll("Ana Lima")
+    _ = school.send_register("2025-09-08", [ana.id], 120)
+    first = file_year(2025)
+    new_id = scene.split(ana.id).int_at("learner_id")
+
+    share = share_at(1, Figures { ..one_class, exits: 1 })
+    named = Named { id: ana.id, learner_id: new_id, name: "Ana Lima" }
+    expect changes_in(2025) == [
+      Listed { learner_id: ana.learner_id, filed: share, now: none, enrollments: [named] },
+      Listed { learner_id: new_id, filed: none, now: share, enrollments: [named] },
+    ]
+    page = admin().get("/reports/2025/changes")
+    expect page.json_at("items.0.now") == "null" and page.json_at("items.1.filed") == "null"
+
+    second = amend(2025, "correction")
+    expect second.int_at("filing") == 2 and second.json_at("city") == first.json_at("city")
+  })
+}
+
 // ## How a page finds its learners
 
 // The first id, those on both sides of the end of each range, and one that's far beyond.

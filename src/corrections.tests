@@ -43,6 +43,23 @@ test "someone who was in a register twice gets its hours once, and those of anot
   })
 }
 
+test "two records in one register count for the longer time once they're joined" {
+  with_server(() => {
+    school = scene.add_schools(3)[0]
+    (ana, anna) = (school.enroll("Ana Lima"), school.enroll("Anna Lima"))
+    register = `{"present":[{"enrollment_id":1,"minutes":45},{"enrollment_id":2,"minutes":100}]}`
+    expect school.teacher.put("/classes/1/registers/2025-09-08", register).status() == 204
+    apart = read_report(2025)
+    expect figures(apart, ["learners", "minutes"]) == [2, 145]
+    expect apart.json_at("city.hours") == "2.42"
+
+    expect scene.join(anna.id, ana.learner_id).status() == 200
+    joined = read_report(2025)
+    expect figures(joined, ["learners", "minutes"]) == [1, 100]
+    expect joined.json_at("city.hours") == "1.67"
+  })
+}
+
 test "a corrected name is the one that the next school matches" {
   with_server(() => {
     (north, south) = (scene.add_school("North"), scene.add_school("South"))

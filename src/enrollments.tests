@@ -71,6 +71,18 @@ test "an invisible control character doesn't make a second learner" {
   })
 }
 
+test "и and a breve are й with a control character between them, and и with a zero-width space" {
+  with_server(() => {
+    schools = scene.add_schools(3)
+    with_breve = schools[0].enroll("Андрей").learner_id
+    expect schools[1].enroll("Андреи\u{1a}\u{306}").learner_id == with_breve
+
+    without_breve = schools[1].enroll("Андреи").learner_id
+    expect without_breve != with_breve
+    expect schools[2].enroll("Андреи\u{200b}\u{306}").learner_id == without_breve
+  })
+}
+
 test "a letter that some keyboards type in two parts doesn't make a second learner" {
   with_server(() => {
     (north, south) = (scene.add_school("North"), scene.add_school("South"))

@@ -137,6 +137,24 @@ test "a new limit is a change by itself, and so is a share that's gone" {
   })
 }
 
+// 100 silent days lie between the two classes.
+test "years that were filed under different limits disagree about a silence, until one is amended" {
+  with_server(() => {
+    school = scene.add_schools(3)[0]
+    ana = school.enroll("Ana Lima")
+    for day in ["2025-05-30", "2025-09-08"] { _ = school.send_register(day, [ana.id], 120) }
+    _ = file_year(2024)
+    _ = set_policy(120, 60)
+    _ = file_year(2025)
+    expect figures(read_report(2024), ["exits"]) == [1]
+    expect figures(read_report(2025), ["returns", "exits"]) == [0, 1]
+
+    expect amend(2024, "new_limit").status() == 201
+    expect figures(read_report(2024), ["exits"]) == [0]
+    expect figures(admin().get("/reports/2024/filings/1"), ["exits"]) == [1]
+  })
+}
+
 test "of two amendments that are sent at once, the second finds nothing changed" {
   with_server(() => {
     city = add_city()

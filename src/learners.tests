@@ -77,3 +77,30 @@ test "a teacher sees a learner's story only once they're enrolled at the teacher
     expect seen.int_at("periods.size") == 1 and seen.int_at("enrollments.size") == 1
   })
 }
+
+// 89 silent days follow the approved absence if the last class is on March 31.
+test "a story has the dates of another school's approved absence, and a pending one pauses nothing" {
+  with_server(() => {
+    schools = scene.add_schools(3)
+    (ana, elsewhere) = (schools[0].enroll("Ana Lima"), schools[1].enroll("Ana Lima"))
+    last_class: Str = each("2026-03-31", "2026-04-01")
+    for attended in ["2025-09-08", "2025-10-06", last_class] {
+      _ = schools[0].send_register(attended, [ana.id], 120)
+    }
+
+    absence = schools[1].plan_absence(elsewhere, "2025-09-09", "2025-12-31")
+    _ = set_status(absence.int_at("id"), "approved")
+    _ = schools[1].plan_absence(elsewhere, "2026-01-05", "2026-01-09")
+
+    seen = schools[0].teacher.get("/learners/{ana.learner_id}")
+    expect seen.int_at("enrollments.size") == 1 and seen.int_at("enrollments.0.id") == ana.id
+    expect seen.json_at("approved_absences")
+      == `[{"first_day":"2025-09-09","last_day":"2025-12-31"}]`
+    if last_class == "2026-03-31" {
+      expect seen.int_at("periods.size") == 1 and seen.json_at("periods.0.hours") == "6.00"
+    } else {
+      expect seen.int_at("periods.size") == 2
+        and seen.text_at("periods.0.exited_on") == "2025-10-06"
+    }
+  })
+}
