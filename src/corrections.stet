@@ -10,6 +10,7 @@ import server/verbs { Verbs }
 import ./access { Bearer, Coordinator, Enrollments }
 import ./calendar { RecentDate }
 import ./enrollments { Enrollment, LearnerName }
+import ./rules/names
 
 pub fn add_routes(edit router: http.Router<Bearer>) {
   router.change("PUT /enrollments/:id", correct_details)
@@ -34,7 +35,7 @@ fn correct_details(coordinator: Coordinator, edit tx: Tx, id: Int, new: Details)
     corrected.refuse_before_birth(day)
   }
 
-  key = enrollments.name_key(new.name)
+  key = names.key(new.name)
   tx.must_change("""
     update {rows} set name = {new.name}, name_key = {key}, born_on = {new.born_on} where id = {id}
     """)

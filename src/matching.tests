@@ -9,8 +9,8 @@ import unicode
 import server/db
 import server/scenarios { Reply }
 import server/test_db
-import ./enrollments
 import ./older_data
+import ./rules/names
 import ./scene { admin, all_enrolled, correct, details, expect_refused }
 
 // The ways to type each letter. `ra` and `aa` are a consonant and a vowel sign in Hindi.
@@ -56,9 +56,9 @@ test "two names are the same just when their letters are" (
   second: List<Letter>,
   seeds: (Int, Int),
 ) {
-  key = enrollments.name_key(typed(first, seeds.0))
+  key = names.key(typed(first, seeds.0))
   for other in [first, second, first.reversed(), first + second] {
-    expect (enrollments.name_key(typed(other, seeds.1)) == key) == (other == first)
+    expect (names.key(typed(other, seeds.1)) == key) == (other == first)
   }
 }
 
@@ -69,9 +69,7 @@ fn every_char() -> List<Char> {
 }
 
 // Whether a name is the same with either text in it.
-fn is_same(first: Str, second: Str) -> Bool {
-  enrollments.name_key("b{first}d") == enrollments.name_key("b{second}d")
-}
+fn is_same(first: Str, second: Str) -> Bool { names.key("b{first}d") == names.key("b{second}d") }
 
 test "no letter's case counts" {
   // Ancient Greek's iota subscript is ignored as an accent, but its capital is a whole letter.
@@ -107,8 +105,8 @@ test "no space, dash or invisible character counts" {
 test "no control character counts, even between the parts of a letter" {
   marks =
     every_char().filter(c => c != '\0' and unicode.category(c) is :control) + controls.char_list()
-  names: List<Text> = Letter.all.flat_map(letter => letter.forms) + ["Андрей", "Coŀ", "Արևիկ"]
-  for name in names {
+  samples: List<Text> = Letter.all.flat_map(letter => letter.forms) + ["Андрей", "Coŀ", "Արևիկ"]
+  for name in samples {
     parts = unicode.nfkd(name).char_list().map(c => "{c}")
     expect marks.first_where(c => not is_same("{c}{parts.join("{c}")}{c}", name)) == none
   }
@@ -116,7 +114,7 @@ test "no control character counts, even between the parts of a letter" {
 
 test "each syllable of Korean, letter of Japanese and Chinese character is its own spelling" {
   letters = every_char().filter(c => c is '가'..='힣' | 'ぁ'..='ゖ' | 'ァ'..='ヺ' | '一'..='鿿')
-  expect Set.of(letters.map(c => enrollments.name_key("{c}"))).size == letters.size
+  expect Set.of(letters.map(c => names.key("{c}"))).size == letters.size
 }
 
 // ## Letters that Unicode's tables don't take apart
@@ -167,13 +165,11 @@ test "a key that the first release saved becomes the one that's made today"
     if Char.of(u32(code)) is some(c) { chars.push("{c}") }
   }
 
-  names = chars.chunks(200).map(chunk => chunk.join(""))
+  saved = chars.chunks(200).map(chunk => chunk.join(""))
 
-  older_data.with_first_release_names(names.map(name => (1, name)), () => {
+  older_data.with_first_release_names(saved.map(name => (1, name)), () => {
     rows = test_db.rows("select name, name_key from enrollment order by id")
-    for i, name in names {
-      expect rows[i] == [some(name), some(enrollments.name_key(name))]
-    }
+    for i, name in saved { expect rows[i] == [some(name), some(names.key(name))] }
   })
 }
 
