@@ -1,10 +1,15 @@
+import json
 import keys
+import random
 import tasks
 import server/db
 import server/scenarios { Reply }
 import server/test_db
+import ./older_data
+import ./rules/made_up_names { Person, typed }
 import ./scene {
-  Enrolled, admin, correct, expect_refused, figures, learner_ids, read_report, with_server,
+  Enrolled, admin, all_enrolled, correct, expect_refused, figures, learner_ids, read_report,
+  with_server,
 }
 
 with scenarios
@@ -247,6 +252,43 @@ test "a correction that's repeated with its key gets the same matches" {
       reply = client.put("/enrollments/{anna.id}", scene.details("Ana Lima").finish())
       expect reply.json_at("matching_learner_ids") == "[{ana.learner_id}]"
       _ = scene.join(anna.id, ana.learner_id)
+    }
+  })
+}
+
+// Schools enroll people as namesakes, and a coordinator joins and corrects some. Whatever
+// came before, a correction mustn't leave a person as two learners without saying so.
+test "a correction lists just the other learners who have that person's name and birth" (
+  seed: Int,
+) {
+  older_data.with_first_release_names([], () => {
+    var rng = random.new(seed), people = Map<Int, (Person, Text)>()
+    for _ in 0..12 {
+      (person, born_on) = (Person.all[rng.below(2)], "1990-05-1{rng.below(2)}")
+      name = typed(person.letters, rng.below(1000))
+      if people.size < 3 or rng.below(3) == 0 {
+        path = "/sites/{1 + rng.below(3)}/enrollments"
+        body = scene.details(name, born_on).put("is_namesake", true).finish()
+        id = admin().post(path, body).int_at("id")
+        people[id] = (person, born_on)
+        continue
+      }
+
+      if rng.below(3) == 0 {
+        target = all_enrolled()[rng.below(people.size)].learner_id
+        expect scene.join(1 + rng.below(people.size), target).status() == 200
+      }
+
+      before = all_enrolled()
+      named = before[rng.below(before.size)]
+      reply = correct(named.id, name, born_on)
+      people[named.id] = (person, born_on)
+      others = before.filter(
+        other => people[other.id] == people[named.id] and other.learner_id != named.learner_id
+      )
+      expect json.decode<List<Int>>(reply.json_at("matching_learner_ids"))
+        == Set.of(others.map(other => other.learner_id)).keys().sorted()
+      expect all_enrolled() == before
     }
   })
 }
