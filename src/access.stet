@@ -219,6 +219,14 @@ pub data Match is Row { learner_id: Int, site_id: Int }
 
 // This looks at every site, but only for someone who knows both the name and the date of birth.
 pub fn citywide_matches(_: Educator, edit tx: Tx, name_key: Str, born_on: Date) -> List<Match> {
+  find_matches(edit tx, name_key, born_on)
+}
+
+pub fn all_matches(_: Coordinator, edit tx: Tx, name_key: Str, born_on: Date) -> List<Match> {
+  find_matches(edit tx, name_key, born_on)
+}
+
+fn find_matches(edit tx: Tx, name_key: Str, born_on: Date) -> List<Match> {
   tx.all<Match>("""
     select learner_id, site_id from {Enrollments.rows()}
     where name_key = {name_key} and born_on = {born_on}

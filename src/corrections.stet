@@ -40,12 +40,13 @@ fn correct_details(coordinator: Coordinator, edit tx: Tx, id: Int, new: Details)
     update {rows} set name = {new.name}, name_key = {key}, born_on = {new.born_on} where id = {id}
     """)
 
-  matching_learner_ids = tx.all<Int>("""
-    select distinct learner_id from {rows}
-    where name_key = {key} and born_on = {new.born_on} and learner_id <> {saved.learner_id}
-    order by learner_id
-    """)
-  Corrected { enrollment: format.Flat(corrected), matching_learner_ids }
+  others = access.all_matches(coordinator, edit tx, key, new.born_on)
+    .map(found => found.learner_id)
+    .filter(learner_id => learner_id != saved.learner_id)
+  Corrected {
+    enrollment: format.Flat(corrected),
+    matching_learner_ids: Set.of(others).keys().sorted(),
+  }
 }
 
 data Target is Json { learner_id: Int }
