@@ -10,12 +10,12 @@ import ./scene { School }
 
 // Each build has run this many of database.stet's steps, and the comment names the first that it
 // hasn't. Steps are only added at the end, so the counts never change.
-pub table Build | steps: Size {
-  first_release             | 11  // refuse_marks_in_name_key
-  before_keys_were_remade   | 15  // remake_name_keys_at_startup
-  before_birth_checks       | 16  // new_class_follows_birth
-  before_filers             | 33  // say_who_filed
-  before_more_names_alike   | 34  // compare_more_names_alike
+pub table Build           | steps: Size {
+  first_release           | 11  // refuse_marks_in_name_key
+  before_keys_were_remade | 15  // remake_name_keys_at_startup
+  before_birth_checks     | 16  // new_class_follows_birth
+  before_filers           | 33  // say_who_filed
+  before_more_names_alike | 34  // compare_more_names_alike
 }
 
 // `inserts` add the rows that the build saved. The server runs the later steps as it starts.

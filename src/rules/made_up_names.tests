@@ -4,19 +4,19 @@ import random
 
 // The ways to type each letter. `ra` and `aa` are a consonant and a vowel sign in Hindi.
 pub table Letter | forms: List<Text> {
-  a          | ["a", "A", "á", "Ã", "a\u{301}"]
-  n          | ["n", "N", "ñ", "N\u{303}"]
-  d          | ["д", "Д"]
-  wang       | ["王"]
-  ra         | ["र"]
-  aa         | ["ा"]
-  alpha      | ["ɑ", "Ɑ", "ɑ\u{1dc4}"]
-  kim        | ["김", "\u{1100}\u{1175}\u{11b7}"]
-  da         | ["ダ", "タ\u{3099}", "ﾀﾞ"]
-  khanda_ta  | ["\u{9ce}", "\u{9a4}\u{9cd}", "\u{9a4}\u{9cd}\u{200d}"]
-  chillu_n   | ["\u{d7b}", "\u{d28}\u{d4d}", "\u{d28}\u{d4d}\u{200d}"]
-  sara_ae    | ["\u{e41}", "\u{e40}\u{e40}", "\u{e40}\u{200b}\u{e40}"]
-  long_a     | ["\u{906}", "\u{905}\u{93e}", "\u{905}\u{200d}\u{93e}"]
+  a              | ["a", "A", "á", "Ã", "a\u{301}"]
+  n              | ["n", "N", "ñ", "N\u{303}"]
+  d              | ["д", "Д"]
+  wang           | ["王"]
+  ra             | ["र"]
+  aa             | ["ा"]
+  alpha          | ["ɑ", "Ɑ", "ɑ\u{1dc4}"]
+  kim            | ["김", "\u{1100}\u{1175}\u{11b7}"]
+  da             | ["ダ", "タ\u{3099}", "ﾀﾞ"]
+  khanda_ta      | ["\u{9ce}", "\u{9a4}\u{9cd}", "\u{9a4}\u{9cd}\u{200d}"]
+  chillu_n       | ["\u{d7b}", "\u{d28}\u{d4d}", "\u{d28}\u{d4d}\u{200d}"]
+  sara_ae        | ["\u{e41}", "\u{e40}\u{e40}", "\u{e40}\u{200b}\u{e40}"]
+  long_a         | ["\u{906}", "\u{905}\u{93e}", "\u{905}\u{200d}\u{93e}"]
 }
 
 const spaces: Str = " \t\u{a0}\u{2003}\u{3000}\u{200b}\u{200c}\u{2060}\u{feff}፡\u{200d}"
@@ -42,8 +42,8 @@ pub fn typed(letters: [Letter], seed: Int) -> Text {
 
 // Few enough that they meet often. One's name is part of the others'.
 pub table Person | letters: List<Letter> {
-  ana        | [:a, :n, :a]
-  anna       | [:a, :n, :n, :a]
-  na         | [:n, :a]
-  kim        | [:kim, :alpha, :da]
+  ana            | [:a, :n, :a]
+  anna           | [:a, :n, :n, :a]
+  na             | [:n, :a]
+  kim            | [:kim, :alpha, :da]
 }
