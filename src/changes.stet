@@ -8,7 +8,8 @@ import ./access { Bearer, Coordinator }
 import ./enrollments { Enrollment }
 import ./fields { Paging }
 import ./filed_enrollments
-import ./filed_shares { FilingId }
+import ./filed_rows { FilingId }
+import ./filed_shares
 import ./histories
 import ./long_reads
 import ./rules/days { FundingYear }

@@ -6,6 +6,7 @@ import server/http
 import server/verbs { Verbs }
 import ./access { Bearer, Coordinator }
 import ./fields { Paging }
+import ./filed_rows { FilingId, rows_at_once }
 import ./reports
 import ./rules/days { FundingYear }
 import ./rules/shares { LearnerShare, Share }
@@ -14,12 +15,7 @@ pub fn add_routes(edit router: http.Router<Bearer>) {
   router.query("GET /reports/:year/filings/:number/learners", list_shares)
 }
 
-pub data FilingId is Row { year: Int, number: Int }
-
 data NewShare is Row { filing: FilingId, filed: LearnerShare }
-
-// This many rows take a small part of the CPU time that a request gets between waits.
-pub const rows_at_once = 2_000
 
 pub fn save(coordinator: Coordinator, edit tx: Tx, filing: FilingId, shares: [LearnerShare]) {
   for chunk in shares.chunks(rows_at_once) {

@@ -8,8 +8,9 @@ import server/repeats
 import server/row
 import server/verbs { Verbs }
 import ./access { Bearer, Coordinator }
-import ./filed_enrollments { Held }
-import ./filed_shares { FilingId }
+import ./filed_enrollments { Ownership }
+import ./filed_rows { FilingId }
+import ./filed_shares
 import ./long_reads
 import ./reports { Draft, Reason, Report }
 import ./rules/days { FundingYear }
@@ -36,7 +37,7 @@ fn show_draft(_: Coordinator, year: FundingYear) -> Report {
 data NewFiling is Json { reason: Reason? = none }
 
 // All that a filing saves. It was read at one moment.
-type Prepared { draft: Draft, enrollments: List<Held> }
+type Prepared { draft: Draft, enrollments: List<Ownership> }
   claim reports.adds_up(@draft)
 
 // Nothing is prepared yet, or the policy, a filing or the date has changed since it was.
