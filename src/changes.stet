@@ -35,14 +35,14 @@ fn find_page(
   year: FundingYear,
   wanted: PageRequest,
 ) -> Page<Change> {
-  by = terms.current(edit tx, year)
-  filing = FilingId { year, number: by.require_filing() }
+  year_terms = terms.current(edit tx, year)
+  filing = FilingId { year, number: year_terms.require_filing() }
 
   // A learner's row stays when a join takes their enrollments, so this finds those who are gone.
   everyone = access.learners().read_only()
   start = tx.page<Learner>(everyone, "id", PageRequest { after: wanted.after, limit: 1 })
   first = start.items.first() else return Page { items: [], next: none }
-  var found = find_from(coordinator, edit tx, by, filing, first.id, wanted.limit)
+  var found = find_from(coordinator, edit tx, year_terms, filing, first.id, wanted.limit)
 
   // Only the library can make a cursor, so it's given these learners to page.
   changed = everyone.where("id = any({found.map(change => change.learner_id)})")
@@ -72,7 +72,7 @@ const range_sizes: List<Int?> = [500, 2_000, 8_000, 32_000, none]
 fn find_from(
   coordinator: Coordinator,
   edit tx: Tx,
-  by: Terms,
+  year_terms: Terms,
   filing: FilingId,
   first_id: Int,
   limit: Int,
@@ -82,9 +82,9 @@ fn find_from(
     first = last + 1
     last = if range_size is some(size) { last + size } else { Int.max_value() }
     var ids = if range_size is none {
-      histories.with_records_in(edit tx, by.span).filter(id => id >= first)
+      histories.with_records_in(edit tx, year_terms.span).filter(id => id >= first)
     } else {
-      histories.with_records_among(edit tx, by.span, first, last)
+      histories.with_records_among(edit tx, year_terms.span, first, last)
     }
 
     ids.append(filed_shares.learners_among(coordinator, edit tx, filing, first, last))
@@ -92,7 +92,7 @@ fn find_from(
     ids.dedup()
     for chunk in ids.chunks(200) {
       filed = filed_shares.of_learners(coordinator, edit tx, filing, chunk)
-      found.append(compare(edit tx, by, chunk, filed))
+      found.append(compare(edit tx, year_terms, chunk, filed))
       if found.size > limit { return found }
     }
   }
@@ -101,7 +101,12 @@ fn find_from(
 }
 
 // Returns a change for each of these learners whose share isn't the one that was filed.
-fn compare(edit tx: Tx, by: Terms, learner_ids: [Int], filed: Map<Int, Share>) -> List<Change> {
+fn compare(
+  edit tx: Tx,
+  year_terms: Terms,
+  learner_ids: [Int],
+  filed: Map<Int, Share>,
+) -> List<Change> {
   claim if succeeds {
     every change in result {
       change.filed == filed.get(change.learner_id) and change.filed != change.now
@@ -109,7 +114,7 @@ fn compare(edit tx: Tx, by: Terms, learner_ids: [Int], filed: Map<Int, Share>) -
   }
 
   claim if succeeds {
-    every id in learner_ids { is_accounted_for(id, result, by, filed) }
+    every id in learner_ids { is_accounted_for(id, result, year_terms, filed) }
   }
 
   claim before shares.share_of(learner, _, _, _) {
@@ -120,22 +125,29 @@ fn compare(edit tx: Tx, by: Terms, learner_ids: [Int], filed: Map<Int, Share>) -
   while not batches.ids_left.is_empty() {
     // However the batches are cut, each learner is in one of them.
     invariant every id in learner_ids {
-      is_accounted_for(id, found, by, filed) or batches.ids_left.has(id)
+      is_accounted_for(id, found, year_terms, filed) or batches.ids_left.has(id)
     }
 
     spec left_before = batches.ids_left
     learners = batches.load_next(edit tx)
     for at, learner in learners {
       invariant every id in learner_ids {
-        is_accounted_for(id, found, by, filed) or left_before.has(id)
+        is_accounted_for(id, found, year_terms, filed) or left_before.has(id)
       }
 
-      invariant every done in learners[..at] { is_accounted_for(done.learner_id, found, by, filed) }
+      invariant every done in learners[..at] {
+        is_accounted_for(done.learner_id, found, year_terms, filed)
+      }
 
       change = Change {
         learner_id: learner.learner_id,
         filed: filed.get(learner.learner_id),
-        now: shares.share_of(learner, by.span, by.limit, by.today.day_number()),
+        now: shares.share_of(
+          learner,
+          year_terms.span,
+          year_terms.limit,
+          year_terms.today.day_number(),
+        ),
       }
 
       if change.filed != change.now { found.push(change) }
@@ -146,10 +158,15 @@ fn compare(edit tx: Tx, by: Terms, learner_ids: [Int], filed: Map<Int, Share>) -
 }
 
 // The share that the learner's loaded records give is the one that was filed, or else it's listed.
-spec fn is_accounted_for(id: Int, changes: [Change], by: Terms, filed: Map<Int, Share>) -> Bool {
+spec fn is_accounted_for(
+  id: Int,
+  changes: [Change],
+  year_terms: Terms,
+  filed: Map<Int, Share>,
+) -> Bool {
   any shares.share_of(learner, span, limit, today) returned now {
     learner.learner_id == id
-      and (span, limit, today) == (by.span, by.limit, by.today.day_number())
+      and (span, limit, today) == (year_terms.span, year_terms.limit, year_terms.today.day_number())
       and (now == filed.get(id)
         or any change in changes { change.learner_id == id and change.now == now })
   }

@@ -24,9 +24,9 @@ pub fn add_routes(edit router: http.Router<Bearer>) {
 fn show_draft(_: Coordinator, year: FundingYear) -> Report {
   // The reply is the report that was made by this year's own terms, unchanged.
   claim if succeeds {
-    any terms.current(_, asked, takes_new_limit) returned now {
+    any terms.current(_, asked, takes_new_limit) returned year_terms {
       asked == year and not takes_new_limit and any reports.make_draft(_, used, _) returned made {
-        used == now and made.report == result
+        used == year_terms and made.report == result
       }
     }
   }
@@ -129,19 +129,20 @@ fn save(
     }
   }
 
-  now = terms_for(edit tx, year, reason)
-  check_request(now, reason)
+  year_terms = terms_for(edit tx, year, reason)
+  check_request(year_terms, reason)
 
   made = prepared else fail NeedsPreparing {}
-  if made.draft.based_on != now { fail NeedsPreparing {} }
-  if now.latest_filing is some(latest) and is_as_filed(coordinator, edit tx, made.draft, latest) {
+  if made.draft.based_on != year_terms { fail NeedsPreparing {} }
+  if year_terms.latest_filing is some(latest)
+      and is_as_filed(coordinator, edit tx, made.draft, latest) {
     fail error.conflict(
       "The limit and every share are as they were filed.",
       code: "nothing_changed",
     )
   }
 
-  number = (now.latest_filing else 0) + 1
+  number = (year_terms.latest_filing else 0) + 1
   filed_by = json.AsText(coordinator.as_filer(edit tx))
   filed = Report { ..made.draft.report, number, reason, filed_by }
   tx.insert(access.filings_to_add(coordinator), filed)
@@ -150,17 +151,18 @@ fn save(
   number
 }
 
-fn check_request(now: Terms, reason: Reason?) {
+fn check_request(year_terms: Terms, reason: Reason?) {
   claim succeeds
-    == (now.today.day_number() > now.span.last and (reason is none) == (now.latest_filing is none))
+    == (year_terms.today.day_number() > year_terms.span.last
+      and (reason is none) == (year_terms.latest_filing is none))
 
-  if now.today.day_number() <= now.span.last {
+  if year_terms.today.day_number() <= year_terms.span.last {
     fail error.conflict("That year's last day hasn't passed.", code: "year_not_over")
   }
 
   if reason is not none {
-    _ = now.require_filing()
-  } else if now.latest_filing is not none {
+    _ = year_terms.require_filing()
+  } else if year_terms.latest_filing is not none {
     fail error.conflict(
       "That year has been filed. To amend it, send a reason.",
       code: "already_filed",

@@ -89,18 +89,20 @@ fn show_report(caller: SignedIn<Bearer>, year: FundingYear) -> Report {
     (any latest_filing(_, asked) returned some(found) {
       asked == year and found.shown_to(caller) == result
     })
-      or any terms.current(_, asked, takes_new_limit) returned now {
+      or any terms.current(_, asked, takes_new_limit) returned year_terms {
         asked == year
           and not takes_new_limit
-          and now.latest_filing is none
-          and any make_draft(_, used, _) returned made { used == now and made.report == result }
+          and year_terms.latest_filing is none
+          and any make_draft(_, used, _) returned made {
+            used == year_terms and made.report == result
+          }
       }
   }
 
   // A filed year needn't wait for a turn, but a year may be filed during that wait.
   report = db.snapshot(tx => latest_filing(edit tx, year)) else long_reads.run(tx => {
-    now = terms.current(edit tx, year)
-    if now.latest_filing is none { return make_draft(edit tx, now).report }
+    year_terms = terms.current(edit tx, year)
+    if year_terms.latest_filing is none { return make_draft(edit tx, year_terms).report }
     row.required(latest_filing(edit tx, year))
   })
 
@@ -137,21 +139,21 @@ fn latest_filing(edit tx: Tx, year: FundingYear) -> Report? {
 // The report from one moment's records. `shares` is empty unless they were asked for.
 pub data Draft { based_on: Terms, report: Report, shares: List<LearnerShare> }
 
-pub fn make_draft(edit tx: Tx, by: Terms, with_shares: Bool = false) -> Draft {
+pub fn make_draft(edit tx: Tx, year_terms: Terms, with_shares: Bool = false) -> Draft {
   // The figures are those of the terms' year, under their limit and as of their day.
   claim if succeeds {
     report = result.report
     any count_year(_, span, limit, today, _) returned counts {
-      result.based_on == by
-        and span == by.span
-        and report.year == by.year
+      result.based_on == year_terms
+        and span == year_terms.span
+        and report.year == year_terms.year
         and report.number is none
         and report.reason is none
         and report.filed_by is none
         and report.first_day.day_number() == span.first
         and report.last_day.day_number() == span.last
-        and limit == by.limit
-        and report.as_of == by.today
+        and limit == year_terms.limit
+        and report.as_of == year_terms.today
         and today == report.as_of.day_number()
         and report.exit_after_days == limit
         and shows(report, counts.tally)
@@ -160,23 +162,29 @@ pub fn make_draft(edit tx: Tx, by: Terms, with_shares: Bool = false) -> Draft {
 
   claim if succeeds and with_shares { adds_up(result) }
 
-  ledger = count_year(edit tx, by.span, by.limit, by.today.day_number(), with_shares)
+  ledger = count_year(
+    edit tx,
+    year_terms.span,
+    year_terms.limit,
+    year_terms.today.day_number(),
+    with_shares,
+  )
   counts = ledger.tally
   sites = tx.all<Site>("select * from {access.all_sites()} order by id")
     .map(site => SiteTotals { site, totals: format.Flat(totals(counts.at_site(site.id.value))) })
 
   report = Report {
-    year: by.year,
-    first_day: Date.from_day_number(by.span.first),
-    last_day: Date.from_day_number(by.span.last),
-    as_of: by.today,
-    exit_after_days: by.limit,
+    year: year_terms.year,
+    first_day: Date.from_day_number(year_terms.span.first),
+    last_day: Date.from_day_number(year_terms.span.last),
+    as_of: year_terms.today,
+    exit_after_days: year_terms.limit,
     open_periods: counts.open_periods,
     city: json.AsText(totals(counts.city)),
     sites: json.AsText(sites),
   }
 
-  Draft { based_on: by, report, shares: ledger.shares }
+  Draft { based_on: year_terms, report, shares: ledger.shares }
 }
 
 // The shares add up to the figures that the report shows, for the city and each site.
