@@ -1,4 +1,5 @@
 // The learners who explain the difference between a year's draft and its latest filing.
+import format
 import json { Json }
 import sql { Row }
 import server/db { Page, PageRequest, Tx }
@@ -20,10 +21,11 @@ pub fn add_routes(edit router: http.Router<Bearer>) {
   router.read("GET /reports/:year/changes", list_changes)
 }
 
-data Change { learner_id: Int, filed: Share?, now: Share?, enrollments: List<Enrollment> = [] }
-Change is Json { writes_null = true }
+// A learner's share as it was filed and as it is now. Someone who adds nothing has none.
+data Difference { learner_id: Int, filed: Share?, now: Share? }
+Difference is Json { writes_null = true }
 
-data Learner is Row { id: Int }
+data Change is Json { difference: format.Flat<Difference>, enrollments: List<Enrollment> }
 
 fn list_changes(coordinator: Coordinator, year: FundingYear, paging: Paging) -> Page<Change> {
   long_reads.run(tx => find_page(coordinator, edit tx, year, paging.page()))
@@ -37,79 +39,109 @@ fn find_page(
 ) -> Page<Change> {
   year_terms = terms.current(edit tx, year)
   filing = FilingId { year, number: year_terms.require_filing() }
+  first_id = first_id_after(edit tx, wanted.after) else return Page { items: [], next: none }
 
-  // A learner's row stays when a join takes their enrollments, so this finds those who are gone.
-  everyone = access.learners().read_only()
-  start = tx.page<Learner>(everyone, "id", PageRequest { after: wanted.after, limit: 1 })
-  first = start.items.first() else return Page { items: [], next: none }
-  var found = find_from(coordinator, edit tx, year_terms, filing, first.id, wanted.limit)
+  var search = Search { year_terms, filing, page_size: wanted.limit }
+  search.run_from(coordinator, edit tx, first_id)
 
-  // Only the library can make a cursor, so it's given these learners to page.
-  changed = everyone.where("id = any({found.map(change => change.learner_id)})")
-  next = tx.page<Learner>(changed, "id", wanted).next
-
-  found.sort_by(change => change.learner_id)
-  found.truncate(wanted.limit)
-  held = filed_enrollments.then_or_now(
-    coordinator,
-    edit tx,
-    filing,
-    found.map(change => change.learner_id),
-  )
-  Page {
-    items: found.map(change => Change { ..change, enrollments: held[change.learner_id] }),
-    next,
-  }
+  page = cut_page(edit tx, search.found, wanted)
+  Page { items: with_enrollments(coordinator, edit tx, filing, page.items), next: page.next }
 }
 
-// A page that soon fills shouldn't search the whole city, so it first tries the next ids, in ranges
-// of these sizes. Most ids may be of other years' learners, so after that it searches as a draft
-// does.
-const range_sizes: List<Int?> = [500, 2_000, 8_000, 32_000, none]
-
-// Goes through the learners in order, and stops once it has more than `limit` changes. It only
-// compares those with a filed share, or a class or a test in the year, as nobody else has a share.
-fn find_from(
+fn with_enrollments(
   coordinator: Coordinator,
   edit tx: Tx,
-  year_terms: Terms,
   filing: FilingId,
-  first_id: Int,
-  limit: Int,
+  differences: [Difference],
 ) -> List<Change> {
-  var found = List<Change>(), last = first_id - 1
-  for range_size in range_sizes {
-    first = last + 1
-    last = if range_size is some(size) { last + size } else { Int.max_value() }
-    var ids = if range_size is none {
-      histories.with_records_in(edit tx, year_terms.span).filter(id => id >= first)
-    } else {
-      histories.with_records_among(edit tx, year_terms.span, first, last)
-    }
-
-    ids.append(filed_shares.learners_among(coordinator, edit tx, filing, first, last))
-    ids.sort()
-    ids.dedup()
-    for chunk in ids.chunks(200) {
-      filed = filed_shares.of_learners(coordinator, edit tx, filing, chunk)
-      found.append(compare(edit tx, year_terms, chunk, filed))
-      if found.size > limit { return found }
-    }
-  }
-
-  found
+  ids = differences.map(difference => difference.learner_id)
+  owned = filed_enrollments.then_or_now(coordinator, edit tx, filing, ids)
+  differences.map(difference => Change {
+    difference: format.Flat(difference),
+    enrollments: owned[difference.learner_id],
+  })
 }
 
-// Returns a change for each of these learners whose share isn't the one that was filed.
+// ## Cursors
+// Only the library can read or make a cursor, and only as it pages a table. So these page the table
+// of learners. A row stays there when a join takes its enrollments, so it has those who are gone.
+
+data Learner is Row { id: Int }
+
+// Asks for a page of one learner, just to learn where the cursor points.
+fn first_id_after(edit tx: Tx, cursor: Text?) -> Int? {
+  everyone = access.learners().read_only()
+  tx.page<Learner>(everyone, "id", PageRequest { after: cursor, limit: 1 }).items.first()?.id
+}
+
+// Keeps the lowest ids that fit on the page, with a cursor if any are left over.
+fn cut_page(edit tx: Tx, take found: List<Difference>, wanted: PageRequest) -> Page<Difference> {
+  ids = found.map(difference => difference.learner_id)
+  changed = access.learners().read_only().where("id = any({ids})")
+  next = tx.page<Learner>(changed, "id", wanted).next
+
+  found.sort_by(difference => difference.learner_id)
+  found.truncate(wanted.limit)
+  Page { items: found, next }
+}
+
+// ## Searching
+
+// Goes through the learners in order of their ids, until it has found more than a page.
+type Search { year_terms: Terms, filing: FilingId, page_size: Int, found: List<Difference> = [] }
+
+fn Search.has_enough(self) -> Bool { @found.size > @page_size }
+
+// A page that soon fills shouldn't search the whole city, so it first tries the next ids, in ranges
+// of these sizes.
+const range_sizes: List<Int> = [500, 2_000, 8_000, 32_000]
+
+fn Search.run_from(edit self, coordinator: Coordinator, edit tx: Tx, first_id: Int) {
+  var first = first_id
+  for size in range_sizes {
+    last = first + size - 1
+    with_records = histories.with_records_among(edit tx, @year_terms.span, first, last)
+    @compare_range(coordinator, edit tx, first, last, with_records)
+    if @has_enough() { return }
+    first = last + 1
+  }
+
+  // Most ids may be of other years' learners, so it finds the rest as a draft does.
+  rest = histories.with_records_in(edit tx, @year_terms.span).filter(id => id >= first)
+  @compare_range(coordinator, edit tx, first, Int.max_value(), rest)
+}
+
+// `with_records` are those in the range who have a class or a test in the year. It compares them
+// and those with a filed share, as nobody else has a share.
+fn Search.compare_range(
+  edit self,
+  coordinator: Coordinator,
+  edit tx: Tx,
+  first_id: Int,
+  last_id: Int,
+  with_records: [Int],
+) {
+  var ids = filed_shares.learners_among(coordinator, edit tx, @filing, first_id, last_id)
+  ids.extend(with_records)
+  ids.sort()
+  ids.dedup()
+  for chunk in ids.chunks(200) {
+    filed = filed_shares.of_learners(coordinator, edit tx, @filing, chunk)
+    @found.append(compare(edit tx, @year_terms, chunk, filed))
+    if @has_enough() { return }
+  }
+}
+
+// Returns a difference for each of these learners whose share isn't the one that was filed.
 fn compare(
   edit tx: Tx,
   year_terms: Terms,
   learner_ids: [Int],
   filed: Map<Int, Share>,
-) -> List<Change> {
+) -> List<Difference> {
   claim if succeeds {
-    every change in result {
-      change.filed == filed.get(change.learner_id) and change.filed != change.now
+    every difference in result {
+      difference.filed == filed.get(difference.learner_id) and difference.filed != difference.now
     }
   }
 
@@ -121,7 +153,7 @@ fn compare(
     any histories.load(_, _) returned some(loaded) { loaded.has(learner) }
   }
 
-  var found = List<Change>(), batches = histories.Batches(learner_ids)
+  var found = List<Difference>(), batches = histories.Batches(learner_ids)
   while not batches.ids_left.is_empty() {
     // However the batches are cut, each learner is in one of them.
     invariant every id in learner_ids {
@@ -139,7 +171,7 @@ fn compare(
         is_accounted_for(done.learner_id, found, year_terms, filed)
       }
 
-      change = Change {
+      difference = Difference {
         learner_id: learner.learner_id,
         filed: filed.get(learner.learner_id),
         now: shares.share_of(
@@ -150,7 +182,7 @@ fn compare(
         ),
       }
 
-      if change.filed != change.now { found.push(change) }
+      if difference.filed != difference.now { found.push(difference) }
     }
   }
 
@@ -160,7 +192,7 @@ fn compare(
 // The share that the learner's loaded records give is the one that was filed, or else it's listed.
 spec fn is_accounted_for(
   id: Int,
-  changes: [Change],
+  differences: [Difference],
   year_terms: Terms,
   filed: Map<Int, Share>,
 ) -> Bool {
@@ -168,6 +200,6 @@ spec fn is_accounted_for(
     learner.learner_id == id
       and (span, limit, today) == (year_terms.span, year_terms.limit, year_terms.today.day_number())
       and (now == filed.get(id)
-        or any change in changes { change.learner_id == id and change.now == now })
+        or any difference in differences { difference.learner_id == id and difference.now == now })
   }
 }

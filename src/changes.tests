@@ -136,8 +136,8 @@ test "splitting a learner's only enrollment is a change, from their old id to th
 // The first id, those on both sides of the end of each range, and one that's far beyond.
 fn ids_at_edges() -> List<Int> {
   var ids: List<Int> = [1], end = 0
-  for size in range_sizes {
-    end += size else 1_000_000
+  for size in range_sizes + [1_000_000] {
+    end += size
     ids.extend([end, end + 1])
   }
 
