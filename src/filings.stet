@@ -1,4 +1,5 @@
-// A coordinator files a year's report, which saves it for good.
+// A coordinator checks a year's draft and files it, which saves the report for good. package.stet
+// keeps funders out of this module, so the routes that show them filings are in reports.stet.
 import error
 import json { Json }
 import sql

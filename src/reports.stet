@@ -1,5 +1,6 @@
-// The report on a funding year. Funders read it, so it has totals and nothing about any one
-// learner.
+// The report on a funding year, filed or not. Funders read it, so it has totals and nothing about
+// any one learner. The routes that show filings are here, and not in filings.stet, because they let
+// funders in too, and package.stet allows that in only a few modules.
 import error
 import format
 import json { Json }
