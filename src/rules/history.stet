@@ -59,11 +59,6 @@ pub fn History.new(
 }
 
 pub fn History.visits_in(self, span: Span) -> [Visit] {
-  claim every visit in result { @visits.has(visit) and span.has(visit.day) }
-  claim every visit in @visits {
-    if span.has(visit.day) { result.has(visit) }
-  }
-
   claim result == @visits.filter(visit => span.has(visit.day))
 
   start = @visits.partition_point(visit => visit.day < span.first)

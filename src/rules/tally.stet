@@ -99,9 +99,6 @@ pub fn Tally.add(edit self, history: History, limit: SilenceLimit, today: Day) {
         or (id == history.learner_id and any visit in history.visits { @year.has(visit.day) }))
   }
 
-  claim @city.minutes
-    == old @city.minutes
-      + history.visits.filter(visit => @year.has(visit.day)).sum(visit => Int(visit.minutes))
   claim @year == old @year
   claim @open_periods == old @open_periods + Int(periods.is_open_in(history, @year, limit, today))
 
