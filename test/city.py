@@ -7,15 +7,10 @@ from collections import Counter, defaultdict
 from concurrent.futures import ThreadPoolExecutor
 from datetime import date, timedelta
 
-from server import ADMIN, call, running
+from helpers.server import ADMIN, add_account, call, running
 
 SCHOOLS, LEARNERS, LIMIT, WARNING = 4, 500, 45, 20
 START = date.today() - timedelta(1100)
-
-
-def add_account(role):
-    account = call(ADMIN, "POST", "/accounts", {"name": role, "role": role})["id"]
-    return account, call(ADMIN, "POST", f"/accounts/{account}/token")["token"]
 
 
 def invent_learner(rng):
@@ -38,7 +33,7 @@ def invent_learner(rng):
 
 def enter_school(school, learners):
     site = call(ADMIN, "POST", "/sites", {"name": f"School {school}"})["id"]
-    account, teacher = add_account("teacher")
+    account, teacher = add_account("Tess", "teacher")
     call(ADMIN, "PUT", f"/sites/{site}/teachers/{account}")
     course = call(teacher, "POST", f"/sites/{site}/classes", {"name": "Evening"})["id"]
 
@@ -103,7 +98,7 @@ def walk(learner, today):
 
 
 def check_reports(learners):
-    _, funder = add_account("funder")
+    _, funder = add_account("Fund", "funder")
     for year in range(START.year - 1, date.today().year + 1):
         report = call(funder, "GET", f"/reports/{year}")
         today = date.fromisoformat(report["as_of"])

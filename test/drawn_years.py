@@ -4,8 +4,10 @@ its time, whatever Postgres last learned of the tables. The argument is a seed."
 import random
 import sys
 
-from many_years import add_late_class, add_learners, add_schools, analyze, expect_changes, file
-from server import ADMIN, call, running, sql
+from helpers.large_city import (
+    add_late_class, add_learners, add_schools, analyze, freeze_filing_statistics)
+from helpers.server import ADMIN, call, file, running, sql
+from helpers.timing import expect_changes
 
 # Each year's learners, and how many classes they have. The ids of most are mixed together.
 PILOT = 2018
@@ -30,6 +32,7 @@ def change_some(year):
 
 with running():
     add_schools()
+    freeze_filing_statistics()
     add_learners(PILOT, *YEARS[PILOT])
     file(PILOT)
     change_some(PILOT)

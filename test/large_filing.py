@@ -9,29 +9,19 @@ from collections import Counter
 from concurrent.futures import ThreadPoolExecutor
 from datetime import date, timedelta
 
-from server import ADMIN, call, running, send, sql
+from helpers.large_city import add_learners, add_schools, move_last_classes
+from helpers.server import ADMIN, add_account, call, running, send, sql
+from helpers.timing import timed
 
-LEARNERS, SITES = 60_000, 40
+LEARNERS = 60_000
 CLASSES = int(sys.argv[1]) if sys.argv[1:] else 4
 
 
 def add_city():
     """Every fourth learner has a second school for their last class."""
-    sql(f"""
-        insert into site (name) select 'School ' || n from generate_series(1, {SITES}) n;
-        insert into class (site_id, name) select id, 'Evening' from site order by id;
-        insert into learner (created_at) select now() from generate_series(1, {LEARNERS});
-        insert into enrollment (site_id, learner_id, name, name_key, born_on)
-        select 1 + (id + second) % {SITES}, id, id, id, '1990-05-17'
-        from learner, generate_series(0, 1) second where second = 0 or id % 4 = 0 order by second, id;
-        alter table attendance disable trigger user;
-        insert into attendance
-        select site_id, date '2024-09-01' + 3 * n, id, 120
-        from generate_series(1, {CLASSES}) n, enrollment
-        where (id > {LEARNERS}) = (n = {CLASSES} and learner_id % 4 = 0);
-        alter table attendance enable trigger user
-        """)
-    sql("vacuum analyze learner, enrollment, attendance")
+    add_schools()
+    add_learners(2024, range(1, LEARNERS + 1), CLASSES, days_apart=3)
+    move_last_classes(range(4, LEARNERS + 1, 4))
 
 
 def teach(site, stop):
@@ -43,13 +33,6 @@ def teach(site, stop):
         call(ADMIN, "PUT", f"/classes/{site}/registers/{day}", register)
         waits.append(time.monotonic() - began)
     return max(waits)
-
-
-def timed(what, work):
-    began = time.monotonic()
-    result = work()
-    print(f"{what}: {time.monotonic() - began:.1f} s")
-    return result
 
 
 def read_pages(path):
@@ -74,8 +57,7 @@ def added_up(shares):
 
 def file_as(name, body, port):
     """Files as a new coordinator. Returns the status, the reply and who sent it."""
-    id = call(ADMIN, "POST", "/accounts", {"name": name, "role": "coordinator"})["id"]
-    token = call(ADMIN, "POST", f"/accounts/{id}/token")["token"]
+    id, token = add_account(name, "coordinator")
     return *send(token, "POST", "/reports/2024/filings", body, port), {"account_id": id, "name": name}
 
 
@@ -90,24 +72,25 @@ def file_at_once(other_port, body, refusal):
 
 
 def check_filings(other_port):
-    report = timed("report", lambda: call(ADMIN, "GET", "/reports/2024"))
-    filed = timed("filing", lambda: file_at_once(other_port, {}, "already_filed"))
+    report, _ = timed("report", lambda: call(ADMIN, "GET", "/reports/2024"))
+    filed, _ = timed("filing", lambda: file_at_once(other_port, {}, "already_filed"))
     assert filed["city"] == report["city"] and filed["city"]["hours"] == 2 * CLASSES * LEARNERS, filed
-    assert timed("no changes", lambda: read_pages("/reports/2024/changes")) == []
+    changes, _ = timed("no changes", lambda: read_pages("/reports/2024/changes"))
+    assert changes == []
 
     sql("update attendance set minutes = 90 where day = '2024-09-04' and enrollment_id % 3 > 0")
-    learners = timed("learners", lambda: read_pages("/reports/2024/filings/1/learners"))
+    learners, _ = timed("learners", lambda: read_pages("/reports/2024/filings/1/learners"))
     assert [it["learner_id"] for it in learners] == list(range(1, LEARNERS + 1))
     assert added_up(it["share"] for it in learners) == added_up([filed])
 
-    changes = timed("changes", lambda: read_pages("/reports/2024/changes"))
+    changes, _ = timed("changes", lambda: read_pages("/reports/2024/changes"))
     assert [it["learner_id"] for it in changes] == [n for n in range(1, LEARNERS + 1) if n % 3 > 0]
     draft = call(ADMIN, "GET", "/reports/2024/draft")
     assert (added_up([filed]) + added_up(it["now"] for it in changes)
             == added_up([draft]) + added_up(it["filed"] for it in changes))
 
     reason = {"reason": "correction"}
-    amended = timed("amendment", lambda: file_at_once(other_port, reason, "nothing_changed"))
+    amended, _ = timed("amendment", lambda: file_at_once(other_port, reason, "nothing_changed"))
     assert amended["city"] == draft["city"], amended
     assert read_pages("/reports/2024/filings") == [filed, amended]
 

@@ -4,7 +4,7 @@ request's memory could hold. Sending that many would take minutes, so psql adds 
 import sys
 from datetime import date, datetime, timezone
 
-from server import ADMIN, call, running, sql
+from helpers.server import ADMIN, call, running, sql
 
 TODAY = datetime.now(timezone.utc).date()
 

@@ -3,14 +3,17 @@
 15,000 new learners, or as many as the argument says."""
 import sys
 
-from many_years import add_late_class, add_learners, add_schools, analyze, expect_changes, file
-from server import running
+from helpers.large_city import (
+    add_late_class, add_learners, add_schools, analyze, freeze_filing_statistics)
+from helpers.server import file, running
+from helpers.timing import expect_changes
 
 LEARNERS = int(sys.argv[1]) if sys.argv[1:] else 15_000
 IDS = {2020 + n: range(1 + n * LEARNERS, 1 + (n + 1) * LEARNERS) for n in range(6)}
 
 with running():
     add_schools()
+    freeze_filing_statistics()
     for year, ids in IDS.items():
         add_learners(year, ids)
 

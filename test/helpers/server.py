@@ -1,4 +1,4 @@
-"""Runs the built program for the scripts in this folder, and calls it."""
+"""Runs the built program for the scripts in test/, and calls it."""
 import contextlib
 import http.client
 import json
@@ -25,6 +25,16 @@ def call(token, method, path, body=None, port=None):
     status, answer = send(token, method, path, body, port)
     assert status < 300, (method, path, status, answer)
     return answer
+
+
+def add_account(name, role):
+    """Returns its id and its token."""
+    id = call(ADMIN, "POST", "/accounts", {"name": name, "role": role})["id"]
+    return id, call(ADMIN, "POST", f"/accounts/{id}/token")["token"]
+
+
+def file(year, reason=None):
+    call(ADMIN, "POST", f"/reports/{year}/filings", {"reason": reason})
 
 
 def sql(statements):
