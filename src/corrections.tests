@@ -3,7 +3,7 @@ import keys
 import random
 import tasks
 import server/db
-import server/scenarios { Reply }
+import server/scenarios
 import server/test_db
 import ./older_data
 import ./rules/made_up_names { Person, typed }

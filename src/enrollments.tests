@@ -1,7 +1,7 @@
 import keys
 import tasks
 import server/scenarios
-import ./scene { School, admin, expect_refused, with_server }
+import ./scene { School, admin, with_server }
 
 with scenarios
 with Keys, KeyChecks = scene.fake_keys()

@@ -1,6 +1,6 @@
 import keys
 import tasks
-import server/scenarios { Reply, anonymous, wait }
+import server/scenarios { anonymous, wait }
 import ./scene { admin, figures, read_report, set_policy, while_reports_are_slow, with_server }
 
 with scenarios

@@ -92,7 +92,7 @@ pub fn Tally.add(edit self, history: History, limit: SilenceLimit, today: Day) {
   }
 
   // A learner counts just if they attended in the year, at however many sites and in however many
-  // periods, and so do all of those minutes.
+  // periods.
   claim every id: Int {
     @counted.has(id)
       == ((old @counted).has(id)
