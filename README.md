@@ -192,11 +192,11 @@ It's only tested that a new filing matches the draft, that it and its changes us
 ## What's only tested
 
 - Which learners and rows the queries find. Drawn records, joins and splits go through the server, and the city's figures, each site's and each at-risk list are compared with a day-by-day model. test/city.py compares the built program's citywide figures with another.
-- That saved shares add up to their filing, that the changes add up to the draft less the filing (14), which limit an amendment takes, and when it gets `nothing_changed`. Drawn records, joins, splits, limits and amendments go through the server, and are compared with the same model. test/large_filing.py adds them up for 60,000 learners, filed through two copies of the built program while teachers save registers. slow/large_filing.sh, which is run by hand, gives them 5 million classes.
-- How long a page of changes takes. test/six_years.py and test/drawn_years.py time the built program just after filings, while Postgres's statistics are out of date. slow/six_years.sh, which is run by hand, gives each of six years 60,000 learners. That a page misses nobody is also tested with learners whose ids are far apart.
+- That saved shares add up to their filing, that the changes add up to the draft less the filing (14), which limit an amendment takes, and when it gets `nothing_changed`. Drawn records, joins, splits, limits and amendments go through the server, and are compared with the same model. test/large_filing.py adds them up for 60,000 learners, filed through two copies of the built program while teachers save registers. slow/full_size.sh, which is run by hand, gives them 5 million classes.
+- How long a page of changes takes. test/six_years.py and test/drawn_years.py time the built program just after filings, while Postgres's statistics are out of date. slow/full_size.sh, which is run by hand, gives each of six years 60,000 learners. That a page misses nobody is also tested with learners whose ids are far apart.
 - That a filing is saved whole or not at all is tested under simulated faults. That it has one moment's records, and that years still meet when filings and changes of month arrive at once (13), are tested with requests that overlap.
 - That each filing reads back with its own filer (12 and 15) is tested after amendments, ended tokens, a restart and an upgrade, and with coordinators who file at once, through one copy and through two.
-- That no class, test or absence is lost where a query stops at its limit (11) is tested on either side of that limit. test/long_histories.py gives the built program 180 learners with 10,000 classes each. slow/long_histories.sh, which is run by hand, gives them as many tests and absences too, and files their year.
+- That no class, test or absence is lost where a query stops at its limit (11) is tested on either side of that limit. test/long_histories.py gives the built program 180 learners with 10,000 classes each. slow/full_size.sh, which is run by hand, gives them as many tests and absences too, and files their year.
 - That funders learn nothing of names. One scene is played twice with different names and dates of birth, including the name of the coordinator who files, and every reply to a funder has to be the same, including refusals. Names do decide which records are one person, and so affect the counts in that way.
 - That teachers reach only their own learners. Every route is tried as another school's teacher and as one who has left, and a teacher's replies mustn't change with another school's records. That leaves out reports, which everyone shares, gaps in ids, and enrolling, which is meant to find a learner at any school. No test measures how long a reply takes.
 - That a revoked or replaced token can't finish a write is tried on every route that writes.
