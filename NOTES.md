@@ -60,7 +60,7 @@
 - A filing has the records as they were at one moment during its request. What's entered after that moment is a change, even if it was saved before the filing was.
 - A filing lists the sites that there were then. A first filing has no `reason`, and an unfiled year's list of filings is empty.
 - `filed_by` has the name as it was typed for the account. Funders do see ADMIN_TOKEN's "Administrator", since it's no person's name.
-- Someone with a gain in the year and no class has a share, in which `learners` is 0.
+- A share lists the sites where its learner adds anything, by id, and someone who adds nothing has none. Someone with a gain in the year and no class has one, in which `learners` is 0.
 - A change shows the enrollments that its learner has now, and all that they had at the filing, even if they had no share in it.
 - Each page of changes is worked out when it's asked for, against the filing that's then the latest. So the pages only add up if nothing changed while they were read.
 
