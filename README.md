@@ -163,7 +163,6 @@ Past any of these limits a request fails, and never leaves anyone out:
 
 - One learner's records have to fit in a request's 256 MiB, and be worked through in 250 ms. Take 500,000 classes for one learner as the limit. A million still worked, and 1.5 million got 507.
 - A request has five minutes, including its wait for a turn. That's enough for about 150 million classes among the learners whom it covers.
-- Postgres keeps the locks of every register that's saved while a filing is being saved. A few hundred registers in those seconds can use up its room for them, and then get 503. Its setting `max_pred_locks_per_transaction` gives that room.
 
 ## How each rule is checked
 
@@ -203,7 +202,7 @@ That no learner is added to a report twice is checked on every call.
 ### What's only tested
 
 - **Finding the records (11 and 14).** Drawn records, joins, splits and amendments go through the server. Its reports, at-risk lists, saved shares and changes are compared with a day-by-day model, which also says which limit an amendment takes and when nothing has changed. Other tests try both sides of each query's limit on rows.
-- **Saving a filing (12, 13 and 15).** Simulated faults test that it's saved whole or not at all. Overlapping requests test that it has one moment's records and its own filer, and that years still meet.
+- **Saving a filing (12, 13 and 15).** Simulated faults test that it's saved whole or not at all. Overlapping requests test that it has one moment's records and its own filer, and that years still meet. A script holds one partway through its save, and tests that 800 registers are saved meanwhile, and that another copy's filing waits for it.
 - **What funders learn (6).** One scene is played twice with different names and dates of birth, and every reply to a funder has to be the same. Names do decide which records are one person, and so affect the counts.
 - **What teachers reach (7).** Every route is tried as another school's teacher and as one who has left, and a teacher's replies mustn't change with another school's records. That leaves out reports, gaps in ids, how long a reply takes, and enrolling, which is meant to find a learner at any school.
 - **Names, joins and corrections (8 and 9).** Made-up names are typed in many ways, including by the first release, and case and encoding are tried on every character up to U+1FFFF. Drawn requests test whom a join moves and a correction lists, and that nothing else moves an enrollment.

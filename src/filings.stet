@@ -46,6 +46,9 @@ type NeedsPreparing {}
 
 // A transaction that read the whole city would keep conflicting with teachers' writes. So a filing
 // is prepared in a long read, and saved only if its terms still stand.
+//
+// Saving takes seconds too, so it's at read committed. While a serializable transaction is open,
+// Postgres keeps the predicate locks of every other, and a few hundred registers use up their room.
 fn file(
   coordinator: Coordinator,
   request: http.Request,
@@ -61,7 +64,7 @@ fn file(
   long_reads.one_filing_at_a_time(() => {
     var prepared: Prepared? = none
     loop {
-      return db.transaction(
+      return db.read_committed(
         tx => save_once(coordinator, edit tx, key, year, new.reason, prepared)
       ) catch NeedsPreparing(_) {
         prepared = long_reads.run(tx => prepare(coordinator, edit tx, year, new.reason))
@@ -91,6 +94,10 @@ fn save_once(
   reason: Reason?,
   prepared: Prepared?,
 ) -> Created<Report> {
+  // No other filing can come between reading the terms and saving this one.
+  claim before terms_for(_, _, _) { lock_filings(_) returned _ }
+
+  lock_filings(edit tx)
   coordinator.check_again(edit tx)
   match tx.once(key, same => save(coordinator, edit same, year, reason, prepared)) {
     :first(number) | :repeat(number) =>
@@ -98,6 +105,12 @@ fn save_once(
     :different => fail error.conflict("That key was for another request.", code: "key_reused")
     :running => fail repeats.still_running()
   }
+}
+
+// Until the commit, no other copy of the server can file any year. The policy may still change, but
+// that doesn't read the filings, so it's as if it came just after this one.
+fn lock_filings(edit tx: Tx) {
+  _ = tx.one<Int>("select 1 from pg_advisory_xact_lock(hashtext(current_schema() || ' filings'))")
 }
 
 // Returns the filing's number.

@@ -23,8 +23,8 @@ pub fn run<R: Owned>(work: fn(edit Tx) -> R fails error.Error) -> R {
   ) else fail error.new(429, code: "busy")
 }
 
-// Filings that were saved together would conflict, and other writes can be made to wait for one
-// that keeps conflicting. This only spares them that, so it needn't cover other copies.
+// A filing that waited for another's lock would hold a connection, and might have to be prepared
+// again. This only spares it that, so it needn't cover other copies.
 pub fn one_filing_at_a_time<R, E>(file: fn() -> R fails E | error.Error) -> R {
   slots.run_when_free("filings", () => 1, max_wait, file) else fail error.new(429, code: "busy")
 }
